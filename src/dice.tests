@@ -1,0 +1,37 @@
+fn totals(text: Str) -> (Int, Int) {
+  dice = parse(text)
+  (dice.totals.low, dice.totals.high)
+}
+
+test "dice are summed, subtracted and modified" {
+  expect totals("d6") == (1, 6)
+  expect totals("3D6") == (3, 18)
+  expect totals("d%") == (1, 100)
+  expect totals("2d6+1") == (3, 13)
+  expect totals(" 2d6 + d4 - 10 ") == (-7, 6)
+  expect totals("d8-d4") == (-3, 7)
+  expect totals("-2d4") == (-8, -2)
+  expect totals("10 - d6") == (4, 9)
+  expect totals("5") == (5, 5)
+}
+
+test "anything else is refused" {
+  expect parse(
+    each("", "d", "2d", "d6+", "d6 d6", "2 d6", "d6*2", "d6+-1", "4d6kh3", "d6.5")
+  ) fails :malformed
+  expect parse("0d6") fails :no_dice
+  expect parse("2d0") fails :no_sides
+}
+
+test "a number or a total that's too large is refused, and doesn't wrap" {
+  expect totals("d999999999999999999") == (1, 999_999_999_999_999_999)
+  expect parse(
+    each(
+      "d1000000000000000000",
+      "d99999999999999999999",
+      "d999999999999999999+1",
+      "-d999999999999999999-1",
+      "4294967296d4294967296",
+    )
+  ) fails :too_large
+}
