@@ -30,6 +30,24 @@ pub spec fn each_die(groups: [Group]) -> [Span] {
 pub spec fn lowest(dice: [Span]) -> Int { dice.sum(die => die.low) }
 pub spec fn highest(dice: [Span]) -> Int { dice.sum(die => die.high) }
 
+// Returns the dice one by one, so 3d6 gives three.
+pub fn Dice.list(self) -> List<Span> {
+  claim result == each_die(@groups)
+
+  var dice = List<Span>()
+  for at, group in @groups {
+    invariant dice == each_die(@groups[..at])
+
+    for done in 0..group.count {
+      invariant dice == each_die(@groups[..at]) + repeated(group.die, done)
+
+      dice.push(group.die)
+    }
+  }
+
+  dice
+}
+
 const digits = ascii_set("0123456789")
 
 pub fn parse(text: Str) -> Dice {

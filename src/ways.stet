@@ -1,0 +1,150 @@
+// Counts the ways in which dice can fall.
+//
+// Nothing here goes through the faces or the totals, so a d1000000000 costs no more than a d6. It
+// counts by inclusion and exclusion instead. Imagine an endless die, whose faces are 0, 1, 2 and so
+// on. A d6 is an endless die plus 1, without the rolls of an endless die plus 7. Doing that for
+// every die leaves only sums of endless dice, and those are counted by binomial coefficients.
+import big { Integer, Nat }
+import ./dice { highest, lowest }
+import ./span { Span }
+
+part proofs/ways
+
+// The number of ways for the dice to fall so that they add up to `total` or less.
+pub spec fn ways_up_to(dice: [Span], total: Int) -> Int {
+  die = dice.first() else return if total >= 0 { 1 } else { 0 }
+  range_list(die.low, die.high + 1).sum(face => ways_up_to(dice[1..], total - face))
+}
+
+pub spec fn ways_within(dice: [Span], totals: Span) -> Int {
+  ways_up_to(dice, totals.high) - ways_up_to(dice, totals.low - 1)
+}
+
+pub spec fn all_ways(dice: [Span]) -> Int {
+  claim result >= 1
+
+  die = dice.first() else return 1
+  (die.high - die.low + 1) * all_ways(dice[1..])
+}
+
+pub fn count_all(dice: [Span]) -> Nat {
+  claim result.value() == all_ways(dice)
+
+  var ways = Nat.from_u64(1)
+  for at, die in reverse dice {
+    invariant ways.value() == all_ways(dice[at..])
+
+    ways = ways.mul(Nat.from_u64(u64(die.high - die.low + 1)))
+  }
+
+  ways
+}
+
+// Returns, for each span, the number of ways for the dice's total to be in it.
+pub fn count_within(dice: [Span], spans: [Span]) -> List<Nat> {
+  claim result.size == spans.size
+  claim every at in 0..spans.size { result[at].value() == ways_within(dice, spans[at]) }
+
+  terms = expand(dice)
+  var endless = EndlessDice { count: dice.size, known: Map() }, counts = List<Nat>()
+  for at, totals in spans {
+    invariant endless.count == dice.size and counts.size == at
+    invariant every done in 0..at { counts[done].value() == ways_within(dice, spans[done]) }
+
+    up_to_high = add_up(terms, edit endless, totals.high)
+    below_low = add_up(terms, edit endless, totals.low - 1)
+    proof expansion_counts(dice, totals.high)
+    proof expansion_counts(dice, totals.low - 1)
+    proof ways_grow(dice, totals.low - 1, totals.high)
+    counts.push(up_to_high.sub(below_low).magnitude)
+  }
+
+  counts
+}
+
+// For each offset, how many times to count the rolls of the endless dice plus that offset. A
+// negative number excludes them.
+type Terms = Map<Int, Integer>
+
+fn expand(dice: [Span]) -> Terms {
+  claim every total: Int {
+    weigh(result.entry_list(), [], dice.size, total) == expansion(dice, dice.size, total)
+  }
+
+  var terms = Terms()
+  add_term(edit terms, 0, Integer.from_int(1))
+  for at, die in dice {
+    invariant every total: Int {
+      weigh(terms.entry_list(), dice[at..], dice.size, total) == expansion(dice, dice.size, total)
+    }
+
+    entries = terms.entry_list()
+    var next = Terms()
+    for done, term in entries {
+      invariant every total: Int {
+        weigh(next.entry_list(), dice[at + 1..], dice.size, total)
+          == weigh(entries[..done], dice[at..], dice.size, total)
+      }
+
+      spec before = next
+      add_term(edit next, term.key + die.low, term.value)
+      spec between = next
+      add_term(edit next, term.key + die.high + 1, term.value.neg())
+      proof splitting_keeps_weight(term, dice[at..], dice.size, before, between, next)
+    }
+
+    terms = next
+  }
+
+  terms
+}
+
+fn add_term(edit terms: Terms, offset: Int, times: Integer) {
+  claim is_added(old terms, offset, times.value(), terms)
+
+  terms[offset] = if terms.get(offset) is some(so_far) { so_far.add(times) } else { times }
+}
+
+fn add_up(terms: Terms, edit endless: EndlessDice, total: Int) -> Integer {
+  claim endless.count == old endless.count
+  claim result.value() == weigh(terms.entry_list(), [], endless.count, total)
+
+  var ways = Integer.from_int(0)
+  for offset, times in terms {
+    if offset <= total { ways = ways.add(times.mul(endless.up_to(total - offset))) }
+  }
+
+  ways
+}
+
+// The rows of a table ask about many of the same totals, so the answers are kept.
+type EndlessDice { count: Size, known: Map<Int, Integer> }
+  claim every total, ways in @known { ways.value() == endless_up_to(@count, total) }
+
+fn EndlessDice.up_to(edit self, total: Int) -> Integer {
+  require total >= 0
+  claim @count == old @count and result.value() == endless_up_to(@count, total)
+
+  if @known.get(total) is some(ways) { return ways }
+  ways = binomial(@count, total)
+  @known[total] = ways
+  ways
+}
+
+// Returns "total + count choose count".
+fn binomial(count: Size, total: Int) -> Integer {
+  require total >= 0
+  claim result.value() == endless_up_to(count, total)
+
+  var ways = Nat.from_u64(1)
+  for done in 0..count {
+    invariant ways.value() == endless_up_to(done, total)
+
+    proof one_more_endless_die(done, total)
+    product = ways.mul(Nat.from_u64(u64(total + done + 1)))
+    division = product.div_rem(Nat.from_u64(u64(done + 1))) else never
+    ways = division.quotient
+  }
+
+  ways.to_integer()
+}
