@@ -1,0 +1,167 @@
+// Reads a file of tables as it's written, without judging whether they make sense.
+//
+//     # A comment.
+//     table treasure: 2d6+1
+//       5 or less: nothing
+//       6-12: a bag of [coins]
+//       13: [gem] and [gem]
+import scan
+import unicode
+import ./dice { Dice }
+import ./problems { Problem, reject_if_any }
+import ./span { Roll, Span, max_roll }
+
+pub data Table { line: Int, name: Text, dice: Dice, rows: List<Row> }
+pub data Row { line: Int, rolls: Span, parts: List<Part> }
+pub type Part = text(Text) | reference(Text)
+
+// A mistake in the line that's being read.
+type BadLine { message: Text }
+
+// Reports the first mistake on each line.
+pub fn parse(file: [u8]) -> List<Table> {
+  var tables = List<Table>(), errors = List<Problem>(), has_heading = false
+  var line = 0
+  for bytes in (file.strip_prefix("\u{feff}") else file).split('\n') {
+    line += 1
+    {
+      text = clean_line(bytes)
+      if text.is_empty() { continue }
+      if text.bytes.first_items(6).equals_no_case_ascii("table ") {
+        has_heading = true
+        tables.push(parse_heading(line, text[6..]))
+      } else {
+        row = parse_row(line, text)
+        if not has_heading { fail BadLine { message: "this row comes before any table" } }
+
+        // After a bad heading, the row may have no table or the wrong one, but nothing is returned.
+        if edit tables.last() is some(current) { current.rows.push(row) }
+      }
+    } catch BadLine(mistake) {
+      errors.push(Problem { line, message: mistake.message })
+    }
+  }
+
+  if errors.is_empty() and tables.is_empty() {
+    errors.push(Problem { line: 1, message: "the file has no tables" })
+  }
+
+  reject_if_any(errors)
+  tables
+}
+
+// Gives one spelling to texts that read the same. Each run of white space becomes one space, with
+// none at the ends, and an accent is joined to its letter.
+pub fn tidy(text: Str) -> Text { unicode.nfc(unicode.words(text).join(" ")) }
+
+// Returns an empty text for a comment.
+fn clean_line(bytes: [u8]) -> Text {
+  text = tidy(bytes.utf8() else fail BadLine { message: "this line isn't UTF-8" })
+  if text.starts_with("#") { return "" }
+  for char in text.chars {
+    if char.is_unsafe_to_print() {
+      code = Int(char).hex(4).upper_ascii()
+      fail BadLine { message: "this line has a control character, U+{code}" }
+    }
+  }
+
+  text
+}
+
+// Reads what follows the word "table".
+fn parse_heading(line: Int, text: Str) -> Table {
+  (before, some(after)) = text.cut(':')
+    else fail BadLine { message: "expected a heading such as \"table treasure: 2d6\"" }
+
+  name = parse_name(before)
+  thrown = dice.parse(with_plain_dashes(after)) catch e {
+    fail BadLine { message: "table \"{name}\": {e.message}" }
+  }
+
+  Table { line, name, dice: thrown, rows: [] }
+}
+
+fn parse_name(text: Str) -> Text {
+  name = text.trim()
+  if name.is_empty() { fail BadLine { message: "a table's name is missing" } }
+  if name.has('[') or name.has(']') or name.has(':') {
+    fail BadLine { message: "a table's name can't have a bracket or a colon in it" }
+  }
+
+  name
+}
+
+// Books and word processors write ranges with an en dash, and subtraction with a minus sign.
+fn with_plain_dashes(text: Str) -> Text { text.replace("–", "-").replace("−", "-") }
+
+fn parse_row(line: Int, text: Str) -> Row {
+  (before, some(after)) = text.cut(':') else fail BadLine {
+    message: "expected a row such as \"2-5: a ruby\", or a heading such as \"table gems: d6\"",
+  }
+
+  Row { line, rolls: parse_rolls(with_plain_dashes(before)), parts: parse_parts(after.trim()) }
+}
+
+const expected_rolls = "expected rolls such as \"7\", \"2-5\", \"3 or less\" or \"11 or more\""
+const digits = ascii_set("0123456789")
+
+fn parse_rolls(text: Str) -> Span {
+  var scanner = scan.new(text)
+  first = read_roll(edit scanner)
+  if scanner.eat_token("-") {
+    last = read_roll(edit scanner)
+    if scanner.skip_to_token() is not none { fail BadLine { message: expected_rolls } }
+    if last < first {
+      fail BadLine { message: "the range {first} to {last} runs backwards" }
+    }
+
+    return Span { low: first, high: last }
+  }
+
+  match scanner.rest.trim().lower_ascii() {
+    "" => Span { low: first, high: first }
+    "or less" => Span { low: -max_roll, high: first }
+    "or more" | "+" => Span { low: first, high: max_roll }
+    else => fail BadLine { message: expected_rolls }
+  }
+}
+
+fn read_roll(edit scanner: scan.Scanner) -> Roll {
+  is_negative = scanner.eat_token("-")
+  written = scanner.eat_while(digits)
+  if written.is_empty() { fail BadLine { message: expected_rolls } }
+  if written.parse_digits(10) is some(number) and number <= max_roll {
+    return if is_negative { -number } else { number }
+  }
+
+  fail BadLine { message: dice.Error.too_large.message }
+}
+
+const special = ascii_set("[]\\")
+
+fn parse_parts(result_text: Str) -> List<Part> {
+  var scanner = scan.new(result_text), parts = List<Part>()
+  while not scanner.is_at_end() {
+    if scanner.eat("[") {
+      name = scanner.eat_until(']')
+      if not scanner.eat("]") { fail BadLine { message: "a [ is never closed" } }
+      parts.push(:reference(parse_name(name)))
+    } else if scanner.eat("]") {
+      fail BadLine { message: "a ] has no [ before it" }
+    } else if scanner.eat("\\") {
+      parts.push(:text(read_escaped(edit scanner)))
+    } else {
+      parts.push(:text(scanner.eat_until_one_of(special)))
+    }
+  }
+
+  parts
+}
+
+fn read_escaped(edit scanner: scan.Scanner) -> Text {
+  for escaped in ["[", "]", "\\"] {
+    if scanner.eat(escaped) { return escaped }
+  }
+
+  fail BadLine { message: "a backslash has to be followed by [, ] or another backslash" }
+}

@@ -1,0 +1,68 @@
+fn row(text: Str) -> Row { parse("table t: d6\n{text}")[0].rows[0] }
+
+fn errors(file: [u8]) -> List<Text> {
+  _ = parse(file) catch e {
+    return e.errors.map(error => "{error.line}: {error.message}")
+  }
+
+  []
+}
+
+fn row_error(text: Str) -> Text { errors("table t: d6\n{text}").join("\n") }
+
+test "reads tables, and skips comments and blank lines" {
+  tables = parse("# loot\n\ntable  Big  hoard : 2d6+1\n  3-13: potion #9: red\nTABLE gem:d4\n")
+  expect tables.map(each => (each.line, each.name)) == [(3, "Big hoard"), (5, "gem")]
+  expect tables[0].dice.totals == Span { low: 3, high: 13 }
+  expect tables[0].rows
+    == [Row { line: 4, rolls: Span { low: 3, high: 13 }, parts: [:text("potion #9: red")] }]
+  expect tables[1].rows.is_empty()
+}
+
+test "reads a file from a word processor" {
+  tables = parse("\u{feff}table t: d6 − 1\r\n\t0–5:\u{a0}cafe\u{301}\r\n")
+  expect tables[0].rows
+    == [Row { line: 2, rolls: Span { low: 0, high: 5 }, parts: [:text("caf\u{e9}")] }]
+}
+
+test "each way to write a row's rolls" {
+  expect row("07: x").rolls == Span { low: 7, high: 7 }
+  expect row("2 - 5: x").rolls == Span { low: 2, high: 5 }
+  expect row("-3--1: x").rolls == Span { low: -3, high: -1 }
+  expect row("-3-1: x").rolls == Span { low: -3, high: 1 }
+  expect row("3 or less: x").rolls == Span { low: -max_roll, high: 3 }
+  expect row(each("11 or more: x", "11+: x")).rolls == Span { low: 11, high: max_roll }
+}
+
+test "a row's text can have references and escapes, or be empty" {
+  expect row("1: [ gem ] and [gem]").parts == [:reference("gem"), :text(" and "), :reference("gem")]
+  expect row(`1: \[a\]\\`).parts == [:text("["), :text("a"), :text("]"), :text("\\")]
+  expect row("1:").parts.is_empty()
+}
+
+test "mistakes in a row" {
+  expect row_error(each("x: a", ": a", "1-: a", "1-2-3: a", "1, 2: a", "1 2: a", "1 or so: a"))
+    == "2: {expected_rolls}"
+  expect row_error("1 a").starts_with("2: expected a row such as")
+  expect row_error("96-00: a") == "2: the range 96 to 0 runs backwards"
+  expect row_error(each("1000000000000000000: a", "1-99999999999999999999: a"))
+    == "2: numbers and totals can have at most 18 digits"
+  expect row_error("1: [gem") == "2: a [ is never closed"
+  expect row_error("1: gem]") == "2: a ] has no [ before it"
+  expect row_error("1: [ ]") == "2: a table's name is missing"
+  expect row_error("1: [a [b]]") == "2: a table's name can't have a bracket or a colon in it"
+  expect row_error(`1: a\`) == "2: a backslash has to be followed by [, ] or another backslash"
+  expect row_error("1: \u{1b}c") == "2: this line has a control character, U+001B"
+}
+
+test "mistakes in a file" {
+  expect errors(each("", "# only this\n")) == ["1: the file has no tables"]
+  expect errors("1: a\ntable t: d1") == ["1: this row comes before any table"]
+  expect errors("table t d6") == ["1: expected a heading such as \"table treasure: 2d6\""]
+  expect errors(concat(["table t: d1\n1: ", [0xe9]])) == ["2: this line isn't UTF-8"]
+}
+
+test "every bad line is reported, and a bad heading doesn't spoil its rows" {
+  expect errors("table t: d0\n1: fine\n2: [\n")
+    == ["1: table \"t\": a die has to have at least 1 side", "3: a [ is never closed"]
+}
