@@ -1,0 +1,71 @@
+// Finds the rolls that have no row, or more than one.
+import ./span { Span }
+import ./syntax { Row }
+
+pub type Fault = no_row(Span) | two_rows(Clash)
+pub data Clash { rolls: Span, lines: (Int, Int) }
+
+pub fn Fault.rolls(self) -> Span {
+  match self {
+    :no_row(rolls) => rolls
+    :two_rows(clash) => clash.rolls
+  }
+}
+
+pub spec fn rows_for(rows: [Row], roll: Int) -> Int {
+  rows.count(row => row.rolls.low <= roll <= row.rolls.high)
+}
+
+pub spec fn has_one_row_each(rows: [Row], totals: Span) -> Bool {
+  every roll in totals.low..=totals.high { rows_for(rows, roll) == 1 }
+}
+
+// Every roll that the fault names is possible, and does have no row, or at least two.
+pub spec fn is_real(fault: Fault, rows: [Row], totals: Span) -> Bool {
+  rolls = fault.rolls()
+  totals.contains(rolls) and every roll in rolls.low..=rolls.high {
+    if fault is :no_row(_) { rows_for(rows, roll) == 0 } else { rows_for(rows, roll) >= 2 }
+  }
+}
+
+// Sweeps through the rows from the lowest roll up. What they say about impossible rolls is ignored.
+pub fn faults(rows: [Row], totals: Span) -> List<Fault> {
+  claim result.is_empty() == has_one_row_each(rows, totals)
+  claim every fault in result { is_real(fault, rows, totals) }
+
+  sorted = rows.sorted_by(row => row.rolls.low)
+  prove every roll: Int { rows_for(sorted, roll) == rows_for(rows, roll) }
+
+  // `next` is the first roll above all the rows so far, and `furthest` is the row that ends below
+  // it.
+  var found = List<Fault>(), next: Int = totals.low, furthest = 0
+  for at, row in sorted {
+    invariant totals.low <= next <= totals.high + 1
+    invariant next == totals.low or (0 <= furthest < at and sorted[furthest].rolls.high >= next - 1)
+    invariant every roll in next..=totals.high { rows_for(sorted[..at], roll) == 0 }
+    invariant if found.is_empty() {
+      every roll in totals.low..next { rows_for(sorted[..at], roll) == 1 }
+    }
+
+    invariant every fault in found { is_real(fault, sorted, totals) }
+
+    if not row.rolls.overlaps(totals) { continue }
+    low = max(row.rolls.low, totals.low)
+    high = min(row.rolls.high, totals.high)
+    if low > next {
+      found.push(:no_row(Span { low: next, high: low - 1 }))
+    } else if low < next {
+      rolls = Span { low, high: min(high, next - 1) }
+      found.push(:two_rows(Clash { rolls, lines: (sorted[furthest].line, row.line) }))
+    }
+
+    if high >= next {
+      next = high + 1
+      furthest = at
+    }
+  }
+
+  if next <= totals.high { found.push(:no_row(Span { low: next, high: totals.high })) }
+  prove if found.first() is some(fault) { rows_for(rows, fault.rolls().low) != 1 }
+  found
+}
