@@ -15,6 +15,9 @@ pub data Table { line: Int, name: Text, dice: Dice, rows: List<Row> }
 pub data Row { line: Int, rolls: Span, parts: List<Part> }
 pub type Part = text(Text) | reference(Text)
 
+// Dice can make every total between their lowest and their highest, so overlapping is enough.
+pub fn Table.can_reach(self, row: Row) -> Bool { row.rolls.overlaps(@dice.totals) }
+
 // A mistake in the line that's being read.
 type BadLine { message: Text }
 
