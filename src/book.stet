@@ -1,13 +1,21 @@
 // Checks that a file's tables make sense, alone and together.
 import unicode
 import ./coverage { has_one_row_each }
-import ./problems { Problem, reject_if_any }
-import ./syntax { Table }
+import ./loops { Link, comes_before }
+import ./problems { Problem }
+import ./syntax { Row, Table }
 
 // Tables that have passed every check. A table's id is its index.
-pub type Book { pub readonly tables: List<Table>, ids: Ids }
+pub type Book { pub readonly tables: List<Table>, pub readonly order: List<Int>, ids: Ids }
   // Every roll that can be made has exactly one row.
   claim every each in @tables { has_one_row_each(each.rows, each.dice.totals) }
+  // In `order`, each table comes after all those that it can send the reader to.
+  claim @order.size == @tables.size
+  claim every from, each in @tables {
+    every to: Int {
+      if leads_to(each, to, @ids) { comes_before(@order, to, from) }
+    }
+  }
 
 // The tables' ids, by the keys of their names.
 type Ids = Map<Text, Int>
@@ -16,14 +24,39 @@ fn key(name: Str) -> Text { unicode.name_key(syntax.tidy(name)) }
 
 pub fn Book.find(self, name: Str) -> Int? { @ids.get(key(name)) }
 
+// Some roll on the table lands on a row that refers to the table `to`.
+spec fn leads_to(from: Table, to: Int, ids: Ids) -> Bool {
+  any row in from.rows {
+    from.can_reach(row)
+      and any piece in row.parts { piece is :reference(name) and ids.get(key(name)) == to }
+  }
+}
+
+// Nobody rolls forever: a chain of references can't be longer than the number of tables.
+pub proof fn chains_end(book: Book, chain: [Int]) {
+  require every id in chain { 0 <= id < book.tables.size }
+  require every at in 1..chain.size { leads_to(book.tables[chain[at - 1]], chain[at], book.ids) }
+  claim chain.size <= book.tables.size
+
+  prove every at in 1..chain.size { comes_before(book.order, chain[at], chain[at - 1]) }
+
+  loops.chains_end(book.order, chain)
+}
+
 // Fails with all the errors that it finds.
 pub fn check(tables: [Table]) -> Book {
   claim if succeeds { result.tables == tables }
 
   ids = number(tables)
-  errors = repeated_names(tables, ids) + unknown_references(tables, ids) + coverage_errors(tables)
-  reject_if_any(errors)
-  Book { tables, ids }
+  var errors =
+    repeated_names(tables, ids) + unknown_references(tables, ids) + coverage_errors(tables)
+  order = loops.dependency_order(tables.size, links(tables, ids)) catch found {
+    errors.append(found.loops.map(chain => explain_loop(chain, tables, ids)))
+    fail problems.rejection(errors)
+  }
+
+  if not errors.is_empty() { fail problems.rejection(errors) }
+  Book { tables, order, ids }
 }
 
 // A row that no roll can reach does no harm, but it's probably a slip.
@@ -75,13 +108,15 @@ fn coverage_errors(tables: [Table]) -> List<Problem> {
 
   var errors = List<Problem>()
   for each in tables {
-    errors.append(coverage.faults(each.rows, each.dice.totals).map(fault => explain(fault, each)))
+    errors.append(
+      coverage.faults(each.rows, each.dice.totals).map(fault => explain_fault(fault, each))
+    )
   }
 
   errors
 }
 
-fn explain(fault: coverage.Fault, faulty: Table) -> Problem {
+fn explain_fault(fault: coverage.Fault, faulty: Table) -> Problem {
   rolls = fault.rolls().describe()
   match fault {
     :no_row(_) => Problem {
@@ -96,5 +131,65 @@ fn explain(fault: coverage.Fault, faulty: Table) -> Problem {
         message: "table \"{faulty.name}\" has two rows for {rolls}, on {lines}",
       }
     }
+  }
+}
+
+// Returns the tables that a row refers to, leaving out any that don't exist.
+fn targets(row: Row, ids: Ids) -> List<Int> {
+  claim every piece in row.parts {
+    if piece is :reference(name) and ids.get(key(name)) is some(to) { result.has(to) }
+  }
+
+  row.parts.filter_map(piece => if piece is :reference(name) { ids.get(key(name)) } else { none })
+}
+
+fn successors(from: Table, ids: Ids) -> List<Int> {
+  claim every to: Int {
+    if leads_to(from, to, ids) { result.has(to) }
+  }
+
+  from.rows.filter(row => from.can_reach(row)).flat_map(row => targets(row, ids))
+}
+
+fn links(tables: [Table], ids: Ids) -> List<Link> {
+  claim every from, each in tables {
+    every to: Int {
+      if leads_to(each, to, ids) { result.has((from, to)) }
+    }
+  }
+
+  var found = List<Link>()
+  for from, each in tables {
+    invariant every done in 0..from {
+      every to: Int {
+        if leads_to(tables[done], to, ids) { found.has((done, to)) }
+      }
+    }
+
+    found.append(successors(each, ids).map(to => (from, to)))
+  }
+
+  found
+}
+
+// Shows the loop, and then the rolls that would take a reader around it.
+fn explain_loop(chain: [Int], tables: [Table], ids: Ids) -> Problem {
+  first = tables[chain[0]]
+  var names = "", steps = ""
+  for at, id in chain {
+    from = tables[id]
+    to = chain[(at + 1) % chain.size]
+    row = from.rows.first_where(row => from.can_reach(row) and targets(row, ids).has(to)) else {
+      panic("each step of a loop is a link")
+    }
+
+    roll = max(row.rolls.low, from.dice.totals.low)
+    names.add("\"{from.name}\" -> ")
+    steps.add("\n  line {row.line}: roll {roll} on \"{from.name}\" leads to \"{tables[to].name}\"")
+  }
+
+  Problem {
+    line: first.line,
+    message: "references can loop forever: {names}\"{first.name}\"{steps}",
   }
 }

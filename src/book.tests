@@ -41,3 +41,42 @@ test "a row that can't be reached still has to name tables that exist" {
   expect errors("table a: d1\n1: x\n2: [b]")
     == [`3: table "a" refers to "b", but there's no such table`]
 }
+
+test "a loop is shown with the rolls that go around it, however unlikely they are" {
+  file = """
+    table start: d1
+      1: [chest]
+    table chest: 100d6
+      599 or less: gold
+      600 or more: a [bag]
+    table bag: d2
+      1: nothing
+      0-0: [start]
+      2: [Chest]
+    """
+  expect errors(file) == [
+    """
+      3: references can loop forever: "chest" -> "bag" -> "chest"
+        line 5: roll 600 on "chest" leads to "bag"
+        line 9: roll 2 on "bag" leads to "chest"
+      """,
+  ]
+}
+
+test "separate loops are each shown, along with other errors" {
+  file = "table a: d1\n1: [a]\ntable b: d2\n1: [a] and [b]"
+  expect errors(file).map(error => error.lines()[0]) == [
+    `1: references can loop forever: "a" -> "a"`,
+    `3: table "b" has no row for roll 2`,
+    `3: references can loop forever: "b" -> "b"`,
+  ]
+}
+
+test "two paths to one table aren't a loop" {
+  file = "table a: d2\n1: [b] [c]\n2: [c]\ntable b: d1\n1: [c]\ntable c: d1\n1: x"
+  expect check(syntax.parse(file)).order == [2, 1, 0]
+}
+
+test "a row that can't be reached can't make a loop" {
+  expect errors("table a: 2d6\n1: [a]\n2-12: x").is_empty()
+}

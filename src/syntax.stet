@@ -8,7 +8,7 @@
 import scan
 import unicode
 import ./dice { Dice }
-import ./problems { Problem, reject_if_any }
+import ./problems { Problem }
 import ./span { Roll, Span, max_roll }
 
 pub data Table { line: Int, name: Text, dice: Dice, rows: List<Row> }
@@ -49,7 +49,7 @@ pub fn parse(file: [u8]) -> List<Table> {
     errors.push(Problem { line: 1, message: "the file has no tables" })
   }
 
-  reject_if_any(errors)
+  if not errors.is_empty() { fail problems.rejection(errors) }
   tables
 }
 
