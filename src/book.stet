@@ -24,6 +24,9 @@ fn key(name: Str) -> Text { unicode.name_key(syntax.tidy(name)) }
 
 pub fn Book.find(self, name: Str) -> Int? { @ids.get(key(name)) }
 
+// Returns the tables that a roll on this one can lead to, once for each reference.
+pub fn Book.next_tables(self, id: Int) -> List<Int> { successors(@tables[id], @ids) }
+
 // Some roll on the table lands on a row that refers to the table `to`.
 spec fn leads_to(from: Table, to: Int, ids: Ids) -> Bool {
   any row in from.rows {

@@ -126,3 +126,32 @@ proof fn ways_grow(dice: [Span], low: Int, high: Int) {
     }
   }
 }
+
+// No total is below the lowest or above the highest.
+pub proof fn ways_at_the_ends(dice: [Span], total: Int) {
+  claim if total < lowest(dice) { ways_up_to(dice, total) == 0 }
+  claim if total >= highest(dice) { ways_up_to(dice, total) == all_ways(dice) }
+
+  if dice.first() is some(die) {
+    faces = range_list(die.low, die.high + 1)
+    prove every face in faces {
+      (total >= lowest(dice) or ways_up_to(dice[1..], total - face) == 0)
+        and (total < highest(dice) or ways_up_to(dice[1..], total - face) == all_ways(dice[1..]))
+    } by {
+      ways_at_the_ends(dice[1..], total - face)
+    }
+
+    if total < lowest(dice) {
+      sum_bounds(faces, face => ways_up_to(dice[1..], total - face), 0, 0)
+    }
+
+    if total >= highest(dice) {
+      sum_bounds(
+        faces,
+        face => ways_up_to(dice[1..], total - face),
+        all_ways(dice[1..]),
+        all_ways(dice[1..]),
+      )
+    }
+  }
+}

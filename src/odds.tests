@@ -1,0 +1,38 @@
+// Starts from the file's first table.
+fn odds(file: Str) -> Text {
+  found = outcomes_from(book.check(syntax.parse(file)), 0)
+  found.weights.map((text, weight) => "{text}={weight}/{found.total}").join(", ")
+}
+
+test "summed dice favor the middle rows" {
+  expect odds("table a: 2d6+1\n3-7: low\n8: middle\n9 or more: high")
+    == "low=5/12, middle=2/12, high=5/12"
+}
+
+test "an outcome that's reached by several paths is there once" {
+  file = "table a: d4\n1: a ruby\n2-3: a [gem]\n4: [b]\ntable b: d1\n1: a [gem]\ntable gem: d3\n1: ruby\n2-3: opal"
+  expect odds(file) == "a ruby=1/2, a opal=1/2"
+}
+
+test "each reference is a roll of its own" {
+  expect odds("table a: d1\n1: [b] [b]\ntable b: d3\n1: x\n2-3: y")
+    == "x x=1/9, x y=2/9, y x=2/9, y y=4/9"
+}
+
+test "a blank leaves no spare space, so it matches the same text from elsewhere" {
+  file = "table a: d2\n1: a sword\n2: [b] a [b] sword [b]\ntable b: d1\n1:"
+  expect odds(file) == "a sword=1/1"
+}
+
+test "a row that can't be reached adds no outcome, and its references aren't followed" {
+  expect odds("table a: 2d6\n1: [a]\n2-12: x\n13: y") == "x=1/1"
+}
+
+test "tables that are shared by 2^200 paths are worked out once" {
+  var file = ""
+  for level in 0..200 {
+    file.add("table t{level}: d2\n1-2: [t{level + 1}][t{level + 1}]\n")
+  }
+
+  expect odds("{file}table t200: d6\n1-6:") == "=1/1"
+}
