@@ -1,19 +1,22 @@
-// dicetables FILE
+// dicetables FILE [TABLE]
 //
 // Exits with 1 if the file is rejected, with 2 if the command line is wrong or the file can't be
 // read, and with 3 if output was lost.
 import cli
 import io
 import ./book { Book }
+import ./odds
 import ./problems { Problem }
+import ./report
 import ./syntax
 
-// Checks a file of linked dice tables.
+// Checks a file of linked dice tables, and prints the exact chance of every outcome of one of them.
 data Options {
   file: cli.FileOrDash,  // the file of tables, or - for standard input
+  start: Text?,          // the table to roll on. Without it, the file is only checked
 }
 
-Options is cli.Cli { file as "FILE" }
+Options is cli.Cli { file as "FILE", start as "TABLE" }
 
 fn print_problems(file: cli.FileOrDash, severity: Str, found: [Problem]) {
   for problem in found {
@@ -25,6 +28,12 @@ fn load(file: cli.FileOrDash) -> Book {
   tables = syntax.parse(io.reader_or_stdin(file.path()).read_all())
   print_problems(file, "warning", book.warnings(tables))
   book.check(tables)
+}
+
+fn report_unknown_table(checked: Book, name: Str) -> u8 {
+  names = checked.tables.map(each => "\"{each.name}\"").join(", ")
+  io.print_error("dicetables: there's no table \"{name}\". The file has {names}")
+  2
 }
 
 fn main() -> u8 {
@@ -39,7 +48,13 @@ fn main() -> u8 {
     }
   }
 
-  output = "ok: {checked.tables.size.with_noun("table", "tables")}\n"
+  output = if options.start is some(name) {
+    start = checked.find(name) else return report_unknown_table(checked, name)
+    report.format(odds.outcomes_from(checked, start))
+  } else {
+    "ok: {checked.tables.size.with_noun("table", "tables")}\n"
+  }
+
   io.with_stdout(add => add(output)) catch e {
     return io.report(3, "dicetables: output was lost: {e}")
   }

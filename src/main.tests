@@ -22,6 +22,33 @@ test "a good file is accepted, by name or on standard input" with scenarios {
   })
 }
 
+test "prints each outcome of the chosen table, likeliest first" with scenarios {
+  with_file(loot, () => {
+    expect run_command("in loot") == CommandResult {
+      stdout: "5/12   41.67%  nothing\n5/12   41.67%  a pearl\n 1/6   16.67%  a ruby\n",
+    }
+
+    expect run_command("in GEM")
+      == CommandResult { stdout: "3/4   75.00%  pearl\n1/4   25.00%  ruby\n" }
+  })
+}
+
+test "a blank outcome has a line too" with scenarios {
+  with_file("table a: d1\n1:", () => {
+    expect run_command("in a") == CommandResult { stdout: "1/1  100.00%\n" }
+  })
+}
+
+test "a fault anywhere in the file rejects it, and no chance is printed" with scenarios {
+  with_file("{loot}\ntable curse: d1\n1: [curse]", () => {
+    expect run_command("in loot") == CommandResult {
+      exit_code: 1,
+      stderr: "in:8: error: references can loop forever: \"curse\" -> \"curse\"\n"
+        + "  line 9: roll 1 on \"curse\" leads to \"curse\"\n",
+    }
+  })
+}
+
 test "a warning doesn't reject the file" with scenarios {
   with_file("table a: d2\n1-2: x\n3: y", () => {
     expect run_command("in") == CommandResult {
@@ -44,6 +71,11 @@ test "a wrong command line exits with 2" with scenarios {
   with_file(loot, () => {
     expect run_command("x")
       == CommandResult { exit_code: 2, stderr: "dicetables: \"x\": no such file or folder\n" }
+    expect run_command("in gems") == CommandResult {
+      exit_code: 2,
+      stderr: "dicetables: there's no table \"gems\". The file has \"loot\", \"gem\"\n",
+    }
+
     expect run_command("").exit_code == 2
     expect run_command("--help").stdout.contains("usage")
   })
