@@ -88,3 +88,23 @@ test "a reader that goes away ends the tool with 141" with scenarios {
     expect process.wait_for_exit(1m) == 141
   })
 }
+
+// Changes one byte of a file that uses all of the syntax, or cuts the file short there.
+test "a damaged file is accepted or rejected, and never crashes the program" (
+  position: u16,
+  new_byte: u8?,
+) with scenarios {
+  var file =
+    copy "# é\ntable a: 2d6-d%+1\n-9 or less: \\[[b]\n-8–3: [b]\n4+:\ntable b: d2\n1-2: x".bytes
+  at = Int(position) % file.size
+  if new_byte is some(byte) { file[at] = byte } else { file.truncate(at) }
+  with_file("", () => {
+    scenarios.write_file("in", file)
+    ran = run_command("in a")
+    expect match ran.exit_code {
+      0 => ran.stdout.contains("%")
+      1 => ran.stdout.is_empty() and ran.stderr.contains(": error: ")
+      else => ran.exit_code == 2 and ran.stderr.contains("there's no table \"a\"")
+    }
+  })
+}
