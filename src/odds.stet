@@ -3,7 +3,7 @@ import graph
 import ./book { Book }
 import ./coverage { has_one_row_each, rows_for }
 import ./dice { highest, lowest }
-import ./outcomes { Branch, Outcomes }
+import ./outcomes { Mixture, Outcomes }
 import ./span { Span }
 import ./syntax { Row, Table }
 import ./ways { all_ways, ways_up_to, ways_within }
@@ -43,17 +43,16 @@ fn roll_table(rolled: Table, checked: Book, known: Known) -> Outcomes {
 
   thrown = rolled.dice.list()
   counts = ways.count_within(thrown, rolled.rows.map(row => row.rolls))
-  var branches = List<Branch>()
+  var mixture = Mixture()
   for at, row in rolled.rows {
-    invariant branches.sum(branch => branch.ways.value())
-      == rolled.rows[..at].sum(done => ways_within(thrown, done.rolls))
+    invariant mixture.ways.value() == rolled.rows[..at].sum(done => ways_within(thrown, done.rolls))
 
     if counts[at].is_zero() { continue }
-    branches.push(Branch { ways: counts[at], outcomes: read_row(row, checked, known) })
+    mixture.add(counts[at], read_row(row, checked, known))
   }
 
   proof rows_share_all_ways(thrown, rolled.rows, rolled.dice.totals)
-  outcomes.one_of(branches, ways.count_all(thrown))
+  mixture.finish(ways.count_all(thrown))
 }
 
 fn read_row(row: Row, checked: Book, known: Known) -> Outcomes {

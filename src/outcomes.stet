@@ -14,9 +14,6 @@ pub spec fn total_weight(entries: [MapEntry<Text, Nat>]) -> Int {
   entries.sum(entry => entry.value.value())
 }
 
-// A row's outcomes, and the number of ways for the dice to land on that row.
-pub data Branch { ways: Nat, outcomes: Outcomes }
-
 pub fn certain(text: Str) -> Outcomes {
   var weights = Weights()
   add_weight(edit weights, text, Nat.from_u64(1))
@@ -53,47 +50,47 @@ fn join(first: Str, second: Str) -> Text {
   }
 }
 
-// Rolls dice that can fall in `all_ways` ways, and takes the branch that they land on.
-pub fn one_of(branches: [Branch], all_ways: Nat) -> Outcomes {
-  proved require all_ways.value() > 0
-    and branches.sum(branch => branch.ways.value()) == all_ways.value()
+// A table's outcomes, while its rows are being added. `ways` counts the ways for the dice to land
+// on the rows so far, and each of those ways has a weight of `unit` to share out.
+pub type Mixture { pub readonly ways: Nat, unit: Nat, weights: Weights }
+  claim @unit.value() > 0 and total_weight(@weights.entry_list()) == @ways.value() * @unit.value()
 
-  common = common_total(branches)
-  var weights = Weights()
-  for i, branch in branches {
-    invariant total_weight(weights.entry_list())
-      == branches[..i].sum(done => done.ways.value()) * common.value()
+pub fn Mixture.new() -> Mixture {
+  claim result.ways.value() == 0
 
-    add_scaled(
-      edit weights,
-      branch.outcomes,
-      branch.ways.mul(divide_exactly(common, branch.outcomes.total)),
-    )
-  }
-
-  Outcomes { weights, total: all_ways.mul(common) }.reduced()
+  Mixture { ways: Nat.zero(), unit: Nat.from_u64(1), weights: Weights() }
 }
 
-// Returns the least common multiple of the branches' totals.
-fn common_total(branches: [Branch]) -> Nat {
-  claim result.value() > 0
+// Adds a row that the dice can land on in `ways` ways.
+pub fn Mixture.add(edit self, ways: Nat, row: Outcomes) {
+  claim @ways.value() == (old @ways).value() + ways.value()
 
-  var common = Nat.from_u64(1)
-  for branch in branches {
-    invariant common.value() > 0
-
-    total = branch.outcomes.total
-    common = common.mul(divide_exactly(total, total.gcd(common)))
+  // The unit grows to the least multiple of itself that the row's total divides.
+  growth = divide_exactly(row.total, row.total.gcd(@unit))
+  if growth != Nat.from_u64(1) {
+    var rescaled = Weights()
+    add_scaled(edit rescaled, @weights, growth)
+    @weights = rescaled
+    @unit = @unit.mul(growth)
   }
 
-  common
+  add_scaled(edit @weights, row.weights, ways.mul(divide_exactly(@unit, row.total)))
+  @ways = @ways.add(ways)
 }
 
-fn add_scaled(edit weights: Weights, added: Outcomes, scale: Nat) {
+// The rows have to account for all the ways that the dice can fall, so a chance is never made to
+// fit by scaling it.
+pub fn Mixture.finish(take self, all_ways: Nat) -> Outcomes {
+  proved require all_ways.value() > 0 and @ways.value() == all_ways.value()
+
+  Outcomes { total: all_ways.mul(@unit), weights: take @weights }.reduced()
+}
+
+fn add_scaled(edit weights: Weights, added: Weights, scale: Nat) {
   claim total_weight(weights.entry_list())
-    == total_weight((old weights).entry_list()) + added.total.value() * scale.value()
+    == total_weight((old weights).entry_list()) + total_weight(added.entry_list()) * scale.value()
 
-  entries = added.weights.entry_list()
+  entries = added.entry_list()
   for at, entry in entries {
     invariant total_weight(weights.entry_list())
       == total_weight((old weights).entry_list()) + total_weight(entries[..at]) * scale.value()

@@ -2,17 +2,18 @@ fn Outcomes.shown(self) -> Text {
   @weights.map((text, weight) => "{text}={weight}/{@total}").join(", ")
 }
 
-fn branch(ways: u64, take outcomes: Outcomes) -> Branch {
-  Branch { ways: Nat.from_u64(ways), outcomes }
-}
-
 fn either(first: Str, second: Str) -> Outcomes {
-  one_of([branch(1, certain(first)), branch(1, certain(second))], Nat.from_u64(2))
+  var mixture = Mixture()
+  mixture.add(Nat.from_u64(1), certain(first))
+  mixture.add(Nat.from_u64(1), certain(second))
+  mixture.finish(Nat.from_u64(2))
 }
 
-test "branches that end in the same text are merged, and the weights are reduced" {
-  branches = [branch(2, certain("a")), branch(4, either("a", "b"))]
-  expect one_of(branches, Nat.from_u64(6)).shown() == "a=2/3, b=1/3"
+test "rows that end in the same text are merged, and the weights are reduced" {
+  var mixture = Mixture()
+  mixture.add(Nat.from_u64(2), certain("a"))
+  mixture.add(Nat.from_u64(4), either("a", "b"))
+  expect mixture.finish(Nat.from_u64(6)).shown() == "a=2/3, b=1/3"
 }
 
 test "two rolls are independent" {
