@@ -22,6 +22,13 @@ printf 'table coin: d2\n1: heads\n2: tails\n' > in
 expect_exit 0 "$PROGRAM" in
 expect_text out 'ok: 1 table'
 
+printf '1/2   50.00%%  heads\n1/2   50.00%%  tails\n' > expected
+expect_exit 0 "$PROGRAM" in coin
+diff expected out
+
+expect_exit 0 "$PROGRAM" - coin < in
+diff expected out
+
 printf 'table coin: d3\n1: heads\n2: tails\n' > gap
 expect_exit 1 "$PROGRAM" gap
 expect_text err 'gap:1: error: table "coin" has no row for roll 3'

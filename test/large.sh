@@ -1,0 +1,46 @@
+#!/bin/sh
+# Runs large files through the built program, $PROGRAM, and adds up the chances that it prints.
+set -eu
+
+# Checks that table a has this many outcomes, that they all differ, and that they add up to one.
+expect_outcomes() {
+  "$PROGRAM" tables a > out
+  python3 - "$1" <<'PYTHON'
+import sys
+from fractions import Fraction
+
+lines = [line.split(None, 2) for line in open("out")]
+assert len(lines) == len({line[2] for line in lines}) == int(sys.argv[1]), len(lines)
+assert sum(Fraction(line[0]) for line in lines) == 1
+PYTHON
+}
+
+# Many dice, with a row for each total.
+{ echo 'table a: 100d100'; seq 100 10000 | sed 's/.*/&: total &/'; } > tables
+expect_outcomes 9901
+
+# Dice with too many faces to go through.
+printf 'table a: 3d1000000000000\n1500000000001 or less: low\n1500000000002 or more: high\n' > tables
+expect_outcomes 2
+[ "$(grep -c '^1/2 ' out)" = 2 ]
+
+# A million outcomes from one row.
+{ printf 'table a: d1\n1: [b] [b] [b]\ntable b: d100\n'; seq 100 | sed 's/.*/&: &/'; } > tables
+expect_outcomes 1000000
+
+# A chain of 100,000 tables, and then the same chain closed into a loop.
+chain() {
+  printf 'table a: d1\n1: [t1]\n'
+  seq 100000 | awk '{ print "table t" $1 ": d2\n1: end\n2: [t" $1 + 1 "]" }'
+  printf 'table t100001: d1\n1: %s\n' "$1"
+}
+
+chain end > tables
+expect_outcomes 1
+
+chain '[a]' > tables
+code=0
+"$PROGRAM" tables a > out 2> err || code=$?
+[ "$code" = 1 ]
+[ ! -s out ]
+[ "$(grep -c ' leads to ' err)" = 100002 ]
