@@ -12,9 +12,7 @@ pub fn Fault.rolls(self) -> Span {
   }
 }
 
-pub spec fn rows_for(rows: [Row], roll: Int) -> Int {
-  rows.count(row => row.rolls.low <= roll <= row.rolls.high)
-}
+pub spec fn rows_for(rows: [Row], roll: Int) -> Int { rows.count(row => row.rolls.has(roll)) }
 
 pub spec fn has_one_row_each(rows: [Row], totals: Span) -> Bool {
   every roll in totals.low..=totals.high { rows_for(rows, roll) == 1 }

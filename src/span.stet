@@ -8,6 +8,8 @@ pub type Roll = Int where -max_roll <= it <= max_roll
 // Both ends are included, so a Span is never empty.
 pub data Span { low: Roll, high: Roll } where low <= high
 
+pub spec fn Span.has(self, roll: Int) -> Bool { @low <= roll <= @high }
+
 pub spec fn Span.contains(self, other: Span) -> Bool { @low <= other.low and other.high <= @high }
 
 pub fn Span.overlaps(self, other: Span) -> Bool { @low <= other.high and other.low <= @high }

@@ -16,7 +16,12 @@ pub data Row { line: Int, rolls: Span, parts: List<Part> }
 pub type Part = text(Text) | reference(Text)
 
 // Dice can make every total between their lowest and their highest, so overlapping is enough.
-pub fn Table.can_reach(self, row: Row) -> Bool { row.rolls.overlaps(@dice.totals) }
+pub fn Table.can_reach(self, row: Row) -> Bool {
+  claim result == any roll in @dice.totals.low..=@dice.totals.high { row.rolls.has(roll) }
+
+  prove if row.rolls.overlaps(@dice.totals) { row.rolls.has(max(row.rolls.low, @dice.totals.low)) }
+  row.rolls.overlaps(@dice.totals)
+}
 
 // A mistake in the line that's being read.
 type BadLine { message: Text }
