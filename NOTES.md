@@ -16,3 +16,21 @@
 5. If my file is accepted, I can't be kept rolling forever.
 6. An error names a real fault: a roll that I can make and that has no row or two, or a loop that I
    can follow.
+
+## Other rules
+- Two outcomes are the same if their texts are, once runs of white space have become one space, the
+  ends have been trimmed and accents have been joined to their letters. Case and zero-width
+  characters count.
+- Outcomes with equal chances are listed in the order of the rows that first lead to them.
+- A blank outcome's line ends after its percentage.
+- A percentage that would round to 0 or 100 without being so is shown as `<0.01%` or `>99.99%`.
+- A row may run past what the dice can roll, with no warning. Two rows may share an impossible roll.
+- Two rows for one roll are an error even if their texts are the same.
+- Two tables with one name are an error. So is a reference to a table that doesn't exist, even in a
+  row that no roll can reach.
+- Every malformed line is reported. Rolls, names and loops are only checked once there are none.
+- Among tables that all lead to each other, one loop is shown: the shortest through the first of them.
+- A file has to be UTF-8 and have a table. Outside comments, it can't have control characters other
+  than white space, or marks that change the direction of text.
+- An en dash or a minus sign works as a hyphen in dice and rolls.
+- `d66` is a die with 66 sides, and not two d6 that are read as digits.
