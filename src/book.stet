@@ -41,8 +41,6 @@ pub proof fn chains_end(book: Book, chain: [Int]) {
   require every at in 1..chain.size { leads_to(book.tables[chain[at - 1]], chain[at], book.ids) }
   claim chain.size <= book.tables.size
 
-  prove every at in 1..chain.size { comes_before(book.order, chain[at], chain[at - 1]) }
-
   loops.chains_end(book.order, chain)
 }
 

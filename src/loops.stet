@@ -30,13 +30,8 @@ pub fn dependency_order(table_count: Size, links: [Link]) -> List<Int> {
   ids = order.map(id => Int(id))
   prove every link in links { comes_before(ids, link.1, link.0) } by {
     prove linked.has_edge(link.0, u32.wrap(link.1))
-    prove 0 <= link.0 < table_count and 0 <= link.1 < table_count
-    prove order.has(u32(link.0))
-    prove ids.has(link.0)
     spec at = ids.find(link.0) else never
     prove linked.all_successors_in(link.0, order, at)
-    prove order[..at].has(u32(link.1))
-    prove ids[..at].has(link.1)
   }
 
   ids

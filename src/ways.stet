@@ -31,11 +31,7 @@ pub fn count_all(dice: [Span]) -> Nat {
   claim result.value() == all_ways(dice)
 
   var ways = Nat.from_u64(1)
-  for at, die in reverse dice {
-    invariant ways.value() == all_ways(dice[at..])
-
-    ways = ways.mul(Nat.from_u64(u64(die.high - die.low + 1)))
-  }
+  for die in reverse dice { ways = ways.mul(Nat.from_u64(u64(die.high - die.low + 1))) }
 
   ways
 }
@@ -49,10 +45,11 @@ pub fn count_within(dice: [Span], spans: [Span]) -> List<Nat> {
   var endless = EndlessDice { count: dice.size, known: Map() }, counts = List<Nat>()
   for at, totals in spans {
     invariant endless.count == dice.size and counts.size == at
-    invariant every done in 0..at { counts[done].value() == ways_within(dice, spans[done]) }
 
     up_to_high = add_up(terms, edit endless, totals.high)
     below_low = add_up(terms, edit endless, totals.low - 1)
+
+    // Both are true counts and the first is no smaller, so their difference has no sign to lose.
     proof expansion_counts(dice, totals.high)
     proof expansion_counts(dice, totals.low - 1)
     proof ways_grow(dice, totals.low - 1, totals.high)
@@ -138,6 +135,7 @@ fn binomial(count: Size, total: Int) -> Integer {
 
   var ways = Nat.from_u64(1)
   for done in 0..count {
+    // Each step gives the count for one more die, which is why its division is exact.
     invariant ways.value() == endless_up_to(done, total)
 
     proof one_more_endless_die(done, total)

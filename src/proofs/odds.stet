@@ -27,7 +27,6 @@ proof fn rows_share_ways_up_to(thrown: [Span], rows: [Row], totals: Span, limit:
     rows_share_ways_up_to(thrown, rows, totals, limit - 1)
     one_more_total(thrown, rows, limit)
   } else {
-    ways.ways_at_the_ends(thrown, limit)
     prove every row in rows {
       ways_up_to(thrown, min(row.rolls.high, limit)) == 0
         and ways_up_to(thrown, min(row.rolls.low - 1, limit)) == 0

@@ -141,10 +141,6 @@ pub proof fn ways_at_the_ends(dice: [Span], total: Int) {
       ways_at_the_ends(dice[1..], total - face)
     }
 
-    if total < lowest(dice) {
-      sum_bounds(faces, face => ways_up_to(dice[1..], total - face), 0, 0)
-    }
-
     if total >= highest(dice) {
       sum_bounds(
         faces,
