@@ -60,7 +60,7 @@ Errors and warnings go to standard error. `tmp/main examples/broken.tables` prin
     examples/broken.tables:2: error: references can loop forever: "chest" -> "bag" -> "chest"
       line 4: roll 3 on "chest" leads to "bag"
       line 9: roll 12 on "bag" leads to "chest"
-    examples/broken.tables:4: error: table "chest" has two rows for roll 3, on lines 2 and 4
+    examples/broken.tables:4: error: table "chest" has two rows for roll 3, on lines 3 and 4
 
 A row that no roll can reach gets a warning, and adds no outcome. The file is still accepted.
 
