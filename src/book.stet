@@ -62,6 +62,10 @@ pub fn check(tables: [Table]) -> Book {
 
 // A row that no roll can reach does no harm, but it's probably a slip.
 pub fn warnings(tables: [Table]) -> List<Problem> {
+  // There's a warning for each row that the dice have no way to land on, and for no other.
+  claim result.map(warning => warning.line)
+    == tables.flat_map(each => each.rows.filter(row => each.ways_to(row) <= 0).map(row => row.line))
+
   tables.flat_map(each => {
     message =
       "no roll can reach this row: table \"{each.name}\" only has {each.dice.totals.describe()}"

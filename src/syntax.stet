@@ -7,18 +7,23 @@
 //       13: [gem] and [gem]
 import scan
 import unicode
-import ./dice { Dice }
+import ./dice { Dice, each_die }
 import ./problems { Problem }
 import ./span { Roll, Span, max_roll }
+import ./ways { ways_within }
 
 pub data Table { line: Int, name: Text, dice: Dice, rows: List<Row> }
 pub data Row { line: Int, rolls: Span, parts: List<Part> }
 pub type Part = text(Text) | reference(Text)
 
-// Dice can make every total between their lowest and their highest, so overlapping is enough.
+// The number of ways for the table's dice to fall so that they land on the row.
+pub spec fn Table.ways_to(self, row: Row) -> Int { ways_within(each_die(@dice.groups), row.rolls) }
+
 pub fn Table.can_reach(self, row: Row) -> Bool {
+  claim result == (@ways_to(row) > 0)
   claim result == any roll in @dice.totals.low..=@dice.totals.high { row.rolls.has(roll) }
 
+  proof ways.overlaps_can_be_made(@dice, row.rolls)
   prove if row.rolls.overlaps(@dice.totals) { row.rolls.has(max(row.rolls.low, @dice.totals.low)) }
   row.rolls.overlaps(@dice.totals)
 }

@@ -5,7 +5,7 @@
 // on. A d6 is an endless die plus 1, without the rolls of an endless die plus 7. Doing that for
 // every die leaves only sums of endless dice, and those are counted by binomial coefficients.
 import big { Integer, Nat }
-import ./dice { highest, lowest }
+import ./dice { Dice, each_die, highest, lowest }
 import ./span { Span }
 
 part proofs/ways
@@ -25,6 +25,38 @@ pub spec fn all_ways(dice: [Span]) -> Int {
 
   die = dice.first() else return 1
   (die.high - die.low + 1) * all_ways(dice[1..])
+}
+
+// The dice can fall so that they add up to exactly `total`.
+pub spec fn can_make(dice: Dice, total: Int) -> Bool {
+  ways_up_to(each_die(dice.groups), total) > ways_up_to(each_die(dice.groups), total - 1)
+}
+
+// Dice can make every total from their lowest to their highest, and no other.
+pub proof fn totals_can_be_made(dice: Dice) {
+  claim every total: Int { can_make(dice, total) == dice.totals.has(total) } by {
+    no_total_is_skipped(each_die(dice.groups), total)
+    ways_at_the_ends(each_die(dice.groups), total)
+    ways_at_the_ends(each_die(dice.groups), total - 1)
+  }
+}
+
+// So there's a way to land in a span if it overlaps their totals, and none if it doesn't.
+pub proof fn overlaps_can_be_made(dice: Dice, rolls: Span) {
+  claim (ways_within(each_die(dice.groups), rolls) > 0) == rolls.overlaps(dice.totals)
+  claim ways_within(each_die(dice.groups), rolls) >= 0
+
+  thrown = each_die(dice.groups)
+  shared = max(rolls.low, dice.totals.low)
+  ways_grow(thrown, rolls.low - 1, rolls.high)
+  if rolls.overlaps(dice.totals) {
+    ways_grow(thrown, rolls.low - 1, shared - 1)
+    no_total_is_skipped(thrown, shared)
+    ways_grow(thrown, shared, rolls.high)
+  } else {
+    ways_at_the_ends(thrown, rolls.high)
+    ways_at_the_ends(thrown, rolls.low - 1)
+  }
 }
 
 pub fn count_all(dice: [Span]) -> Nat {

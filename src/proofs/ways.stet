@@ -151,3 +151,30 @@ pub proof fn ways_at_the_ends(dice: [Span], total: Int) {
     }
   }
 }
+
+// The first die takes the lowest face that leaves a total which the others can make.
+proof fn no_total_is_skipped(dice: [Span], total: Int) {
+  claim if lowest(dice) <= total <= highest(dice) {
+    ways_up_to(dice, total - 1) < ways_up_to(dice, total)
+  }
+
+  if dice.first() is some(die) and lowest(dice) <= total <= highest(dice) {
+    chosen = max(die.low, total - highest(dice[1..]))
+    prove lowest(dice[1..]) <= highest(dice[1..])
+    no_total_is_skipped(dice[1..], total - chosen)
+    one_face_gains(dice[1..], die.low, die.high + 1, chosen, total)
+  }
+}
+
+proof fn one_face_gains(rest: [Span], from: Int, to: Int, chosen: Int, total: Int) {
+  require from <= to, ways_up_to(rest, total - chosen - 1) < ways_up_to(rest, total - chosen)
+  decreases to - from
+  claim range_list(from, to).sum(face => ways_up_to(rest, total - face))
+    >= range_list(from, to).sum(face => ways_up_to(rest, total - 1 - face))
+      + if from <= chosen < to { 1 } else { 0 }
+
+  if from < to {
+    one_face_gains(rest, from, to - 1, chosen, total)
+    ways_grow(rest, total - to, total - to + 1)
+  }
+}
