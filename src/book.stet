@@ -9,6 +9,10 @@ import ./syntax { Row, Table }
 pub type Book { pub readonly tables: List<Table>, pub readonly order: List<Int>, ids: Ids }
   // Every roll that can be made has exactly one row.
   claim every each in @tables { has_one_row_each(each.rows, each.dice.totals) }
+  // No two tables have one name, and every reference names a table.
+  claim is_numbering(@ids, @tables)
+    and has_distinct_names(@tables)
+    and has_known_references(@tables)
   // In `order`, each table comes after all those that it can send the reader to.
   claim @order.size == @tables.size
   claim every from, each in @tables {
@@ -22,7 +26,43 @@ type Ids = Map<Text, Int>
 
 fn key(name: Str) -> Text { unicode.name_key(syntax.tidy(name)) }
 
-pub fn Book.find(self, name: Str) -> Int? { @ids.get(key(name)) }
+pub spec fn is_called(named: Table, name: Str) -> Bool { key(named.name) == key(name) }
+
+pub spec fn has_distinct_names(tables: [Table]) -> Bool {
+  every id, each in tables {
+    every earlier in 0..id { not is_called(tables[earlier], each.name) }
+  }
+}
+
+// This counts the rows that no roll can reach, too.
+pub spec fn has_known_references(tables: [Table]) -> Bool {
+  every each in tables {
+    every row in each.rows { names_only_tables(row, tables) }
+  }
+}
+
+pub spec fn names_only_tables(row: Row, tables: [Table]) -> Bool {
+  every piece in row.parts {
+    if piece is :reference(name) {
+      any named in tables { is_called(named, name) }
+    }
+  }
+}
+
+// Each name has the id of the first table that's called by it, and no other name has an id.
+spec fn is_numbering(ids: Ids, tables: [Table]) -> Bool {
+  (every name_key, id in ids { 0 <= id < tables.size and key(tables[id].name) == name_key })
+    and every id, each in tables { ids.get(key(each.name)) is some(first) and first <= id }
+}
+
+pub fn Book.find(self, name: Str) -> Int? {
+  claim if result is some(id) { 0 <= id < @tables.size and is_called(@tables[id], name) }
+  claim every id, each in @tables {
+    if is_called(each, name) { result == id }
+  }
+
+  @ids.get(key(name))
+}
 
 // Returns the tables that a roll on this one can lead to, once for each reference.
 pub fn Book.next_tables(self, id: Int) -> List<Int> { successors(@tables[id], @ids) }
@@ -75,14 +115,26 @@ pub fn warnings(tables: [Table]) -> List<Problem> {
 
 // If a name is used twice, it goes to the first table.
 fn number(tables: [Table]) -> Ids {
+  claim is_numbering(result, tables)
+
   var ids = Ids()
-  for id, each in tables { _ = ids.get_or_insert(key(each.name), id) }
+  for id, each in tables {
+    invariant is_numbering(ids, tables[..id])
+
+    _ = ids.get_or_insert(key(each.name), id)
+  }
+
   ids
 }
 
 fn repeated_names(tables: [Table], ids: Ids) -> List<Problem> {
+  proved require is_numbering(ids, tables)
+  claim result.is_empty() == has_distinct_names(tables)
+
   var errors = List<Problem>()
   for id, each in tables {
+    invariant errors.is_empty() == has_distinct_names(tables[..id])
+
     first = ids[key(each.name)]
     if first == id { continue }
     message = "table \"{each.name}\" is already defined on line {tables[first].line}"
@@ -93,9 +145,21 @@ fn repeated_names(tables: [Table], ids: Ids) -> List<Problem> {
 }
 
 fn unknown_references(tables: [Table], ids: Ids) -> List<Problem> {
+  proved require is_numbering(ids, tables)
+  claim result.is_empty() == has_known_references(tables)
+
   var errors = List<Problem>()
-  for each in tables {
-    for row in each.rows {
+  for id, each in tables {
+    invariant errors.is_empty() == every done in tables[..id] {
+      every row in done.rows { names_only_tables(row, tables) }
+    }
+
+    spec before_table = errors.size
+    for at, row in each.rows {
+      invariant errors.size >= before_table
+      invariant (errors.size == before_table)
+        == every done in each.rows[..at] { names_only_tables(done, tables) }
+
       for piece in row.parts {
         if piece is :reference(name) and not ids.has(key(name)) {
           message = "table \"{each.name}\" refers to \"{name}\", but there's no such table"

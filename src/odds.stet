@@ -1,6 +1,6 @@
 // Works out where a roll on a table ends up, once every reference has been followed.
 import graph
-import ./book { Book }
+import ./book { Book, names_only_tables }
 import ./coverage { has_one_row_each, rows_for }
 import ./dice { highest, lowest }
 import ./outcomes { Mixture, Outcomes }
@@ -40,6 +40,7 @@ pub fn outcomes_from(checked: Book, start: Int) -> Outcomes {
 
 fn roll_table(rolled: Table, checked: Book, known: Known) -> Outcomes {
   proved require has_one_row_each(rolled.rows, rolled.dice.totals)
+  proved require every row in rolled.rows { names_only_tables(row, checked.tables) }
 
   thrown = rolled.dice.list()
   counts = ways.count_within(thrown, rolled.rows.map(row => row.rolls))
@@ -56,13 +57,16 @@ fn roll_table(rolled: Table, checked: Book, known: Known) -> Outcomes {
 }
 
 fn read_row(row: Row, checked: Book, known: Known) -> Outcomes {
+  proved require names_only_tables(row, checked.tables)
+
   var so_far = outcomes.certain("")
   for piece in row.parts {
     so_far = match piece {
       :text(text) => so_far.followed_by(outcomes.certain(text))
       :reference(name) => {
-        id = checked.find(name) else panic("a book's references all name a table")
-        so_far.followed_by(known[id])
+        id = checked.find(name)
+        prove id is not none  // The book's claims rule out a reference that names no table.
+        so_far.followed_by(known[id else never])
       }
     }
   }
