@@ -1,9 +1,12 @@
 // Checks that a file's tables make sense, alone and together.
 import unicode
 import ./coverage { has_one_row_each }
-import ./loops { Link, comes_before }
+import ./loops { Link, Loop, comes_before }
 import ./problems { Problem }
 import ./syntax { Row, Table }
+import ./ways { can_make }
+
+part proofs/book
 
 // Tables that have passed every check. A table's id is its index.
 pub type Book { pub readonly tables: List<Table>, pub readonly order: List<Int>, ids: Ids }
@@ -84,20 +87,59 @@ pub proof fn chains_end(book: Book, chain: [Int]) {
   loops.chains_end(book.order, chain)
 }
 
+// This roll on the table `from` lands on the row at this line, which refers to the table `to`.
+pub data Step { from: Int, roll: Int, line: Int, to: Int }
+
+pub spec fn can_take(step: Step, tables: [Table]) -> Bool {
+  tables.get(step.from) is some(from)
+    and tables.get(step.to) is some(to)
+    and can_make(from.dice, step.roll)
+    and any row in from.rows {
+      row.line == step.line and row.rolls.has(step.roll) and refers_to(row, to)
+    }
+}
+
+pub spec fn refers_to(row: Row, to: Table) -> Bool {
+  any piece in row.parts { piece is :reference(name) and is_called(to, name) }
+}
+
+// A reader can take these steps one after another, and end up on the table where they began.
+pub spec fn is_loop(steps: [Step], tables: [Table]) -> Bool {
+  steps.size > 0
+    and (every step in steps { can_take(step, tables) })
+    and (every at in 1..steps.size { steps[at - 1].to == steps[at].from })
+    and steps[steps.size - 1].to == steps[0].from
+}
+
+// All that a file of tables has to be. It's in terms of names and rolls, and not of ids or links.
+pub spec fn is_sound(tables: [Table]) -> Bool {
+  has_distinct_names(tables)
+    and has_known_references(tables)
+    and (every each in tables { has_one_row_each(each.rows, each.dice.totals) })
+    and every steps: List<Step> { not is_loop(steps, tables) }
+}
+
 // Fails with all the errors that it finds.
 pub fn check(tables: [Table]) -> Book {
+  // A file is only accepted if it's sound, and is only rejected if it isn't.
+  claim succeeds == is_sound(tables)
   claim if succeeds { result.tables == tables }
 
   ids = number(tables)
   var errors =
     repeated_names(tables, ids) + unknown_references(tables, ids) + coverage_errors(tables)
   order = loops.dependency_order(tables.size, links(tables, ids)) catch found {
-    errors.append(found.loops.map(chain => explain_loop(chain, tables, ids)))
+    for chain in found.loops {
+      errors.push(explain_loop(steps_around(chain, tables, ids), tables))
+    }
+
     fail problems.rejection(errors)
   }
 
   if not errors.is_empty() { fail problems.rejection(errors) }
-  Book { tables, order, ids }
+  checked = Book { tables, order, ids }
+  prove every steps: List<Step> { not is_loop(steps, tables) } by { has_no_loop(checked, steps) }
+  checked
 }
 
 // A row that no roll can reach does no harm, but it's probably a slip.
@@ -209,6 +251,10 @@ fn targets(row: Row, ids: Ids) -> List<Int> {
     if piece is :reference(name) and ids.get(key(name)) is some(to) { result.has(to) }
   }
 
+  claim every to in result {
+    any piece in row.parts { piece is :reference(name) and ids.get(key(name)) == to }
+  }
+
   row.parts.filter_map(piece => if piece is :reference(name) { ids.get(key(name)) } else { none })
 }
 
@@ -241,24 +287,54 @@ fn links(tables: [Table], ids: Ids) -> List<Link> {
   found
 }
 
-// Shows the loop, and then the rolls that would take a reader around it.
-fn explain_loop(chain: [Int], tables: [Table], ids: Ids) -> Problem {
-  first = tables[chain[0]]
-  var names = "", steps = ""
-  for at, id in chain {
-    from = tables[id]
-    to = chain[(at + 1) % chain.size]
-    row = from.rows.first_where(row => from.can_reach(row) and targets(row, ids).has(to)) else {
-      panic("each step of a loop is a link")
+// The graph library doesn't prove that what it finds is a loop, so each step is looked up here.
+fn steps_around(chain: Loop, tables: [Table], ids: Ids) -> List<Step> {
+  proved require is_numbering(ids, tables)
+  claim is_loop(result, tables)
+
+  var steps = List<Step>()
+  for at, from in chain {
+    invariant steps.size == at
+    invariant every done, step in steps {
+      can_take(step, tables)
+        and step.from == chain[done]
+        and step.to == chain[if done + 1 < chain.size { done + 1 } else { 0 }]
     }
 
-    roll = max(row.rolls.low, from.dice.totals.low)
-    names.add("\"{from.name}\" -> ")
-    steps.add("\n  line {row.line}: roll {roll} on \"{from.name}\" leads to \"{tables[to].name}\"")
+    to = chain.get(at + 1) else chain[0]
+    steps.push(find_step(from, to, tables, ids) else panic("each step of a loop is a link"))
+  }
+
+  steps
+}
+
+// Chooses the first row that leads there, and the lowest roll that lands on it.
+fn find_step(from: Int, to: Int, tables: [Table], ids: Ids) -> Step? {
+  proved require is_numbering(ids, tables)
+  claim if result is some(step) {
+    step.from == from and step.to == to and can_take(step, tables)
+  }
+
+  rolled = tables[from]
+  row = try rolled.rows.first_where(row => rolled.can_reach(row) and targets(row, ids).has(to))
+  proof ways.totals_can_be_made(rolled.dice)
+  Step { from, roll: max(row.rolls.low, rolled.dice.totals.low), line: row.line, to }
+}
+
+// Shows the loop, and then the rolls that would take a reader around it.
+fn explain_loop(steps: [Step], tables: [Table]) -> Problem {
+  proved require is_loop(steps, tables)
+
+  first = tables[steps[0].from]
+  var names = "", rolls = ""
+  for step in steps {
+    (from, to) = (tables[step.from].name, tables[step.to].name)
+    names.add("\"{from}\" -> ")
+    rolls.add("\n  line {step.line}: roll {step.roll} on \"{from}\" leads to \"{to}\"")
   }
 
   Problem {
     line: first.line,
-    message: "references can loop forever: {names}\"{first.name}\"{steps}",
+    message: "references can loop forever: {names}\"{first.name}\"{rolls}",
   }
 }

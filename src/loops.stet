@@ -5,7 +5,8 @@ import graph { Graph }
 pub type Link = (Int, Int)
 
 // Each loop lists its tables once, in the order that they lead to each other.
-pub data Found { loops: List<List<Int>> }
+pub type Loop = List<Int> where it.size > 0
+pub data Found { loops: List<Loop> } where loops.size > 0
 
 pub spec fn comes_before(order: [Int], first: Int, second: Int) -> Bool {
   order.find(first) is some(a) and order.find(second) is some(b) and a < b
@@ -39,8 +40,8 @@ pub fn dependency_order(table_count: Size, links: [Link]) -> List<Int> {
 
 // A few tables that all lead to each other can make millions of loops. So this gives one for each
 // such tangle: the shortest through its first table.
-fn shortest_loops(linked: Graph) -> List<List<Int>> {
-  var loops = List<List<Int>>(), reported = Set<Int>()
+fn shortest_loops(linked: Graph) -> List<Loop> {
+  var loops = List<Loop>(), reported = Set<Int>()
   for start, tangle in linked.cycles() {
     if tangle is some(id) and reported.add(id) {
       path = linked.shortest_path(start, next => next == start) else panic("it's on a cycle")
