@@ -228,6 +228,8 @@ fn coverage_errors(tables: [Table]) -> List<Problem> {
 }
 
 fn explain_fault(fault: coverage.Fault, faulty: Table) -> Problem {
+  proved require coverage.is_real(fault, faulty.rows, faulty.dice.totals)
+
   rolls = fault.rolls().describe()
   match fault {
     :no_row(_) => Problem {

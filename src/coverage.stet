@@ -18,6 +18,14 @@ pub spec fn has_one_row_each(rows: [Row], totals: Span) -> Bool {
   every roll in totals.low..=totals.high { rows_for(rows, roll) == 1 }
 }
 
+// The clash's lines are those of two separate rows, and both of them have all of its rolls.
+pub spec fn names_its_rows(clash: Clash, rows: [Row]) -> Bool {
+  (a, b) = clash.lines
+  rows.any(row => row.line == a and row.rolls.contains(clash.rolls))
+    and rows.any(row => row.line == b and row.rolls.contains(clash.rolls))
+    and rows.count(row => (row.line == a or row.line == b) and row.rolls.contains(clash.rolls)) >= 2
+}
+
 // Every roll that the fault names is possible, and does have no row, or at least two.
 pub spec fn is_real(fault: Fault, rows: [Row], totals: Span) -> Bool {
   rolls = fault.rolls()
@@ -30,6 +38,9 @@ pub spec fn is_real(fault: Fault, rows: [Row], totals: Span) -> Bool {
 pub fn faults(rows: [Row], totals: Span) -> List<Fault> {
   claim result.is_empty() == has_one_row_each(rows, totals)
   claim every fault in result { is_real(fault, rows, totals) }
+  claim every fault in result {
+    if fault is :two_rows(clash) { names_its_rows(clash, rows) }
+  }
 
   sorted = rows.sorted_by(row => row.rolls.low)
   prove every roll: Int { rows_for(sorted, roll) == rows_for(rows, roll) }
@@ -46,6 +57,9 @@ pub fn faults(rows: [Row], totals: Span) -> List<Fault> {
     }
 
     invariant every fault in found { is_real(fault, sorted, totals) }
+    invariant every fault in found {
+      if fault is :two_rows(clash) { names_its_rows(clash, rows) }
+    }
 
     if not row.rolls.overlaps(totals) { continue }
     low = max(row.rolls.low, totals.low)
@@ -54,7 +68,10 @@ pub fn faults(rows: [Row], totals: Span) -> List<Fault> {
       found.push(:no_row(Span { low: next, high: low - 1 }))
     } else if low < next {
       rolls = Span { low, high: min(high, next - 1) }
-      found.push(:two_rows(Clash { rolls, lines: (sorted[furthest].line, row.line) }))
+      clash = Clash { rolls, lines: (sorted[furthest].line, row.line) }
+      prove names_its_rows(clash, sorted)
+      prove names_its_rows(clash, rows)
+      found.push(:two_rows(clash))
     }
 
     if high >= next {
