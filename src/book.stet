@@ -87,6 +87,28 @@ pub proof fn chains_end(book: Book, chain: [Int]) {
   loops.chains_end(book.order, chain)
 }
 
+// Whatever a roll can send the reader to is earlier in the book's order.
+pub proof fn references_come_first(book: Book, from: Int, row: Row) {
+  require 0 <= from < book.tables.size,
+    book.tables[from].rows.has(row),
+    book.tables[from].ways_to(row) > 0
+  claim refers_back(book, from, row)
+
+  prove every piece in row.parts {
+    if piece is :reference(name) and book.find(name) is some(to) {
+      leads_to(book.tables[from], to, book.ids)
+    }
+  }
+}
+
+pub spec fn refers_back(book: Book, from: Int, row: Row) -> Bool {
+  every piece in row.parts {
+    if piece is :reference(name) and book.find(name) is some(to) {
+      comes_before(book.order, to, from)
+    }
+  }
+}
+
 // This roll on the table `from` lands on the row at this line, which refers to the table `to`.
 pub data Step { from: Int, roll: Int, line: Int, to: Int }
 

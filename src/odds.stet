@@ -1,9 +1,10 @@
 // Works out where a roll on a table ends up, once every reference has been followed.
 import graph
-import ./book { Book, names_only_tables }
+import ./book { Book, names_only_tables, refers_back }
 import ./coverage { has_one_row_each, rows_for }
 import ./dice { highest, lowest }
 import ./outcomes { Mixture, Outcomes }
+import ./routes { only, parts_routes, rows_routes, same_chances, table_routes }
 import ./span { Span }
 import ./syntax { Row, Table }
 import ./ways { all_ways, ways_up_to, ways_within }
@@ -13,9 +14,18 @@ part proofs/odds
 // The outcomes of the tables that have been worked out, by id.
 type Known = Map<Int, Outcomes>
 
+spec fn are_right(known: Known, checked: Book) -> Bool {
+  every id, found in known {
+    0 <= id < checked.tables.size and same_chances(found.routes(), table_routes(checked, id))
+  }
+}
+
 // Each table that `start` leads to is worked out once, after those that it refers to.
 pub fn outcomes_from(checked: Book, start: Int) -> Outcomes {
   require 0 <= start < checked.tables.size
+
+  // Every text has the chance that it would get by following all the routes, one by one.
+  claim same_chances(result.routes(), table_routes(checked, start))
 
   needed = graph.reachable([start], id => checked.next_tables(id))
   var references_left = Map<Int, Int>()
@@ -25,11 +35,15 @@ pub fn outcomes_from(checked: Book, start: Int) -> Outcomes {
 
   var known = Known()
   for id in checked.order {
+    invariant are_right(known, checked)
+
     if not needed.has(id) { continue }
-    known[id] = roll_table(checked.tables[id], checked, known)
+    known[id] = roll_table(checked, id, known)
 
     // A table's outcomes can be large, so they're dropped after their last use.
     for next in checked.next_tables(id) {
+      invariant are_right(known, checked)
+
       references_left[next] -= 1
       if references_left[next] == 0 { _ = known.swap_remove(next) }
     }
@@ -38,35 +52,82 @@ pub fn outcomes_from(checked: Book, start: Int) -> Outcomes {
   known.swap_remove(start) else panic("every table is in the book's order")
 }
 
-fn roll_table(rolled: Table, checked: Book, known: Known) -> Outcomes {
-  proved require has_one_row_each(rolled.rows, rolled.dice.totals)
-  proved require every row in rolled.rows { names_only_tables(row, checked.tables) }
+fn roll_table(checked: Book, id: Int, known: Known) -> Outcomes {
+  require 0 <= id < checked.tables.size
+  proved require are_right(known, checked)
+  claim same_chances(result.routes(), table_routes(checked, id))
 
+  rolled = checked.tables[id]
   thrown = rolled.dice.list()
   counts = ways.count_within(thrown, rolled.rows.map(row => row.rolls))
   var mixture = Mixture()
   for at, row in rolled.rows {
     invariant mixture.ways.value() == rolled.rows[..at].sum(done => ways_within(thrown, done.rolls))
+    invariant same_chances(mixture.routes(), rows_routes(checked, id, rolled.rows[..at]))
 
+    prove counts[at].value() == rolled.ways_to(row)
     if counts[at].is_zero() { continue }
-    mixture.add(counts[at], read_row(row, checked, known))
+    proof book.references_come_first(checked, id, row)
+    found = read_row(row, checked, known, proof_only(id))
+    spec before = mixture.routes()
+    mixture.add(counts[at], found)
+    proof routes.with_row_keeps_chances(
+      mixture.routes(),
+      before,
+      rows_routes(checked, id, rolled.rows[..at]),
+      counts[at].value(),
+      found.routes(),
+      parts_routes(checked, id, row.parts),
+    )
   }
 
   proof rows_share_all_ways(thrown, rolled.rows, rolled.dice.totals)
-  mixture.finish(ways.count_all(thrown))
+  spec mixed = mixture.routes()
+  finished = mixture.finish(ways.count_all(thrown))
+  proof routes.divided_by_keeps_chances(
+    finished.routes(),
+    mixed,
+    rows_routes(checked, id, rolled.rows),
+    all_ways(thrown),
+  )
+  finished
 }
 
-fn read_row(row: Row, checked: Book, known: Known) -> Outcomes {
-  proved require names_only_tables(row, checked.tables)
+fn read_row(row: Row, checked: Book, known: Known, table_id: ProofOnly<Int>) -> Outcomes {
+  proved require names_only_tables(row, checked.tables), refers_back(checked, table_id, row)
+  proved require are_right(known, checked)
+  claim same_chances(result.routes(), parts_routes(checked, table_id, row.parts))
 
   var so_far = outcomes.certain("")
-  for piece in row.parts {
-    so_far = match piece {
-      :text(text) => so_far.followed_by(outcomes.certain(text))
+  for at, piece in row.parts {
+    invariant same_chances(so_far.routes(), parts_routes(checked, table_id, row.parts[..at]))
+
+    spec before = so_far.routes()
+    spec expected = parts_routes(checked, table_id, row.parts[..at])
+    match piece {
+      :text(text) => {
+        next = outcomes.certain(text)
+        so_far = so_far.followed_by(next)
+        proof routes.followed_by_keeps_chances(
+          so_far.routes(),
+          before,
+          expected,
+          next.routes(),
+          only(text),
+        )
+      }
       :reference(name) => {
-        id = checked.find(name)
-        prove id is not none  // The book's claims rule out a reference that names no table.
-        so_far.followed_by(known[id else never])
+        found = checked.find(name)
+        prove found is not none  // The book's claims rule out a reference that names no table.
+        to = found else never
+        so_far = so_far.followed_by(known[to])
+        proof routes.followed_by_keeps_chances(
+          so_far.routes(),
+          before,
+          expected,
+          known[to].routes(),
+          table_routes(checked, to),
+        )
       }
     }
   }

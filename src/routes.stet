@@ -2,7 +2,11 @@
 //
 // They write out every route that a reader can take, one by one. Unlike the program, they never
 // merge two routes or reduce a fraction.
-import ./syntax
+import ./book { Book }
+import ./dice { each_die }
+import ./loops { comes_before }
+import ./syntax { Part, Row }
+import ./ways { all_ways }
 
 part proofs/routes
 
@@ -22,6 +26,46 @@ pub spec fn same_chances(a: Routes, b: Routes) -> Bool {
   a.total > 0 and b.total > 0 and every route: Route {
     weight_of(a.list, route.text) * b.total == weight_of(b.list, route.text) * a.total
   }
+}
+
+// All the routes from a roll on a table. Each way for its dice to fall is as likely as any other.
+pub spec fn table_routes(checked: Book, id: Int) -> Routes {
+  require 0 <= id < checked.tables.size
+  decreases (checked.order.find(id) else 0, 2, 0)
+
+  rolled = checked.tables[id]
+  rows_routes(checked, id, rolled.rows).divided_by(all_ways(each_die(rolled.dice.groups)))
+}
+
+// A row of the table `id` counts once for each way that the dice can land on it.
+pub spec fn rows_routes(checked: Book, id: Int, rows: [Row]) -> Routes {
+  require 0 <= id < checked.tables.size
+  decreases (checked.order.find(id) else 0, 1, rows.size)
+
+  row = rows.last() else return no_routes()
+  before = rows_routes(checked, id, rows[..rows.size - 1])
+  ways = checked.tables[id].ways_to(row)
+  if ways > 0 { before.with_row(ways, parts_routes(checked, id, row.parts)) } else { before }
+}
+
+// A row is read from left to right, and each reference is a fresh roll on the table that it names.
+pub spec fn parts_routes(checked: Book, id: Int, parts: [Part]) -> Routes {
+  decreases (checked.order.find(id) else 0, 0, parts.size)
+
+  piece = parts.last() else return only("")
+  next = match piece {
+    :text(text) => only(text)
+    // The test only shows that this definition ends. It's true in every row that can be reached.
+    :reference(name) => if checked.find(name) is some(to)
+        and 0 <= to < checked.tables.size
+        and comes_before(checked.order, to, id) {
+      table_routes(checked, to)
+    } else {
+      no_routes()
+    }
+  }
+
+  parts_routes(checked, id, parts[..parts.size - 1]).followed_by(next)
 }
 
 pub spec fn no_routes() -> Routes { Routes { list: [], total: 1 } }
@@ -50,8 +94,8 @@ pub spec fn Routes.with_row(self, ways: Int, row: Routes) -> Routes {
   }
 }
 
-pub spec fn Routes.divided_by(self, all_ways: Int) -> Routes {
-  Routes { list: @list, total: @total * all_ways }
+pub spec fn Routes.divided_by(self, divisor: Int) -> Routes {
+  Routes { list: @list, total: @total * divisor }
 }
 
 spec fn scaled(list: [Route], factor: Int) -> [Route] {

@@ -55,7 +55,7 @@ proof fn weighs_the_same(a: Routes, b: Routes, score: fn([u8]) -> Int) {
   }
 }
 
-pub proof fn same_in_turn(a: Routes, b: Routes, c: Routes) {
+proof fn same_in_turn(a: Routes, b: Routes, c: Routes) {
   require same_chances(a, b), same_chances(b, c)
   claim same_chances(a, c)
 
@@ -119,9 +119,17 @@ proof fn same_next(firsts: [Route], b: Routes, other_b: Routes, text: [u8]) {
   }
 }
 
-pub proof fn followed_by_keeps_chances(a: Routes, other_a: Routes, b: Routes, other_b: Routes) {
-  require same_chances(a, other_a), same_chances(b, other_b)
-  claim same_chances(a.followed_by(b), other_a.followed_by(other_b))
+// In this lemma and the two like it, `made` is what the program made of `a` and the rest. It would
+// have the same chances if it had been made of other routes with the same chances as theirs.
+pub proof fn followed_by_keeps_chances(
+  made: Routes,
+  a: Routes,
+  other_a: Routes,
+  b: Routes,
+  other_b: Routes,
+) {
+  require same_chances(made, a.followed_by(b)), same_chances(a, other_a), same_chances(b, other_b)
+  claim same_chances(made, other_a.followed_by(other_b))
 
   prove every route: Route {
     weight_of(a.followed_by(b).list, route.text) * (other_a.total * other_b.total)
@@ -132,6 +140,8 @@ pub proof fn followed_by_keeps_chances(a: Routes, other_a: Routes, b: Routes, ot
     weighs_the_same(a, other_a, first => weight_after(first, b.list, route.text))
     same_next(other_a.list, b, other_b, route.text)
   }
+
+  same_in_turn(made, a.followed_by(b), other_a.followed_by(other_b))
 }
 
 proof fn scaled_weight(list: [Route], factor: Int, text: [u8]) {
@@ -156,14 +166,16 @@ pub proof fn with_row_weight(a: Routes, ways: Int, row: Routes, text: [u8]) {
 }
 
 pub proof fn with_row_keeps_chances(
+  made: Routes,
   a: Routes,
   other_a: Routes,
   ways: Int,
   row: Routes,
   other_row: Routes,
 ) {
+  require same_chances(made, a.with_row(ways, row))
   require same_chances(a, other_a), same_chances(row, other_row)
-  claim same_chances(a.with_row(ways, row), other_a.with_row(ways, other_row))
+  claim same_chances(made, other_a.with_row(ways, other_row))
 
   prove every route: Route {
     weight_of(a.with_row(ways, row).list, route.text) * (other_a.total * other_row.total)
@@ -176,9 +188,13 @@ pub proof fn with_row_keeps_chances(
     tidied_weight(other_row.list, route.text)
     weighs_the_same(row, other_row, raw => if tidy_text(raw) == route.text { 1 } else { 0 })
   }
+
+  same_in_turn(made, a.with_row(ways, row), other_a.with_row(ways, other_row))
 }
 
-pub proof fn divided_by_keeps_chances(a: Routes, other_a: Routes, all_ways: Int) {
-  require same_chances(a, other_a), all_ways > 0
-  claim same_chances(a.divided_by(all_ways), other_a.divided_by(all_ways))
+pub proof fn divided_by_keeps_chances(made: Routes, a: Routes, other_a: Routes, divisor: Int) {
+  require same_chances(made, a.divided_by(divisor)), same_chances(a, other_a), divisor > 0
+  claim same_chances(made, other_a.divided_by(divisor))
+
+  same_in_turn(made, a.divided_by(divisor), other_a.divided_by(divisor))
 }
