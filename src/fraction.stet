@@ -26,7 +26,11 @@ pub fn divide_exactly(number: Nat, divisor: Nat) -> Nat {
   division.quotient
 }
 
-pub fn Fraction.text(self) -> Text { "{@numerator}/{@denominator}" }
+pub fn Fraction.text(self) -> Text {
+  claim result == decimal(@numerator.value()) + "/" + decimal(@denominator.value())
+
+  "{@numerator}/{@denominator}"
+}
 
 // Rounds to two places, with halves going up. What's only nearly impossible or nearly certain
 // doesn't show as 0.00% or 100.00%.

@@ -5,7 +5,6 @@
 import cli
 import io
 import ./book { Book }
-import ./odds
 import ./problems { Problem }
 import ./report
 import ./syntax
@@ -50,7 +49,7 @@ fn main() -> u8 {
 
   output = if options.start is some(name) {
     start = checked.find(name) else return report_unknown_table(checked, name)
-    report.format(odds.outcomes_from(checked, start))
+    report.format(report.chances(checked, start))
   } else {
     "ok: {checked.tables.size.with_noun("table", "tables")}\n"
   }

@@ -1,7 +1,6 @@
 // Compares the program with a slow reader who follows the spec by hand. The model writes out every
 // roll of the dice and every path through the tables, and shares no code with the program.
 import ./book
-import ./odds
 import ./report
 import ./syntax
 
@@ -127,7 +126,7 @@ fn expect_agreement(sheets: [Sheet]) {
     expected = found.map((text, each) => "{each.top}/{each.bottom} {text}")
 
     // The percentage is left out.
-    printed = report.format(odds.outcomes_from(checked, Int(name))).lines().map(line => {
+    printed = report.format(report.chances(checked, Int(name))).lines().map(line => {
       words = line.words().list()
       "{words[0]} {words[2..].join(" ")}"
     })

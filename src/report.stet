@@ -1,7 +1,66 @@
 // Lays out the chances for a reader.
 import big { Nat }
+import ./book { Book }
 import ./fraction { Fraction }
-import ./outcomes { Outcomes, total_weight }
+import ./odds
+import ./outcomes { Outcomes, as_routes, total_weight }
+import ./routes { Routes, are_possible, same_chances, table_routes, weight_of }
+
+part proofs/report
+
+pub data Chance { text: Text, fraction: Fraction }
+
+// The fraction is the sum of the chances of the routes that end in the text.
+pub spec fn is_exact(chance: Chance, all: Routes) -> Bool {
+  chance.fraction.numerator.value() * all.total
+    == weight_of(all.list, chance.text) * chance.fraction.denominator.value()
+}
+
+// Returns the lines of the report for a roll on the table `start`.
+pub fn chances(checked: Book, start: Int) -> List<Chance> {
+  require 0 <= start < checked.tables.size
+
+  spec all = table_routes(checked, start)
+
+  // Every outcome that can be rolled is listed, and nothing else is.
+  claim every route in all.list {
+    any chance in result { chance.text == route.text }
+  }
+
+  claim every chance in result {
+    any route in all.list { route.text == chance.text }
+  }
+
+  // Each is listed once, with its exact chance, which isn't zero.
+  claim every i in 0..result.size {
+    every j in 0..i { result[i].text != result[j].text }
+  }
+
+  claim every chance in result {
+    is_exact(chance, all) and chance.fraction.numerator.value() > 0
+  }
+
+  found = odds.outcomes_from(checked, start)
+  entries = ranked(found)
+  listed =
+    entries.map(entry => Chance { text: entry.key, fraction: Fraction(entry.value, found.total) })
+  proof entries_stand_for_routes(found, all)
+  prove every at, chance in listed {
+    is_exact(chance, all) and chance.fraction.numerator.value() > 0
+  } by {
+    prove found.weights.entry_list().has(entries[at])
+    routes.cancel(
+      chance.fraction.numerator.value(),
+      chance.fraction.denominator.value(),
+      entries[at].value.value(),
+      found.total.value(),
+      weight_of(all.list, chance.text),
+      all.total,
+    )
+  }
+
+  listed
+}
 
 const percent_width = ">99.99%".size
 
@@ -14,6 +73,7 @@ fn ranked(found: Outcomes) -> List<MapEntry<Text, Nat>> {
   }
 
   claim total_weight(result) == found.total.value()
+  claim every at in 1..result.size { result[at - 1].value.value() >= result[at].value.value() }
 
   var entries = found.weights.entry_list()
   entries.sort_with((a, b) => a.value.compare(b.value) > 0)
@@ -21,16 +81,14 @@ fn ranked(found: Outcomes) -> List<MapEntry<Text, Nat>> {
 }
 
 // Returns a line for each outcome, with its exact chance, a percentage and its text.
-pub fn format(found: Outcomes) -> Text {
-  entries = ranked(found)
-  chances = entries.map(entry => Fraction(entry.value, found.total))
-  exact = chances.map(chance => chance.text())
+pub fn format(listed: [Chance]) -> Text {
+  exact = listed.map(chance => chance.fraction.text())
   width = exact.map(text => text.size).max() else panic("a roll has at least one outcome")
 
   var output = ""
-  for at, entry in entries {
-    output.add("{exact[at].pad_start(width)}  {chances[at].percent().pad_start(percent_width)}")
-    output.add(if entry.key.is_empty() { "\n" } else { "  {entry.key}\n" })
+  for at, chance in listed {
+    output.add("{exact[at].pad_start(width)}  {chance.fraction.percent().pad_start(percent_width)}")
+    output.add(if chance.text.is_empty() { "\n" } else { "  {chance.text}\n" })
   }
 
   output

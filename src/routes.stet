@@ -21,6 +21,10 @@ pub spec fn weight_of(list: [Route], text: [u8]) -> Int {
   list.sum(route => if route.text == text { route.weight } else { 0 })
 }
 
+pub spec fn are_possible(list: [Route]) -> Bool {
+  every route in list { route.weight > 0 }
+}
+
 // Both give every possible text the same chance.
 pub spec fn same_chances(a: Routes, b: Routes) -> Bool {
   a.total > 0 and b.total > 0 and every route: Route {
@@ -32,6 +36,7 @@ pub spec fn same_chances(a: Routes, b: Routes) -> Bool {
 pub spec fn table_routes(checked: Book, id: Int) -> Routes {
   require 0 <= id < checked.tables.size
   decreases (checked.order.find(id) else 0, 2, 0)
+  claim result.total > 0 and are_possible(result.list)
 
   rolled = checked.tables[id]
   rows_routes(checked, id, rolled.rows).divided_by(all_ways(each_die(rolled.dice.groups)))
@@ -41,6 +46,7 @@ pub spec fn table_routes(checked: Book, id: Int) -> Routes {
 pub spec fn rows_routes(checked: Book, id: Int, rows: [Row]) -> Routes {
   require 0 <= id < checked.tables.size
   decreases (checked.order.find(id) else 0, 1, rows.size)
+  claim result.total > 0 and are_possible(result.list)
 
   row = rows.last() else return no_routes()
   before = rows_routes(checked, id, rows[..rows.size - 1])
@@ -51,6 +57,7 @@ pub spec fn rows_routes(checked: Book, id: Int, rows: [Row]) -> Routes {
 // A row is read from left to right, and each reference is a fresh roll on the table that it names.
 pub spec fn parts_routes(checked: Book, id: Int, parts: [Part]) -> Routes {
   decreases (checked.order.find(id) else 0, 0, parts.size)
+  claim result.total > 0 and are_possible(result.list)
 
   piece = parts.last() else return only("")
   next = match piece {

@@ -24,7 +24,7 @@ proof fn other_texts_stay(list: [Route], text: [u8], other: [u8]) {
   if list.size > 0 { other_texts_stay(list[..list.size - 1], text, other) }
 }
 
-proof fn same_chance_of(a: Routes, b: Routes, text: [u8]) {
+pub proof fn same_chance_of(a: Routes, b: Routes, text: [u8]) {
   require same_chances(a, b)
   claim weight_of(a.list, text) * b.total == weight_of(b.list, text) * a.total
 
@@ -75,7 +75,7 @@ proof fn same_in_turn(a: Routes, b: Routes, c: Routes) {
   }
 }
 
-proof fn cancel(a: Int, a_total: Int, b: Int, b_total: Int, c: Int, c_total: Int) {
+pub proof fn cancel(a: Int, a_total: Int, b: Int, b_total: Int, c: Int, c_total: Int) {
   require b_total > 0, a * b_total == b * a_total, b * c_total == c * b_total
   claim a * c_total == c * a_total
 
@@ -197,4 +197,12 @@ pub proof fn divided_by_keeps_chances(made: Routes, a: Routes, other_a: Routes, 
   claim same_chances(made, other_a.divided_by(divisor))
 
   same_in_turn(made, a.divided_by(divisor), other_a.divided_by(divisor))
+}
+
+pub proof fn has_weight_if_listed(list: [Route], text: [u8]) {
+  require are_possible(list)
+  claim weight_of(list, text) >= 0
+  claim (weight_of(list, text) > 0) == any route in list { route.text == text }
+
+  if list.size > 0 { has_weight_if_listed(list[..list.size - 1], text) }
 }
