@@ -40,25 +40,24 @@ pub fn chances(checked: Book, start: Int) -> List<Chance> {
     is_exact(chance, all) and chance.fraction.numerator.value() > 0
   }
 
-  found = odds.outcomes_from(checked, start)
-  entries = ranked(found)
-  listed =
-    entries.map(entry => Chance { text: entry.key, fraction: Fraction(entry.value, found.total) })
-  proof entries_stand_for_routes(found, all)
-  prove every at, chance in listed {
-    is_exact(chance, all) and chance.fraction.numerator.value() > 0
-  } by {
-    prove found.weights.entry_list().has(entries[at])
-    routes.cancel(
-      chance.fraction.numerator.value(),
-      chance.fraction.denominator.value(),
-      entries[at].value.value(),
-      found.total.value(),
-      weight_of(all.list, chance.text),
-      all.total,
-    )
+  // The chances add up to exactly one, and the likeliest comes first.
+  claim result.sum(chance => weight_of(all.list, chance.text)) == all.total
+  claim every at in 1..result.size {
+    weight_of(all.list, result[at - 1].text) >= weight_of(all.list, result[at].text)
   }
 
+  found = odds.outcomes_from(checked, start)
+  entries = ranked(found)
+  var listed = List<Chance>()
+  for at, entry in entries {
+    invariant listed.size == at
+    invariant every done, chance in listed { is_share(chance, entries[done], found.total.value()) }
+
+    listed.push(Chance { text: entry.key, fraction: Fraction(entry.value, found.total) })
+  }
+
+  proof entries_stand_for_routes(found, all)
+  proof shares_carry_over(entries, found.total.value(), listed, all)
   listed
 }
 

@@ -38,3 +38,44 @@ proof fn entry_has_its_weight(entries: [MapEntry<Text, Nat>], entry: MapEntry<Te
 
   if entries.size > 0 { entry_has_its_weight(entries[..entries.size - 1], entry) }
 }
+
+spec fn is_share(chance: Chance, entry: MapEntry<Text, Nat>, total: Int) -> Bool {
+  chance.text == entry.key
+    and chance.fraction.numerator.value() * total
+      == entry.value.value() * chance.fraction.denominator.value()
+}
+
+// Each entry has its text's share of the routes, and each line has its entry's.
+proof fn shares_carry_over(
+  entries: [MapEntry<Text, Nat>],
+  total: Int,
+  listed: [Chance],
+  all: Routes,
+) {
+  require total > 0, all.total > 0, listed.size == entries.size
+  require every at, entry in entries {
+    is_share(listed[at], entry, total)
+      and entry.value.value() > 0
+      and entry.value.value() * all.total == weight_of(all.list, entry.key) * total
+  }
+
+  claim every chance in listed {
+    is_exact(chance, all) and chance.fraction.numerator.value() > 0
+  }
+
+  claim listed.sum(chance => weight_of(all.list, chance.text)) * total
+    == total_weight(entries) * all.total
+
+  if listed.last() is some(chance) {
+    last = listed.size - 1
+    shares_carry_over(entries[..last], total, listed[..last], all)
+    routes.cancel(
+      chance.fraction.numerator.value(),
+      chance.fraction.denominator.value(),
+      entries[last].value.value(),
+      total,
+      weight_of(all.list, chance.text),
+      all.total,
+    )
+  }
+}
