@@ -1,6 +1,7 @@
 // Compares the program with a slow reader who follows the spec by hand. The model writes out every
 // roll of the dice and every path through the tables, and shares no code with the program.
 import ./book
+import ./problems { Problem }
 import ./report
 import ./syntax
 
@@ -199,13 +200,126 @@ fn expect_chances(sheets: [Sheet], checked: book.Book, id: Int) {
   expect printed == expected
 }
 
+// The line of the file that has the table's heading. Its rows are on the lines after that.
+fn heading_line(sheets: [Sheet], id: Int) -> Int {
+  1 + sheets[..id].sum(sheet => 1 + sheet.lines.size)
+}
+
+fn row_on_line(sheets: [Sheet], id: Int, line: Int) -> Line {
+  sheets[id].lines[line - heading_line(sheets, id) - 1]
+}
+
+fn numbers_in(message: Str) -> List<Int> {
+  message.words().filter_map(word => word.trim_chars(ascii_set(",:")).to_int())
+}
+
+fn tables_in(message: Str) -> List<Int> {
+  message.split('"').filter_map(word => Name.from_name(word)).map(name => Int(name))
+}
+
+fn in_words(low: Int, high: Int) -> Text {
+  if low == high { "roll {low}" } else { "rolls {low} to {high}" }
+}
+
+// A roll on a table that has no row, or more than one.
+data BadRoll { id: Int, roll: Int, has_no_row: Bool }
+
+// The errors name every bad roll and no other, each with its own table and rows.
+fn expect_bad_rolls(sheets: [Sheet], errors: [Problem]) {
+  var named = Set<BadRoll>()
+  for error in errors {
+    id = tables_in(error.message)[0]
+    has_no_row = error.message.contains("no row")
+    numbers = numbers_in(error.message)
+    (low, high) = (numbers[0], numbers[numbers.size - if has_no_row { 1 } else { 3 }])
+    for roll in low..=high { named.add(BadRoll { id, roll, has_no_row }) }
+
+    start = "table \"{name_of(id)}\" has"
+    if has_no_row {
+      expect error == Problem {
+        line: heading_line(sheets, id),
+        message: "{start} no row for {in_words(low, high)}",
+      }
+
+      continue
+    }
+
+    (first, second) = (numbers[numbers.size - 2], numbers[numbers.size - 1])
+    message = "{start} two rows for {in_words(low, high)}, on lines {first} and {second}"
+    expect error == Problem { line: second, message } and first < second
+    for line in [first, second] {
+      expect row_on_line(sheets, id, line).covers(low)
+        and row_on_line(sheets, id, line).covers(high)
+    }
+  }
+
+  var expected = Set<BadRoll>()
+  for id, sheet in sheets {
+    for roll in sheet.rolls() {
+      rows = sheet.lines.count(line => line.covers(roll))
+      if rows != 1 { expected.add(BadRoll { id, roll, has_no_row: rows == 0 }) }
+    }
+  }
+
+  expect named == expected
+}
+
+// Among tables that all lead to each other, there's one error: a shortest loop through the first.
+fn expect_loops(sheets: [Sheet], errors: [Problem]) {
+  ids = List.filled_by(sheets.size, id => id)
+  firsts = ids.filter(id => {
+    ids.find_where(
+      other => distance(sheets, id, other) is not none and distance(sheets, other, id) is not none
+    ) == id
+  })
+
+  expect errors.map(error => error.line) == firsts.map(id => heading_line(sheets, id))
+  for at, error in errors {
+    lines = error.message.lines()
+    expect distance(sheets, firsts[at], firsts[at]) == lines.size - 1
+
+    // The reader follows the rolls that are shown.
+    var here = firsts[at], names = "\"{name_of(here)}\""
+    for step in lines[1..] {
+      (line, roll, next) = (numbers_in(step)[0], numbers_in(step)[1], tables_in(step)[1])
+      expect step
+        == "  line {line}: roll {roll} on \"{name_of(here)}\" leads to \"{name_of(next)}\""
+      row = row_on_line(sheets, here, line)
+      expect sheets[here].rolls().has(roll) and row.covers(roll)
+      expect row.pieces.any(piece => piece.target(sheets) == next)
+      names.add(" -> \"{name_of(next)}\"")
+      here = next
+    }
+
+    expect here == firsts[at] and lines[0] == "references can loop forever: {names}"
+  }
+}
+
+fn expect_warnings(sheets: [Sheet], warnings: [Problem]) {
+  var expected = List<Problem>()
+  for id, sheet in sheets {
+    rolls = sheet.rolls().sorted()
+    totals = in_words(rolls[0], rolls[rolls.size - 1])
+    message = "no roll can reach this row: table \"{name_of(id)}\" only has {totals}"
+    for at, line in sheet.lines {
+      if not sheet.can_land_on(line) {
+        expected.push(Problem { line: heading_line(sheets, id) + 1 + at, message })
+      }
+    }
+  }
+
+  expect warnings == expected
+}
+
 fn expect_agreement(sheets: [Sheet]) {
   ids = List.filled_by(sheets.size, id => id)
   has_bad_roll = not sheets.all(sheet => is_covered(sheet))
   has_loop = ids.any(id => distance(sheets, id, id) is not none)
-  checked = book.check(syntax.parse(write(sheets))) catch e {
-    expect e.errors.any(error => error.message.contains(" for roll")) == has_bad_roll
-    expect e.errors.any(error => error.message.contains("loop forever")) == has_loop
+  tables = syntax.parse(write(sheets))
+  expect_warnings(sheets, book.warnings(tables))
+  checked = book.check(tables) catch e {
+    expect_bad_rolls(sheets, e.errors.filter(error => not error.message.contains("loop forever")))
+    expect_loops(sheets, e.errors.filter(error => error.message.contains("loop forever")))
     expect has_bad_roll or has_loop
     return
   }
@@ -218,6 +332,31 @@ fn expect_agreement(sheets: [Sheet]) {
 
 test "any rows get the model's verdict" (first: Sheet, sheets: Sheets) {
   expect_agreement([ordered(first)] + sheets[1..].map(sheet => tiled(sheet)))
+}
+
+test "any rows in any table get the model's verdict" (sheets: Sheets) {
+  expect_agreement(sheets.map(sheet => ordered(sheet)))
+}
+
+// Drawn files seldom have long loops, or several tangles, so this tries every way for four tables
+// to refer to as many as two tables each.
+test "every small web of references gets the model's verdict" {
+  var choices: List<Pieces> = [[:x]]
+  for at, name in Name.all[..4] {
+    choices.push([:roll_on(name)])
+    for other in Name.all[..at] { choices.push([:roll_on(name), :roll_on(other)]) }
+  }
+
+  for number in 0..choices.size.pow(4) {
+    expect_agreement(List.filled_by(4, id => Sheet {
+      first: Die { sides: 1, is_subtracted: false },
+      second: none,
+      modifier: 0,
+      lines: [
+        Line { from: 1, to: 1, pieces: choices[number / choices.size.pow(id) % choices.size] },
+      ],
+    }))
+  }
 }
 
 test "any references get the model's verdict" (sheets: Sheets) {
