@@ -32,6 +32,29 @@ test "a number or a total that's too large is refused, and doesn't wrap" {
       "d999999999999999999+1",
       "-d999999999999999999-1",
       "4294967296d4294967296",
+      "999999999999999999+9d999999999999999999",
     )
   ) fails :too_large
+}
+
+// Different dice can have the same totals, as 2d6 and d11+1 do, so this looks at each die.
+type Small = Int where 1 <= it <= 120
+type Term = dice(count: Small, sides: Small) | die(Small) | percentile | number(Small)
+
+test "dice are read as they were written" (first: (Term, Bool), more: List<(Term, Bool)>) {
+  var text = "", expected = List<Group>()
+  for (term, is_subtracted) in [first] + more {
+    (written, count, low, high) = match term {
+      :dice(count, sides) => ("{count}d{sides}", count, 1, sides)
+      :die(sides) => ("d{sides}", 1, 1, sides)
+      :percentile => ("d%", 1, 1, 100)
+      :number(number) => ("{number}", 1, number, number)
+    }
+
+    text.add("{if is_subtracted { "-" } else if text.is_empty() { "" } else { " + " }}{written}")
+    die = if is_subtracted { Span { low: -high, high: -low } } else { Span { low, high } }
+    expected.push(Group { count, die })
+  }
+
+  expect parse(text).groups == expected
 }

@@ -24,6 +24,11 @@ test "a blank leaves no spare space, so it matches the same text from elsewhere"
   expect odds(file) == "a sword=1/1"
 }
 
+test "an outcome is trimmed before it takes a reference's place" {
+  file = "table a: d1\n1: x[b]z\ntable b: d1\n1: [c] y [c]\ntable c: d1\n1:"
+  expect odds(file) == "xyz=1/1"
+}
+
 test "a row that can't be reached adds no outcome, and its references aren't followed" {
   expect odds("table a: 2d6\n1: [a]\n2-12: x\n13: y") == "x=1/1"
 }

@@ -32,3 +32,19 @@ test "many parts that may be blank don't multiply the texts" {
 
   expect row.weights.size == 101
 }
+
+// The proofs take `join` as part of what an outcome's text is, so this checks it against plain
+// concatenation, on every row of four of these pieces.
+test "the spaces that are dropped early would have been tidied away" {
+  pieces = ["", " ", "a", " a", "a ", " a b ", "\u{301}", " \u{301}"]
+  for number in 0..pieces.size.pow(4) {
+    var early = "", plain = ""
+    for at in 0..4 {
+      piece = pieces[number / pieces.size.pow(at) % pieces.size]
+      early = join(early, piece)
+      plain.add(piece)
+    }
+
+    expect syntax.tidy(early) == syntax.tidy(plain)
+  }
+}

@@ -66,3 +66,19 @@ test "every bad line is reported, and a bad heading doesn't spoil its rows" {
   expect errors("table t: d0\n1: fine\n2: [\n")
     == ["1: table \"t\": a die has to have at least 1 side", "3: a [ is never closed"]
 }
+
+// The proofs take `tidy` as given, and it decides which outcomes are the same.
+test tidy {
+  ""                               => ""
+  " \t\u{a0}"                      => ""
+  "  a \t ruby\u{a0}\u{3000}ring " => "a ruby ring"
+  "cafe\u{301}"                    => "caf\u{e9}"
+  "A Ruby"                         => "A Ruby"
+  "a\u{200b}ruby"                  => "a\u{200b}ruby"
+  "\u{bd} of x\u{b2}"              => "\u{bd} of x\u{b2}"
+}
+
+test "a mark that changes the direction of text is refused, except in a comment" {
+  expect row_error("1: a\u{202e}b") == "2: this line has a control character, U+202E"
+  expect row_error("# a\u{202e}b") == ""
+}

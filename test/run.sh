@@ -36,5 +36,11 @@ expect_text err 'gap:1: error: table "coin" has no row for roll 3'
 expect_exit 2 "$PROGRAM" missing
 expect_text err 'no such file or folder'
 
+# A list that couldn't be written mustn't pass for a whole one.
+if [ -w /dev/full ]; then
+  expect_exit 3 sh -c '"$PROGRAM" in coin > /dev/full'
+  expect_text err 'output was lost'
+fi
+
 expect_exit 0 "$PROGRAM" --help
 expect_text out usage
