@@ -93,12 +93,6 @@ pub proof fn references_come_first(book: Book, from: Int, row: Row) {
     book.tables[from].rows.has(row),
     book.tables[from].ways_to(row) > 0
   claim refers_back(book, from, row)
-
-  prove every piece in row.parts {
-    if piece is :reference(name) and book.find(name) is some(to) {
-      leads_to(book.tables[from], to, book.ids)
-    }
-  }
 }
 
 pub spec fn refers_back(book: Book, from: Int, row: Row) -> Bool {
@@ -182,11 +176,7 @@ fn number(tables: [Table]) -> Ids {
   claim is_numbering(result, tables)
 
   var ids = Ids()
-  for id, each in tables {
-    invariant is_numbering(ids, tables[..id])
-
-    _ = ids.get_or_insert(key(each.name), id)
-  }
+  for id, each in tables { _ = ids.get_or_insert(key(each.name), id) }
 
   ids
 }
@@ -197,8 +187,6 @@ fn repeated_names(tables: [Table], ids: Ids) -> List<Problem> {
 
   var errors = List<Problem>()
   for id, each in tables {
-    invariant errors.is_empty() == has_distinct_names(tables[..id])
-
     first = ids[key(each.name)]
     if first == id { continue }
     message = "table \"{each.name}\" is already defined on line {tables[first].line}"
@@ -220,7 +208,6 @@ fn unknown_references(tables: [Table], ids: Ids) -> List<Problem> {
 
     spec before_table = errors.size
     for at, row in each.rows {
-      invariant errors.size >= before_table
       invariant (errors.size == before_table)
         == every done in each.rows[..at] { names_only_tables(done, tables) }
 

@@ -57,9 +57,6 @@ pub fn faults(rows: [Row], totals: Span) -> List<Fault> {
     }
 
     invariant every fault in found { is_real(fault, sorted, totals) }
-    invariant every fault in found {
-      if fault is :two_rows(clash) { names_its_rows(clash, rows) }
-    }
 
     if not row.rolls.overlaps(totals) { continue }
     low = max(row.rolls.low, totals.low)
@@ -69,8 +66,6 @@ pub fn faults(rows: [Row], totals: Span) -> List<Fault> {
     } else if low < next {
       rolls = Span { low, high: min(high, next - 1) }
       clash = Clash { rolls, lines: (sorted[furthest].line, row.line) }
-      prove names_its_rows(clash, sorted)
-      prove names_its_rows(clash, rows)
       found.push(:two_rows(clash))
     }
 

@@ -42,8 +42,6 @@ pub fn outcomes_from(checked: Book, start: Int) -> Outcomes {
 
     // A table's outcomes can be large, so they're dropped after their last use.
     for next in checked.next_tables(id) {
-      invariant are_right(known, checked)
-
       references_left[next] -= 1
       if references_left[next] == 0 { _ = known.swap_remove(next) }
     }
@@ -65,7 +63,6 @@ fn roll_table(checked: Book, id: Int, known: Known) -> Outcomes {
     invariant mixture.ways.value() == rolled.rows[..at].sum(done => ways_within(thrown, done.rolls))
     invariant same_chances(mixture.routes(), rows_routes(checked, id, rolled.rows[..at]))
 
-    prove counts[at].value() == rolled.ways_to(row)
     if counts[at].is_zero() { continue }
     proof book.references_come_first(checked, id, row)
     found = read_row(row, checked, known, proof_only(id))
@@ -100,6 +97,7 @@ fn read_row(row: Row, checked: Book, known: Known, table_id: ProofOnly<Int>) -> 
 
   var so_far = outcomes.certain("")
   for at, piece in row.parts {
+    // The parts that have been read have their routes' chances, and each kind of part keeps that.
     invariant same_chances(so_far.routes(), parts_routes(checked, table_id, row.parts[..at]))
 
     spec before = so_far.routes()
@@ -108,6 +106,8 @@ fn read_row(row: Row, checked: Book, known: Known, table_id: ProofOnly<Int>) -> 
       :text(text) => {
         next = outcomes.certain(text)
         so_far = so_far.followed_by(next)
+
+        // A text has only one route.
         proof routes.followed_by_keeps_chances(
           so_far.routes(),
           before,

@@ -60,7 +60,6 @@ pub fn Outcomes.followed_by(self, next: Outcomes) -> Outcomes {
 
     spec before = weights
     for j, second in seconds {
-      invariant are_positive(weights)
       invariant total_weight(weights.entry_list())
         == total_weight(firsts[..i]) * next.total.value()
           + first.value.value() * total_weight(seconds[..j])
@@ -71,10 +70,7 @@ pub fn Outcomes.followed_by(self, next: Outcomes) -> Outcomes {
       }
 
       add_weight(edit weights, join(first.key, second.key), first.value.mul(second.value))
-      proof one_more_entry(seconds, j)
     }
-
-    proof one_more_entry(firsts, i)
   }
 
   prove every route: Route {
@@ -161,7 +157,6 @@ fn multiplied(weights: Weights, factor: Nat) -> Weights {
   entries = weights.entry_list()
   var products = Weights()
   for at, entry in entries {
-    invariant are_positive(products)
     invariant total_weight(products.entry_list()) == total_weight(entries[..at]) * factor.value()
     invariant every route: Route {
       weight_in(products, route.text)
@@ -213,9 +208,6 @@ fn add_weight(edit weights: Weights, text: Str, weight: Nat) {
   claim every route: Route {
     weight_in(weights, route.text)
       == weight_in(old weights, route.text) + if route.text == text { weight.value() } else { 0 }
-  } by {
-    weight_by_entries((old weights).entry_list(), route.text)
-    weight_by_entries(weights.entry_list(), route.text)
   }
 
   weights[text] = if weights.get(text) is some(so_far) { so_far.add(weight) } else { weight }
@@ -231,7 +223,6 @@ fn Outcomes.reduced(self) -> Outcomes {
 
   var weights = Weights()
   for at, entry in entries {
-    invariant are_positive(weights)
     invariant total_weight(weights.entry_list()) * common.value() == total_weight(entries[..at])
     invariant every route: Route {
       weight_in(weights, route.text) * common.value()
@@ -239,7 +230,6 @@ fn Outcomes.reduced(self) -> Outcomes {
     }
 
     add_weight(edit weights, entry.key, divide_exactly(entry.value, common))
-    proof one_more_entry(entries, at)
   }
 
   Outcomes { weights, total: divide_exactly(@total, common) }

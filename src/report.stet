@@ -49,8 +49,7 @@ pub fn chances(checked: Book, start: Int) -> List<Chance> {
   found = odds.outcomes_from(checked, start)
   entries = ranked(found)
   var listed = List<Chance>()
-  for at, entry in entries {
-    invariant listed.size == at
+  for entry in entries {
     invariant every done, chance in listed { is_share(chance, entries[done], found.total.value()) }
 
     listed.push(Chance { text: entry.key, fraction: Fraction(entry.value, found.total) })

@@ -48,7 +48,6 @@ pub proof fn overlaps_can_be_made(dice: Dice, rolls: Span) {
 
   thrown = each_die(dice.groups)
   shared = max(rolls.low, dice.totals.low)
-  ways_grow(thrown, rolls.low - 1, rolls.high)
   if rolls.overlaps(dice.totals) {
     ways_grow(thrown, rolls.low - 1, shared - 1)
     no_total_is_skipped(thrown, shared)

@@ -6,7 +6,6 @@ proof fn step_goes_back(book: Book, step: Step) {
   claim comes_before(book.order, step.to, step.from)
 
   ways.totals_can_be_made(book.tables[step.from].dice)
-  prove leads_to(book.tables[step.from], step.to, book.ids)
 }
 
 proof fn steps_go_back(book: Book, steps: [Step], last: Int) {

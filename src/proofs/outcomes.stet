@@ -5,11 +5,6 @@ spec fn weight_in(weights: Weights, text: [u8]) -> Int {
   weight_of(as_routes(weights.entry_list()), text)
 }
 
-proof fn weight_by_entries(entries: [MapEntry<Text, Nat>], text: [u8]) {
-  claim weight_of(as_routes(entries), text)
-    == entries.sum(entry => if entry.key == text { entry.value.value() } else { 0 })
-}
-
 proof fn one_more_entry(entries: [MapEntry<Text, Nat>], at: Int) {
   require 0 <= at < entries.size
   claim as_routes(entries[..at + 1])

@@ -11,15 +11,12 @@ proof fn entries_stand_for_routes(found: Outcomes, all: Routes) {
   } by {
     entry_has_its_weight(entries, entry)
     routes.same_chance_of(found.routes(), all, entry.key)
-    routes.has_weight_if_listed(all.list, entry.key)
   }
 
   claim every route in all.list {
     any entry in entries { entry.key == route.text }
   } by {
-    routes.same_chance_of(found.routes(), all, route.text)
     routes.has_weight_if_listed(all.list, route.text)
-    routes.has_weight_if_listed(as_routes(entries), route.text)
   }
 }
 
@@ -69,13 +66,5 @@ proof fn shares_carry_over(
   if listed.last() is some(chance) {
     last = listed.size - 1
     shares_carry_over(entries[..last], total, listed[..last], all)
-    routes.cancel(
-      chance.fraction.numerator.value(),
-      chance.fraction.denominator.value(),
-      entries[last].value.value(),
-      total,
-      weight_of(all.list, chance.text),
-      all.total,
-    )
   }
 }

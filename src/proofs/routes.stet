@@ -45,7 +45,6 @@ proof fn weighs_the_same(a: Routes, b: Routes, score: fn([u8]) -> Int) {
       weight_of(rest_a.list, route.text) * b.total == weight_of(rest_b.list, route.text) * a.total
     } by {
       other_texts_stay(a.list, first.text, route.text)
-      other_texts_stay(b.list, first.text, route.text)
     }
 
     weighs_the_same(rest_a, rest_b, score)
@@ -53,33 +52,6 @@ proof fn weighs_the_same(a: Routes, b: Routes, score: fn([u8]) -> Int) {
     text_splits_off(a.list, first.text, score)
     text_splits_off(b.list, first.text, score)
   }
-}
-
-proof fn same_in_turn(a: Routes, b: Routes, c: Routes) {
-  require same_chances(a, b), same_chances(b, c)
-  claim same_chances(a, c)
-
-  prove every route: Route {
-    weight_of(a.list, route.text) * c.total == weight_of(c.list, route.text) * a.total
-  } by {
-    same_chance_of(a, b, route.text)
-    same_chance_of(b, c, route.text)
-    cancel(
-      weight_of(a.list, route.text),
-      a.total,
-      weight_of(b.list, route.text),
-      b.total,
-      weight_of(c.list, route.text),
-      c.total,
-    )
-  }
-}
-
-pub proof fn cancel(a: Int, a_total: Int, b: Int, b_total: Int, c: Int, c_total: Int) {
-  require b_total > 0, a * b_total == b * a_total, b * c_total == c * b_total
-  claim a * c_total == c * a_total
-
-  prove (a * c_total) * b_total == (c * a_total) * b_total
 }
 
 // The weight of the routes of `next` that turn `first` into `text`.
@@ -136,12 +108,9 @@ pub proof fn followed_by_keeps_chances(
       == weight_of(other_a.followed_by(other_b).list, route.text) * (a.total * b.total)
   } by {
     followed_by_weight(a, b, route.text)
-    followed_by_weight(other_a, other_b, route.text)
     weighs_the_same(a, other_a, first => weight_after(first, b.list, route.text))
     same_next(other_a.list, b, other_b, route.text)
   }
-
-  same_in_turn(made, a.followed_by(b), other_a.followed_by(other_b))
 }
 
 proof fn scaled_weight(list: [Route], factor: Int, text: [u8]) {
@@ -183,20 +152,15 @@ pub proof fn with_row_keeps_chances(
   } by {
     with_row_weight(a, ways, row, route.text)
     with_row_weight(other_a, ways, other_row, route.text)
-    same_chance_of(a, other_a, route.text)
     tidied_weight(row.list, route.text)
     tidied_weight(other_row.list, route.text)
     weighs_the_same(row, other_row, raw => if tidy_text(raw) == route.text { 1 } else { 0 })
   }
-
-  same_in_turn(made, a.with_row(ways, row), other_a.with_row(ways, other_row))
 }
 
 pub proof fn divided_by_keeps_chances(made: Routes, a: Routes, other_a: Routes, divisor: Int) {
   require same_chances(made, a.divided_by(divisor)), same_chances(a, other_a), divisor > 0
   claim same_chances(made, other_a.divided_by(divisor))
-
-  same_in_turn(made, a.divided_by(divisor), other_a.divided_by(divisor))
 }
 
 pub proof fn has_weight_if_listed(list: [Route], text: [u8]) {

@@ -160,7 +160,6 @@ proof fn no_total_is_skipped(dice: [Span], total: Int) {
 
   if dice.first() is some(die) and lowest(dice) <= total <= highest(dice) {
     chosen = max(die.low, total - highest(dice[1..]))
-    prove lowest(dice[1..]) <= highest(dice[1..])
     no_total_is_skipped(dice[1..], total - chosen)
     one_face_gains(dice[1..], die.low, die.high + 1, chosen, total)
   }
