@@ -1,5 +1,6 @@
 // Compares the program with a slow reader who follows the spec by hand. The model writes out every
 // roll of the dice and every path through the tables, and shares no code with the program.
+import random
 import ./book
 import ./problems { Problem }
 import ./report
@@ -365,6 +366,44 @@ test "any references get the model's verdict" (sheets: Sheets) {
 
 test "a good file gets the model's chances" (sheets: Sheets, first_done: Name) {
   expect_agreement(without_loops(sheets.map(sheet => tiled(sheet)), Int(first_done)))
+}
+
+// Drawn sheets tend to be short, and to have rows that no roll can reach. These have neither fault.
+test "a full file gets the model's chances" (seed: u64) {
+  var rng = random.new(seed), sheets = List<Sheet>()
+  for _ in Name.all { sheets.push(full_sheet(edit rng)) }
+
+  expect_agreement(without_loops(sheets, rng.below(sheets.size)))
+}
+
+// Returns a table of d3 plus d2, d3 or d4, with three rows that share its rolls.
+fn full_sheet(edit rng: random.Rng) -> Sheet {
+  var lines = List<Line>()
+  for (from, to) in [(2, 2), (3, 4), (5, 7)] {
+    var pieces = List<Piece>()
+    for _ in 0..rng.below(6) {
+      name = Name.all[rng.below(Name.all.size)]
+      choices: List<Piece> = [
+        :x,
+        :e,
+        :space,
+        :accent,
+        :bracket,
+        :roll_on(name),
+        :spaced_roll_on(name),
+      ]
+      pieces.push(choices[rng.below(choices.size)])
+    }
+
+    lines.push(Line { from, to, pieces })
+  }
+
+  Sheet {
+    first: Die { sides: 3, is_subtracted: false },
+    second: Die { sides: 2 + rng.below(3), is_subtracted: false },
+    modifier: 0,
+    lines,
+  }
 }
 
 fn ordered(take sheet: Sheet) -> Sheet {
