@@ -21,6 +21,8 @@
 - Two outcomes are the same if their texts are, once runs of white space have become one space, the
   ends have been trimmed and accents have been joined to their letters. Case and zero-width
   characters count.
+- An outcome is trimmed before it takes a reference's place, so `x[b]z` is "xyz" even if blanks left
+  spaces around b's "y".
 - Outcomes with equal chances are listed in the order of the rows that first lead to them.
 - A blank outcome's line ends after its percentage.
 - A percentage that would round to 0 or 100 without being so is shown as `<0.01%` or `>99.99%`.

@@ -71,18 +71,42 @@ size hardly matters, but the number of dice in one roll does: 1000d6 takes about
 outcomes take about a second and 400 MB.
 
 ## What's proved, and what's tested
-These are proved of the tables once they've been read:
-- In an accepted file, each roll from a table's lowest total to its highest has exactly one row.
-  A roll that's found to have no row, or two, is in that range and really does.
-- In an accepted file, no chain of references that a reader can follow is longer than the number of
-  tables, so none loops.
-- The number of ways to land on a row is what you'd get by going through every face of every die.
-- The chances in the final list add up to exactly one, and no text is in it twice. Putting a chance
-  in lowest terms doesn't change it. Each division by a common factor is checked as it's made.
+The proofs start from the tables once they've been read, and stop at the list of chances or the
+faults, before those are put into words. They say that an answer is right, and not that one is given.
 
-These are only tested:
-- That each outcome gets the right text and the right share of the chance as references are followed,
-  that fractions are in lowest terms, and that a good file is accepted. The tests compare these with
-  a slow model that follows every roll and every path.
-- Reading the file, matching names, the loop that an error shows, the wording and line numbers of
-  messages, and printing the list.
+These are proved:
+- **Chances.** Every outcome that can be rolled is listed once, and nothing else is. Its fraction is
+  what you'd get by following every path through the tables, one by one, and adding up those that end
+  in its text. The chances add up to exactly one, and the likeliest comes first. src/routes.stet
+  defines the paths, and the claims are on `chances` in src/report.stet.
+- **Dice.** The number of ways to land on a row is what you'd get by going through every face of every
+  die. Dice can make every total from their lowest to their highest, and no other.
+- **An accepted file** has exactly one row for each possible roll, no two tables with one name, no
+  reference without a table, and no loop that a reader can follow. Each reference finds the table that
+  it names. A file is only rejected if one of those is false. See `check` in src/book.stet.
+- **Rolls with no row, or two.** A roll that's found to be one is possible, and really is one. The two
+  lines that are found for a clash are those of two rows that both have its rolls.
+- **Warnings** are for the lines of the rows that the dice can't land on, and for no others.
+
+These rest on library code that has no proof, so they're checked on every call. If a check failed, the
+program would stop with a panic, and not give a wrong answer:
+- A file that's rejected for a loop has one, and the rolls that are found go around it. It's proved
+  that steps which pass the check are possible rolls, on rows that lead on and back to the start.
+- A common factor that's taken out of a fraction leaves no remainder.
+
+The proofs take three things as given, and these are only tested:
+- which names are the same (`key`)
+- how an outcome's white space and accents are tidied (`tidy`)
+- that dropping spare spaces as a row is read (`joined`) gives the same text as tidying it at the end
+
+These are only tested too:
+- Reading the file, choosing the starting table, the wording of messages, the percentages, the layout
+  of the list and the exit codes.
+- That every bad roll and every tangle of loops is reported, and that the loop shown is a shortest one.
+- Which table and line an error about a name points to.
+- That fractions are in lowest terms, and the order of equal chances.
+- That the program finishes without a panic. For one thing, it drops a table's outcomes after their
+  last use, and would panic if it did that too soon.
+
+src/model.tests compares the chances, their order, the warnings, and the errors about rolls and loops
+with a slow model, on files of up to six tables. test/large.sh tries large files.
