@@ -108,3 +108,20 @@ test "a damaged file is accepted or rejected, and never crashes the program" (
     }
   })
 }
+
+test "a row isn't hidden by a stray line break before it" with scenarios {
+  with_file("", () => {
+    // Roll 2 has two rows.
+    expect run_command("- a", input: "table a: d2\n1-2: gold\r2: a ruby\n") == CommandResult {
+      exit_code: 1,
+      stderr: "-:2: error: this line has a line break in it, U+000D. End lines with LF or CR LF\n",
+    }
+
+    // The same, and the second row loops.
+    expect run_command("- a", input: "table a: d2\n1-2: gold\n# Again!\u{2028}2: [a]\n")
+      == CommandResult {
+        exit_code: 1,
+        stderr: "-:3: error: this line has a line break in it, U+2028. End lines with LF or CR LF\n",
+      }
+  })
+}
