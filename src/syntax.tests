@@ -82,3 +82,55 @@ test "a mark that changes the direction of text is refused, except in a comment"
   expect row_error("1: a\u{202e}b") == "2: this line has a control character, U+202E"
   expect row_error("# a\u{202e}b") == ""
 }
+
+// All that Unicode counts as the end of a line.
+table Ending          | text: Str {
+  lf                  | "\n"
+  cr_lf               | "\r\n"
+  cr                  | "\r"
+  vertical_tab        | "\u{b}"
+  form_feed           | "\u{c}"
+  next_line           | "\u{85}"
+  line_separator      | "\u{2028}"
+  paragraph_separator | "\u{2029}"
+}
+
+table Written | text: Str {
+  heading     | "table t: d6"
+  text_row    | "  1-6: gold"
+  blank_row   | "1:"
+  comment     | " # a comment"
+  blank       | " \t"
+}
+
+// The file starts with a heading. Each line comes with the ending of the one before it.
+fn expect_no_line_is_lost(lines: [(Ending, Written)]) {
+  var file = "table t: d6", expected: List<List<List<Part>>> = [[]]
+  for (ending, written) in lines {
+    file.add("{ending.text}{written.text}")
+    match written {
+      :heading => expected.push([])
+      :text_row => expected[expected.size - 1].push([:text("gold")])
+      :blank_row => expected[expected.size - 1].push([])
+      :comment | :blank => {}
+    }
+  }
+
+  tables = parse(file) catch _ {
+    expect lines.any(((ending, _)) => ending is not :lf | :cr_lf)
+    return
+  }
+
+  expect tables.map(each => each.rows.map(found => found.parts)) == expected
+}
+
+test "however its lines end, a file is refused or has just the tables and rows that were written" (
+  lines: List<(Ending, Written)>,
+) {
+  expect_no_line_is_lost(lines)
+}
+
+// In a long file, one line that's refused would hide another that's misread.
+test "no line is lost after any other, whatever ends it" {
+  expect_no_line_is_lost([(:lf, each(Written.all)), (each(Ending.all), each(Written.all))])
+}
