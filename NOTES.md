@@ -34,5 +34,7 @@
 - Among tables that all lead to each other, one loop is shown: the shortest through the first of them.
 - A file has to be UTF-8 and have a table. Outside comments, it can't have control characters other
   than white space, or marks that change the direction of text.
+- Lines end with LF or CR LF. Any other line break, such as a lone CR or U+2028, is an error in the
+  middle of a line, even a comment. At either end of one, it's white space.
 - An en dash or a minus sign works as a hyphen in dice and rolls.
 - `d66` is a die with 66 sides, and not two d6 that are read as digits.

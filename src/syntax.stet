@@ -69,17 +69,30 @@ pub fn tidy(text: Str) -> Text { unicode.nfc(unicode.words(text).join(" ")) }
 
 // Returns an empty text for a comment.
 fn clean_line(bytes: [u8]) -> Text {
-  text = tidy(bytes.utf8() else fail BadLine { message: "this line isn't UTF-8" })
+  written = unicode.trim(bytes.utf8() else fail BadLine { message: "this line isn't UTF-8" })
+
+  // Some editors show what follows such a break as a line of its own, and some don't. It may be a
+  // row, so it mustn't pass for more of this line, even in a comment.
+  for char in written.chars {
+    if char is '\r' | '\u{b}' | '\u{c}' | '\u{85}' | '\u{2028}' | '\u{2029}' {
+      fail BadLine {
+        message: "this line has a line break in it, {code_of(char)}. End lines with LF or CR LF",
+      }
+    }
+  }
+
+  text = tidy(written)
   if text.starts_with("#") { return "" }
   for char in text.chars {
     if char.is_unsafe_to_print() {
-      code = Int(char).hex(4).upper_ascii()
-      fail BadLine { message: "this line has a control character, U+{code}" }
+      fail BadLine { message: "this line has a control character, {code_of(char)}" }
     }
   }
 
   text
 }
+
+fn code_of(char: Char) -> Text { "U+{Int(char).hex(4).upper_ascii()}" }
 
 // Reads what follows the word "table".
 fn parse_heading(line: Int, text: Str) -> Table {

@@ -134,3 +134,9 @@ test "however its lines end, a file is refused or has just the tables and rows t
 test "no line is lost after any other, whatever ends it" {
   expect_no_line_is_lost([(:lf, each(Written.all)), (each(Ending.all), each(Written.all))])
 }
+
+test "a page break or a spare CR at either end of a line is only white space" {
+  tables = parse("table t: d6\r\r\n\u{c}\n\u{c}1-6: gold\u{2029} \n")
+  expect tables[0].rows
+    == [Row { line: 3, rolls: Span { low: 1, high: 6 }, parts: [:text("gold")] }]
+}
