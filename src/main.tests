@@ -125,3 +125,12 @@ test "a row isn't hidden by a stray line break before it" with scenarios {
       }
   })
 }
+
+test "a roll of more dice than could ever be counted is refused" with scenarios {
+  with_file("table a: 1000000000000d6\n0 or more: x", () => {
+    expect run_command("in") == CommandResult {
+      exit_code: 1,
+      stderr: "in:1: error: table \"a\": a roll can have at most 10,000 dice and modifiers\n",
+    }
+  })
+}
