@@ -6,8 +6,13 @@ import ./span { Roll, Span }
 // subtracted is -6 to -1. A modifier is a die with one face.
 pub data Group { count: Int, die: Span } where count >= 1
 
+// The dice are gone through one by one, and a roll of this many already takes about an hour.
+const max_dice = 10_000
+
 pub type Dice { pub readonly groups: List<Group>, pub readonly totals: Span }
   claim @totals.low == lowest(each_die(@groups)) and @totals.high == highest(each_die(@groups))
+  // No number in a file can ask for a list of dice that fills the memory.
+  claim each_die(@groups).size <= max_dice
 
 pub table Error | message: Str {
   malformed     | "expected dice such as d20, 2d6+1 or d8-d4"
