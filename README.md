@@ -65,10 +65,10 @@ Errors and warnings go to standard error. `tmp/main examples/broken.tables` prin
 A row that no roll can reach gets a warning, and adds no outcome. The file is still accepted.
 
 ## Size
-A number or a total in the file can have up to 18 digits, and fractions can be any length. A die's
-size hardly matters, but the number of dice in one roll does: 1000d6 takes about 2 seconds, and
-3000d6 a minute. Each reference in a row multiplies its outcomes, and nothing limits that. A million
-outcomes take about a second and 400 MB.
+A number or a total in the file can have up to 18 digits, and fractions can be any length. One roll
+can have up to 10,000 dice and modifiers. A die's size hardly matters, but the number of dice does:
+1000d6 takes about 2 seconds, and 3000d6 a minute. Each reference in a row multiplies its outcomes,
+and nothing limits that. A million outcomes take about a second and 400 MB.
 
 ## What's proved, and what's tested
 The proofs start from the tables once they've been read, and stop at the list of chances or the

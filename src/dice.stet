@@ -9,20 +9,22 @@ pub data Group { count: Int, die: Span } where count >= 1
 // The dice are gone through one by one, and a roll of this many already takes about an hour.
 const max_dice = 10_000
 
-pub type Dice { pub readonly groups: List<Group>, pub readonly totals: Span }
+pub type Dice { pub readonly groups: List<Group>, pub readonly totals: Span, count: Int }
   claim @totals.low == lowest(each_die(@groups)) and @totals.high == highest(each_die(@groups))
   // No number in a file can ask for a list of dice that fills the memory.
-  claim each_die(@groups).size <= max_dice
+  claim @count == each_die(@groups).size and @count <= max_dice
 
 pub table Error | message: Str {
   malformed     | "expected dice such as d20, 2d6+1 or d8-d4"
   no_dice       | "the number of dice has to be at least 1"
   no_sides      | "a die has to have at least 1 side"
   too_large     | "numbers and totals can have at most 18 digits"
+  too_many      | "a roll can have at most {max_dice.with_commas()} dice and modifiers"
 }
 
 pub spec fn repeated(die: Span, count: Int) -> [Span] {
   claim lowest(result) == max(count, 0) * die.low and highest(result) == max(count, 0) * die.high
+  claim result.size == max(count, 0)
 
   if count <= 0 { [] } else { repeated(die, count - 1) + [die] }
 }
@@ -56,7 +58,7 @@ pub fn Dice.list(self) -> List<Span> {
 const digits = ascii_set("0123456789")
 
 pub fn parse(text: Str) -> Dice {
-  var dice = Dice { groups: [], totals: Span { low: 0, high: 0 } }
+  var dice = Dice { groups: [], totals: Span { low: 0, high: 0 }, count: 0 }
   var scanner = scan.new(text)
   var is_subtracted = scanner.eat_token("-")
   loop {
@@ -70,7 +72,9 @@ pub fn parse(text: Str) -> Dice {
 fn Dice.add(edit self, group: Group) {
   low = add_to_total(@totals.low, group.count, group.die.low)
   high = add_to_total(@totals.high, group.count, group.die.high)
+  if group.count > max_dice - @count { fail Error.too_many }
   @groups.push(group)
+  @count += group.count
   @totals = Span { low, high }
 }
 

@@ -37,9 +37,17 @@ test "a number or a total that's too large is refused, and doesn't wrap" {
   ) fails :too_large
 }
 
+test "a roll can have 10,000 dice and modifiers in all, and no more" {
+  expect parse(each("10000d6", "9999d6+1", "5000d6-5000d4")).list().size == 10_000
+  expect parse(
+    each("10001d6", "10000d6+1", "5000d6-5001d4", "999999999999999999d1")
+  ) fails :too_many
+}
+
 // Different dice can have the same totals, as 2d6 and d11+1 do, so this looks at each die.
 type Small = Int where 1 <= it <= 120
-type Term = dice(count: Small, sides: Small) | die(Small) | percentile | number(Small)
+type Count = Int where 1 <= it <= 6000
+type Term = dice(count: Count, sides: Small) | die(Small) | percentile | number(Small)
 
 test "dice are read as they were written" (first: (Term, Bool), more: List<(Term, Bool)>) {
   var text = "", expected = List<Group>()
@@ -56,5 +64,9 @@ test "dice are read as they were written" (first: (Term, Bool), more: List<(Term
     expected.push(Group { count, die })
   }
 
-  expect parse(text).groups == expected
+  if expected.sum(group => group.count) <= 10_000 {
+    expect parse(text).groups == expected
+  } else {
+    expect parse(text) fails :too_many
+  }
 }
