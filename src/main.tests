@@ -134,3 +134,25 @@ test "a roll of more dice than could ever be counted is refused" with scenarios 
     }
   })
 }
+
+const readme: Str = embed "../README.md"
+const treasure: Str = embed "../examples/treasure.tables"
+const broken: Str = embed "../examples/broken.tables"
+
+// The README has these lines, and no more of them, as an indented block.
+fn readme_shows(text: Str) -> Bool {
+  block = text.lines().map(line => if line.is_empty() { "\n" } else { "    {line}\n" }).join("")
+  readme.contains("\n\n{block}\n")
+}
+
+test "the examples print what the README says they do" with scenarios {
+  files = [("examples/treasure.tables", treasure.bytes), ("examples/broken.tables", broken.bytes)]
+  scenarios.run(main, autostart: false, files: files, () => {
+    rolled = run_command("examples/treasure.tables treasure")
+    expect readme_shows(treasure)
+    expect rolled.exit_code == 0 and readme_shows(rolled.stdout) and rolled.stderr.is_empty()
+
+    rejected = run_command("examples/broken.tables")
+    expect rejected.exit_code == 1 and readme_shows(rejected.stderr) and rejected.stdout.is_empty()
+  })
+}
