@@ -21,6 +21,39 @@ test "names are matched whatever their case and spacing" {
   expect book.find(" épée   rack") == 1 and book.find("epee rack") is none
 }
 
+// The proofs take `key` as given, and it decides which table a reference leads to.
+table Spelling | written: Str            | reads_as: Str {
+  small_e      | "e"                     | "e"
+  capital_e    | "E"                     | "e"
+  accented     | "\u{e9}"                | "\u{e9}"
+  added_accent | "E\u{301}"              | "\u{e9}"
+  space        | " "                     | " "
+  wide_space   | "\t\u{a0}"              | " "
+  hyphen       | "-"                     | "-"
+  digit        | "2"                     | "2"
+  long_word    | "Treasures_of_the_Deep" | "treasures_of_the_deep"
+}
+
+test "two names are the same just if they differ only in case, spacing and how accents are typed" {
+  var keys = List<Text>(), plain = List<Text>()
+  for a in Spelling.all {
+    for b in Spelling.all {
+      for c in Spelling.all {
+        keys.push(key("{a.written}{b.written}{c.written}"))
+        plain.push("{a.reads_as}{b.reads_as}{c.reads_as}".words().list().join(" "))
+      }
+    }
+  }
+
+  // Each name is first matched by the same earlier one, in both lists.
+  expect keys.map(name => keys.find(name)) == plain.map(name => plain.find(name))
+}
+
+test "a repeated name points to the first table that has it" {
+  expect errors("table a: d1\n1: x\n\ntable b: d1\n1: x\ntable B: d1\n1: x\ntable b: d1\n1: x")
+    == [`6: table "B" is already defined on line 4`, `8: table "b" is already defined on line 4`]
+}
+
 test "every error is listed, in the order of the file" {
   expect errors("table a: d2\n1: [b]\ntable A: d1\n1: x") == [
     `1: table "a" has no row for roll 2`,

@@ -33,6 +33,15 @@ test "prints each outcome of the chosen table, likeliest first" with scenarios {
   })
 }
 
+test "any table can be the one that's rolled on" with scenarios {
+  file = "table a: d1\n1: a [c]\ntable b: d1\n1: b\ntable c: d1\n1: c [d]\ntable d: d1\n1: d [b]"
+  with_file(file, () => {
+    for (start, outcome) in [("a", "a c d b"), ("b", "b"), ("c", "c d b"), ("d", "d b")] {
+      expect run_command("in {start}") == CommandResult { stdout: "1/1  100.00%  {outcome}\n" }
+    }
+  })
+}
+
 test "a blank outcome has a line too" with scenarios {
   with_file("table a: d1\n1:", () => {
     expect run_command("in a") == CommandResult { stdout: "1/1  100.00%\n" }
