@@ -1,6 +1,17 @@
 # Notes
 
 ## Open questions about the spec
+- **Should a file that's too large to work out be refused?** Here only a roll of more than 10,000 dice
+  and modifiers is, and the spec doesn't give that number. The spec asks for every outcome, so a row
+  with five references to a table of 100 texts runs until the memory is gone. So do 30 large dice of
+  different sizes in one roll. A limit would give a message instead, but would also refuse some files
+  that a large machine can finish.
+- **Are texts that differ only in case, or in a character that can't be seen, the same outcome?** Here
+  they aren't, so "ruby" is listed twice if one of them has a soft hyphen or a zero-width space. Such
+  characters could be dropped or refused, but emoji and Persian need some of them.
+- **Should the space beside a blank survive into the row that refers to it?** Here it doesn't. An
+  outcome is trimmed before it takes a reference's place, so `x[b]z` is "xyz" even if b's row is
+  `[blank] y [blank]`. Trimming only at the very end would give "x y z".
 - **Is "a ruby and an opal" the same outcome as "an opal and a ruby"?** Here it isn't. An outcome is
   the text that the reader ends up with, and the program can't tell a list from a sentence.
 - **Does a loop count if it runs through a row that no roll can reach?** Here it doesn't, since it
@@ -19,10 +30,7 @@
 
 ## Other rules
 - Two outcomes are the same if their texts are, once runs of white space have become one space, the
-  ends have been trimmed and accents have been joined to their letters. Case and zero-width
-  characters count.
-- An outcome is trimmed before it takes a reference's place, so `x[b]z` is "xyz" even if blanks left
-  spaces around b's "y".
+  ends have been trimmed and accents have been joined to their letters.
 - Outcomes with equal chances are listed in the order of the rows that first lead to them.
 - A blank outcome's line ends after its percentage.
 - A percentage that would round to 0 or 100 without being so is shown as `<0.01%` or `>99.99%`.

@@ -39,8 +39,8 @@ are two paths to "a ruby", and it's listed once.
     1/432    0.23%  a ruby in a pouch of silver
 
 Give `-` as the file to read standard input. The exit code is 0 if the file is accepted, 1 if it's
-rejected, 2 for a wrong command line, an unknown starting table or a file that can't be read, and 3
-if output was lost.
+rejected, 2 for a wrong command line, an unknown starting table or a file that can't be read, 3 if
+output was lost, and 141 if the pipe that it went to was closed.
 
 ## Writing tables
 - **A table** starts with `table NAME: DICE`. Tables can come in any order. A name can have spaces,
@@ -66,9 +66,13 @@ A row that no roll can reach gets a warning, and adds no outcome. The file is st
 
 ## Size
 A number or a total in the file can have up to 18 digits, and fractions can be any length. One roll
-can have up to 10,000 dice and modifiers. A die's size hardly matters, but the number of dice does:
-1000d6 takes about 2 seconds, and 3000d6 a minute. Each reference in a row multiplies its outcomes,
-and nothing limits that. A million outcomes take about a second and 400 MB.
+can have up to 10,000 dice and modifiers. Checking a file doesn't work out any chances. When they are
+worked out, nothing limits the time or the memory, and these can take a lot:
+- **Many dice in one roll.** 1000d6 takes about 3 seconds, and 3000d6 over a minute.
+- **Many sizes of large dice in one roll.** One die's size hardly matters, but each new size can double
+  the work. Twenty sizes of up to a million sides take about 3 seconds and 300 MB.
+- **Many references in one row.** Each multiplies the row's outcomes. A million outcomes take about a
+  second and 400 MB.
 
 ## What's proved, and what's tested
 The proofs start from the tables once they've been read, and stop at the list of chances or the
@@ -80,10 +84,12 @@ These are proved:
   in its text. The chances add up to exactly one, and the likeliest comes first. src/routes.stet
   defines the paths, and the claims are on `chances` in src/report.stet.
 - **Dice.** The number of ways to land on a row is what you'd get by going through every face of every
-  die. Dice can make every total from their lowest to their highest, and no other.
+  die. Dice can make every total from their lowest to their highest, and no other. No roll has more
+  than 10,000 dice and modifiers.
 - **An accepted file** has exactly one row for each possible roll, no two tables with one name, no
   reference without a table, and no loop that a reader can follow. Each reference finds the table that
-  it names. A file is only rejected if one of those is false. See `check` in src/book.stet.
+  it names. A file with no malformed line is only rejected if one of those is false, or if it has no
+  table. See `check` in src/book.stet.
 - **Rolls with no row, or two.** A roll that's found to be one is possible, and really is one. The two
   lines that are found for a clash are those of two rows that both have its rolls.
 - **Warnings** are for the lines of the rows that the dice can't land on, and for no others.
