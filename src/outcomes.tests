@@ -33,6 +33,14 @@ test "many parts that may be blank don't multiply the texts" {
   expect row.weights.size == 101
 }
 
+// An accent above and one below read the same in either order.
+test "many accents that may come in any order don't multiply the texts" {
+  var row = certain("a")
+  for _ in 0..12 { row = row.followed_by(either("\u{301}", "\u{323}")) }
+
+  expect row.weights.size == 13
+}
+
 // The proofs take `join` as part of what an outcome's text is, so this checks it against plain
 // concatenation, on every row of four of these pieces.
 test "the spaces that are dropped early would have been tidied away" {
