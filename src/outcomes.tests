@@ -56,3 +56,27 @@ test "the spaces that are dropped early would have been tidied away" {
     expect syntax.tidy(early) == syntax.tidy(plain)
   }
 }
+
+// Each text between the bars could be a part of a row.
+const spelling_groups: List<Text> = [
+  "| |e| e |\u{e9}|\u{438}|\u{439}",
+  "\u{301}| \u{301}|\u{306}|\u{323}|\u{334}",  // Accents that join, swap places or block another.
+  "\u{1100}|\u{1161}|\u{11a8}|\u{ac00}",  // Korean letters join with no accent.
+  "\u{9c7}|\u{9be}|\u{9cb}",  // So do Bengali vowels,
+  "\u{16d63}|\u{16d67}|\u{16d68}",  // and those of Kirat Rai, where the last is two of the second.
+]
+
+// The space may or may not be tidied away later, so that's the one difference that has to be kept.
+test "a half-read row has one spelling of each text, but for a space at the end" {
+  spellings = spelling_groups.flat_map(group => group.split('|').list())
+  for number in 0..spellings.size.pow(4) {
+    var row = certain(""), plain = ""
+    for at in 0..4 {
+      piece = spellings[number / spellings.size.pow(at) % spellings.size]
+      row = row.followed_by(certain(piece))
+      plain.add(piece)
+    }
+
+    for text, _ in row.weights { expect text.trim_suffix(" ") == syntax.tidy(plain) }
+  }
+}
