@@ -103,7 +103,8 @@ program would stop with a panic, and not give a wrong answer:
 The proofs take three things as given, and these are only tested:
 - which names are the same (`key`)
 - how an outcome's white space and accents are tidied (`tidy`)
-- that dropping spare spaces as a row is read (`joined`) gives the same text as tidying it at the end
+- that dropping spare spaces and joining accents as a row is read (`joined`) gives the same text as
+  tidying it at the end
 
 These are only tested too:
 - Reading the file, choosing the starting table, the wording of messages, the percentages, the layout

@@ -1,5 +1,6 @@
 // The texts that a roll can end in, and how likely each is.
 import big { Nat }
+import unicode
 import ./fraction { divide_exactly }
 import ./routes {
   Route, Routes, joined, joined_weight, no_routes, only, same_chances, tidied, tidy_text,
@@ -83,15 +84,17 @@ pub fn Outcomes.followed_by(self, next: Outcomes) -> Outcomes {
   Outcomes { weights, total: @total.mul(next.total) }
 }
 
-// Spare spaces are dropped right away, or a row with many parts that may be blank would have a
-// version of each text for every way to place the blanks.
+// Spare spaces are dropped and accents are joined right away, or a row with many parts would have a
+// version of each text for every way to place its blanks or spell its accents.
 fn join(first: Str, second: Str) -> Text {
   claim result == joined(first, second)
 
   if first.is_empty() or first.ends_with(" ") {
     "{first}{second.trim_start()}"
+  } else if second.get(0) is some(byte) and byte >= 0x80 {
+    unicode.nfc("{first}{second}")
   } else {
-    "{first}{second}"
+    "{first}{second}"  // An ASCII character never joins what's before it.
   }
 }
 

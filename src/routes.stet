@@ -2,6 +2,7 @@
 //
 // They write out every route that a reader can take, one by one. Unlike the program, they never
 // merge two routes or reduce a fraction.
+import unicode
 import ./book { Book }
 import ./dice { each_die }
 import ./loops { comes_before }
@@ -113,11 +114,16 @@ pub spec fn tidied(list: [Route]) -> [Route] {
   list.map(route => Route { text: tidy_text(route.text), weight: route.weight })
 }
 
-// One text after the other, with no white space added at the start or after a space.
+// One text after the other, with no white space added at the start or after a space, and with
+// any accent that starts the second joined to the first.
 pub spec fn joined(first: [u8], second: [u8]) -> [u8] {
   opaque
 
-  if first.size > 0 and first[first.size - 1] != ' ' { return first + second }
+  if first.size > 0 and first[first.size - 1] != ' ' {
+    may_join = second.size > 0 and second[0] >= 0x80
+    return if may_join { unicode.nfc_spec(first + second) } else { first + second }
+  }
+
   first + second[second.find_where(byte => not byte.is_space()) else second.size..]
 }
 
