@@ -144,6 +144,22 @@ test "a roll of more dice than could ever be counted is refused" with scenarios 
   })
 }
 
+fn digit_table() -> Text {
+  "table digit: d10\n" + List.filled_by(10, digit => "{digit + 1}: {digit}\n").join("")
+}
+
+fn too_many(line: Int, name: Str) -> Text {
+  "in:{line}: error: table \"{name}\" has more than 1,000,000 outcomes, too many to list\n"
+}
+
+test "a list that's one outcome too long is refused" with scenarios {
+  with_file("table lock: d2\n1: {"[digit]".repeat(6)}\n2: open\n{digit_table()}", () => {
+    ran = run_command("in lock")
+    expect ran.exit_code == 4
+    expect ran == CommandResult { exit_code: 4, stderr: too_many(1, "lock") }
+  })
+}
+
 const readme: Str = embed "../README.md"
 const treasure: Str = embed "../examples/treasure.tables"
 const broken: Str = embed "../examples/broken.tables"
