@@ -10,6 +10,9 @@ part proofs/report
 
 pub data Chance { text: Text, fraction: Fraction }
 
+// The most lines that a list can have. This limit comes from the project's owner.
+pub const max_outcomes = 1_000_000
+
 // The fraction is the sum of the chances of the routes that end in the text.
 pub spec fn is_exact(chance: Chance, all: Routes) -> Bool {
   chance.fraction.numerator.value() * all.total
@@ -21,6 +24,9 @@ pub fn chances(checked: Book, start: Int) -> List<Chance> {
   require 0 <= start < checked.tables.size
 
   spec all = table_routes(checked, start)
+
+  // No list is too long to be of use.
+  claim result.size <= max_outcomes
 
   // Every outcome that can be rolled is listed, and nothing else is.
   claim every route in all.list {
