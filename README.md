@@ -40,7 +40,8 @@ are two paths to "a ruby", and it's listed once.
 
 Give `-` as the file to read standard input. The exit code is 0 if the file is accepted, 1 if it's
 rejected, 2 for a wrong command line, an unknown starting table or a file that can't be read, 3 if
-output was lost, and 141 if the pipe that it went to was closed.
+output was lost, 4 if there are too many outcomes to list, and 141 if the pipe that the output went
+to was closed.
 
 ## Writing tables
 - **A table** starts with `table NAME: DICE`. Tables can come in any order. A name can have spaces,
@@ -65,24 +66,35 @@ Errors and warnings go to standard error. `tmp/main examples/broken.tables` prin
 A row that no roll can reach gets a warning, and adds no outcome. The file is still accepted.
 
 ## Size
+A list has at most 1,000,000 outcomes. That many take about a second and 300 MB. If the starting table
+has more, nothing goes to standard output, the exit code is 4, and there's one error, after any warnings:
+
+    names.tables:1: error: table "name" has more than 1,000,000 outcomes, too many to list
+
+It names a table where the trouble starts: the starting table or one that it can lead to, which is over
+the limit though no table that it can lead to is. What's counted is the lines that would be listed, and
+not the paths, so rows that no roll can reach and tables that aren't led to count for nothing. Such a
+file isn't faulty. Checking it still says `ok`, and its smaller tables can still be asked for.
+
 A number or a total in the file can have up to 18 digits, and fractions can be any length. One roll
 can have up to 10,000 dice and modifiers. Checking a file doesn't work out any chances. When they are
-worked out, nothing limits the time or the memory, and these can take a lot:
+worked out, nothing limits the time or the memory that these take:
 - **Many dice in one roll.** 1000d6 takes about 3 seconds, and 3000d6 over a minute.
 - **Many sizes of large dice in one roll.** One die's size hardly matters, but each new size can double
   the work. Twenty sizes of up to a million sides take about 3 seconds and 300 MB.
-- **Many references in one row.** Each multiplies the row's outcomes. A million outcomes take about a
-  second and 400 MB.
+- **The length of an outcome.** It can double with each table that refers twice to the next.
 
 ## What's proved, and what's tested
 The proofs start from the tables once they've been read, and stop at the list of chances or the
 faults, before those are put into words. They say that an answer is right, and not that one is given.
 
 These are proved:
-- **Chances.** Every outcome that can be rolled is listed once, and nothing else is. Its fraction is
-  what you'd get by following every path through the tables, one by one, and adding up those that end
-  in its text. The chances add up to exactly one, and the likeliest comes first. src/routes.stet
-  defines the paths, and the claims are on `chances` in src/report.stet.
+- **Chances.** If there's a list, every outcome that can be rolled is in it once, and nothing else is.
+  Its fraction is what you'd get by following every path through the tables, one by one, and adding up
+  those that end in its text. The chances add up to exactly one, and the likeliest comes first.
+  src/routes.stet defines the paths, and the claims are on `chances` in src/report.stet.
+- **The limit.** No list is longer than the limit, and none is cut short to fit it. That a table is
+  only refused if it's over the limit is only tested.
 - **Dice.** The number of ways to land on a row is what you'd get by going through every face of every
   die. Dice can make every total from their lowest to their highest, and no other. No roll has more
   than 10,000 dice and modifiers.
@@ -110,10 +122,12 @@ These are only tested too:
 - Reading the file, choosing the starting table, the wording of messages, the percentages, the layout
   of the list and the exit codes.
 - That every bad roll and every tangle of loops is reported, and that the loop shown is a shortest one.
-- Which table and line an error about a name points to.
+- Which table and line an error about a name, or about too many outcomes, points to.
+- That the limit is 1,000,000, and that a refusal comes quickly.
 - That fractions are in lowest terms, and the order of equal chances.
 - That the program finishes without a panic. For one thing, it drops a table's outcomes after their
   last use, and would panic if it did that too soon.
 
 src/model.tests compares the chances, their order, the warnings, and the errors about rolls and loops
-with a slow model, on files of up to six tables. test/large.sh tries large files.
+with a slow model, on files of up to six tables. It does the same for refusals, with small limits on
+both sides of each table's count. test/large.sh tries large files.

@@ -1,13 +1,13 @@
 // dicetables FILE [TABLE]
 //
 // Exits with 1 if the file is rejected, with 2 if the command line is wrong or the file can't be
-// read, and with 3 if output was lost.
+// read, with 3 if output was lost, and with 4 if there are too many outcomes to list.
 import cli
 import io
 import ./book { Book }
 import ./problems { Problem }
 import ./report
-import ./syntax
+import ./syntax { Table }
 
 // Checks a file of linked dice tables, and prints the exact chance of every outcome of one of them.
 data Options {
@@ -35,6 +35,13 @@ fn report_unknown_table(checked: Book, name: Str) -> u8 {
   2
 }
 
+fn report_too_many(file: cli.FileOrDash, large: Table) -> u8 {
+  limit = report.max_outcomes.with_commas()
+  message = "table \"{large.name}\" has more than {limit} outcomes, too many to list"
+  print_problems(file, "error", [Problem { line: large.line, message }])
+  4
+}
+
 fn main() -> u8 {
   options = cli.read<Options>("dicetables") catch e { return cli.report(e) }
   checked = load(options.file) catch e {
@@ -49,7 +56,11 @@ fn main() -> u8 {
 
   output = if options.start is some(name) {
     start = checked.find(name) else return report_unknown_table(checked, name)
-    report.format(report.chances(checked, start))
+    listed = report.chances(checked, start) catch e {
+      return report_too_many(options.file, checked.tables[e.id])
+    }
+
+    report.format(listed)
   } else {
     "ok: {checked.tables.size.with_noun("table", "tables")}\n"
   }

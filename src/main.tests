@@ -154,9 +154,71 @@ fn too_many(line: Int, name: Str) -> Text {
 
 test "a list that's one outcome too long is refused" with scenarios {
   with_file("table lock: d2\n1: {"[digit]".repeat(6)}\n2: open\n{digit_table()}", () => {
-    ran = run_command("in lock")
-    expect ran.exit_code == 4
-    expect ran == CommandResult { exit_code: 4, stderr: too_many(1, "lock") }
+    expect run_command("in lock") == CommandResult { exit_code: 4, stderr: too_many(1, "lock") }
+  })
+}
+
+test "a name generator is refused, though its file is fine" with scenarios {
+  syllables = "bdfgklmnprstvzhjwcxy".char_list()
+    .flat_map(first => { "aeiou".char_list().map(second => "{first}{second}") })
+
+  var file = "table name: d1\n  1: [part][part][part][part]\ntable part: d100\n"
+  for at, syllable in syllables { file.add("  {at + 1}: {syllable}\n") }
+
+  with_file(file, () => {
+    expect run_command("in name") == CommandResult { exit_code: 4, stderr: too_many(1, "name") }
+    expect run_command("in") == CommandResult { stdout: "ok: 2 tables\n" }
+  })
+}
+
+// `strangers` is the rolls of the first row.
+fn npc_file(strangers: Str) -> Text {
+  "table npc: d6\n{strangers}: a stranger\n6: a guard with badge [badge]\n\n"
+    + "table badge: d1\n1: {"[digit]".repeat(12)}\n\n{digit_table()}"
+}
+
+test "the table where the trouble starts is named, after any warnings" with scenarios {
+  with_file("{npc_file("1-5")}11: ten", () => {
+    warning = "in:19: warning: no roll can reach this row: table \"digit\" only has rolls 1 to 10\n"
+    expect run_command("in npc")
+      == CommandResult { exit_code: 4, stderr: warning + too_many(5, "badge") }
+  })
+}
+
+test "a table with too many outcomes doesn't hide a smaller one, or a fault" with scenarios {
+  with_file(npc_file("1-5"), () => {
+    digits = List.filled_by(10, digit => "1/10   10.00%  {digit}\n").join("")
+    expect run_command("in digit") == CommandResult { stdout: digits }
+    expect run_command("- npc", input: npc_file("1-4"))
+      == CommandResult { exit_code: 1, stderr: "-:1: error: table \"npc\" has no row for roll 5\n" }
+  })
+}
+
+test "a row that no roll can reach doesn't count toward the limit" with scenarios {
+  door = "table door: d6\n1-4: open\n5-6: stuck\n7: locked with {"[digit]".repeat(12)}\n"
+  with_file(door + digit_table(), () => {
+    expect run_command("in door") == CommandResult {
+      stdout: "2/3   66.67%  open\n1/3   33.33%  stuck\n",
+      stderr: "in:4: warning: no roll can reach this row: table \"door\" only has rolls 1 to 6\n",
+    }
+  })
+}
+
+test "it's the lines that count toward the limit, and not the paths" with scenarios {
+  with_file("table tally: d1\n1: {"[mark]".repeat(40)}\ntable mark: d2\n1: x\n2:", () => {
+    ran = run_command("in tally")
+    lines = ran.stdout.lines()
+    expect ran.exit_code == 0 and ran.stderr.is_empty() and lines.size == 41
+    expect lines[0] == "34461632205/274877906944   12.54%  {"x".repeat(20)}"
+    expect lines[40] == "         1/1099511627776   <0.01%"
+
+    var ways = 1
+    for marks in 0..=40 {
+      common = ways.gcd(1 << 40)
+      line = lines.first_where(line => line.count("x") == marks) else panic("it's listed")
+      expect line.trim_start().starts_with("{ways / common}/{(1 << 40) / common} ")
+      ways = ways * (40 - marks) / (marks + 1)
+    }
   })
 }
 

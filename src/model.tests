@@ -201,6 +201,27 @@ fn expect_chances(sheets: [Sheet], checked: book.Book, id: Int) {
   expect printed == expected
 }
 
+// With a small limit in place of a million, a table is refused just if it has more different
+// outcomes than that. The limits that are tried are on both sides of each table's count.
+fn expect_refusals(sheets: [Sheet], checked: book.Book, ids: [Int]) {
+  counts = Map.of(ids, id => (id, Set.of(endings(sheets, id).map(ending => ending.text)).size))
+  limits = Set.of(counts.values() + counts.values().map(count => max(count - 1, 1)))
+  for id in ids {
+    whole = report.chances(checked, id)
+    for limit in limits {
+      listed = report.chances(checked, id, limit) catch e {
+        // The table that's named is where the trouble starts.
+        expect counts[id] > limit and counts[e.id] > limit
+        expect e.id == id or distance(sheets, id, e.id) is not none
+        expect ids.all(other => counts[other] <= limit or distance(sheets, e.id, other) is none)
+        continue
+      }
+
+      expect counts[id] <= limit and listed == whole
+    }
+  }
+}
+
 // The line of the file that has the table's heading. Its rows are on the lines after that.
 fn heading_line(sheets: [Sheet], id: Int) -> Int {
   1 + sheets[..id].sum(sheet => 1 + sheet.lines.size)
@@ -326,9 +347,10 @@ fn expect_agreement(sheets: [Sheet]) {
   }
 
   expect not has_bad_roll and not has_loop
-  for id in ids {
-    if most_rolls(sheets, id) <= roll_limit { expect_chances(sheets, checked, id) }
-  }
+  short = ids.filter(id => most_rolls(sheets, id) <= roll_limit)
+  for id in short { expect_chances(sheets, checked, id) }
+
+  expect_refusals(sheets, checked, short)
 }
 
 test "any rows get the model's verdict" (first: Sheet, sheets: Sheets) {

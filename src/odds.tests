@@ -1,6 +1,6 @@
 // Starts from the file's first table.
-fn odds(file: Str) -> Text {
-  found = outcomes_from(book.check(syntax.parse(file)), 0)
+fn odds(file: Str, limit: Size = 1000) -> Text {
+  found = outcomes_from(book.check(syntax.parse(file)), 0, limit)
   found.weights.map((text, weight) => "{text}={weight}/{found.total}").join(", ")
 }
 
@@ -40,4 +40,22 @@ test "tables that are shared by 2^200 paths are worked out once" {
   }
 
   expect odds("{file}table t200: d6\n1-6:") == "=1/1"
+}
+
+test "texts that only differ until the row's end are counted once" {
+  spaces =
+    "table a: d1\n1: [b] [c][d]\ntable b: d2\n1: x\n2: x y\ntable c: d2\n1: y\n2:\ntable d: d1\n1:"
+  expect odds(spaces, 3) == "x y=2/4, x=1/4, x y y=1/4"
+  expect odds(spaces, 2) fails TooMany { id: 0 }
+
+  accents = "table a: d1\n1: q[b][b]\ntable b: d2\n1: \u{301}\n2: \u{323}"
+  expect odds(accents, 3) == "q\u{301}\u{301}=1/4, q\u{323}\u{301}=2/4, q\u{323}\u{323}=1/4"
+  expect odds(accents, 2) fails TooMany { id: 0 }
+}
+
+test "a row is given up as soon as it's over the limit" {
+  for between in ["", " "] {
+    file = "table a: d1\n1: {"[b]{between}".repeat(100)}\ntable b: d2\n1: x\n2: y"
+    expect odds(file) fails TooMany { id: 0 }
+  }
 }

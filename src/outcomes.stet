@@ -44,13 +44,19 @@ pub fn certain(text: Str) -> Outcomes {
   Outcomes { weights, total: Nat.from_u64(1) }
 }
 
-// Rolls for both, independently, and joins their texts.
-pub fn Outcomes.followed_by(self, next: Outcomes) -> Outcomes {
-  claim same_chances(result.routes(), @routes().followed_by(next.routes()))
+// Rolls for both, independently, and joins their texts. It stops and returns none as soon as a row
+// that starts this way is sure to have more than `limit` outcomes.
+//
+// Texts that differ still do once the rest of the row is added and they're tidied, unless they only
+// differ by a space at the end. So those with a space there are counted apart from the others.
+pub fn Outcomes.followed_by(self, next: Outcomes, limit: Size) -> Outcomes? {
+  claim if result is some(both) {
+    same_chances(both.routes(), @routes().followed_by(next.routes()))
+  }
 
   firsts = @weights.entry_list()
   seconds = next.weights.entry_list()
-  var weights = Weights()
+  var weights = Weights(), with_space = 0
   for i, first in firsts {
     invariant are_positive(weights)
     invariant total_weight(weights.entry_list()) == total_weight(firsts[..i]) * next.total.value()
@@ -70,7 +76,11 @@ pub fn Outcomes.followed_by(self, next: Outcomes) -> Outcomes {
             + first.value.value() * weight_after(first.key, as_routes(seconds[..j]), route.text)
       }
 
-      add_weight(edit weights, join(first.key, second.key), first.value.mul(second.value))
+      text = join(first.key, second.key)
+      had = weights.size
+      add_weight(edit weights, text, first.value.mul(second.value))
+      if weights.size > had and text.ends_with(" ") { with_space += 1 }
+      if max(with_space, weights.size - with_space) > limit { return none }
     }
   }
 
@@ -100,7 +110,7 @@ fn join(first: Str, second: Str) -> Text {
 
 // A table's outcomes, while its rows are being added. `ways` counts the ways for the dice to land
 // on the rows so far, and each of those ways has a weight of `unit` to share out.
-pub type Mixture { pub readonly ways: Nat, unit: Nat, weights: Weights }
+pub type Mixture { pub readonly ways: Nat, unit: Nat, pub readonly weights: Weights }
   claim @unit.value() > 0 and total_weight(@weights.entry_list()) == @ways.value() * @unit.value()
   claim are_positive(@weights)
 
@@ -145,6 +155,7 @@ pub fn Mixture.add(edit self, ways: Nat, row: Outcomes) {
 pub fn Mixture.finish(take self, all_ways: Nat) -> Outcomes {
   proved require all_ways.value() > 0 and @ways.value() == all_ways.value()
   claim same_chances(result.routes(), @routes().divided_by(all_ways.value()))
+  claim result.weights.size <= @weights.size
 
   Outcomes { total: all_ways.mul(@unit), weights: take @weights }.reduced()
 }
@@ -219,6 +230,7 @@ fn add_weight(edit weights: Weights, text: Str, weight: Nat) {
 // Without this, the numbers could double in length at each table, even if the chances stay simple.
 fn Outcomes.reduced(self) -> Outcomes {
   claim same_chances(result.routes(), @routes())
+  claim result.weights.size <= @weights.size
 
   entries = @weights.entry_list()
   var common = @total

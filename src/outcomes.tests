@@ -2,6 +2,10 @@ fn Outcomes.shown(self) -> Text {
   @weights.map((text, weight) => "{text}={weight}/{@total}").join(", ")
 }
 
+fn Outcomes.then(self, next: Outcomes) -> Outcomes {
+  @followed_by(next, 1000) else panic("these rows have few outcomes")
+}
+
 fn either(first: Str, second: Str) -> Outcomes {
   var mixture = Mixture()
   mixture.add(Nat.from_u64(1), certain(first))
@@ -17,18 +21,16 @@ test "rows that end in the same text are merged, and the weights are reduced" {
 }
 
 test "two rolls are independent" {
-  expect either("a", "b").followed_by(either("a", "b")).shown() == "aa=1/4, ab=1/4, ba=1/4, bb=1/4"
+  expect either("a", "b").then(either("a", "b")).shown() == "aa=1/4, ab=1/4, ba=1/4, bb=1/4"
 }
 
 test "different pieces that spell the same text are merged" {
-  expect either("a", "ab").followed_by(either("bc", "c")).shown() == "abc=2/4, ac=1/4, abbc=1/4"
+  expect either("a", "ab").then(either("bc", "c")).shown() == "abc=2/4, ac=1/4, abbc=1/4"
 }
 
 test "many parts that may be blank don't multiply the texts" {
   var row = certain("")
-  for _ in 0..100 {
-    row = row.followed_by(either("", "x")).followed_by(certain(" "))
-  }
+  for _ in 0..100 { row = row.then(either("", "x")).then(certain(" ")) }
 
   expect row.weights.size == 101
 }
@@ -36,7 +38,7 @@ test "many parts that may be blank don't multiply the texts" {
 // An accent above and one below read the same in either order.
 test "many accents that may come in any order don't multiply the texts" {
   var row = certain("a")
-  for _ in 0..12 { row = row.followed_by(either("\u{301}", "\u{323}")) }
+  for _ in 0..12 { row = row.then(either("\u{301}", "\u{323}")) }
 
   expect row.weights.size == 13
 }
@@ -73,7 +75,7 @@ test "a half-read row has one spelling of each text, but for a space at the end"
     var row = certain(""), plain = ""
     for at in 0..4 {
       piece = spellings[number / spellings.size.pow(at) % spellings.size]
-      row = row.followed_by(certain(piece))
+      row = row.then(certain(piece))
       plain.add(piece)
     }
 

@@ -19,40 +19,54 @@ pub spec fn is_exact(chance: Chance, all: Routes) -> Bool {
     == weight_of(all.list, chance.text) * chance.fraction.denominator.value()
 }
 
-// Returns the lines of the report for a roll on the table `start`.
-pub fn chances(checked: Book, start: Int) -> List<Chance> {
+// Returns all the lines of the report for a roll on the table `start`, or fails with
+// `odds.TooMany`. Only tests give a limit of their own.
+pub fn chances(checked: Book, start: Int, limit: Size = max_outcomes) -> List<Chance> {
   require 0 <= start < checked.tables.size
 
   spec all = table_routes(checked, start)
 
   // No list is too long to be of use.
-  claim result.size <= max_outcomes
+  claim if succeeds { result.size <= limit }
 
   // Every outcome that can be rolled is listed, and nothing else is.
-  claim every route in all.list {
-    any chance in result { chance.text == route.text }
+  claim if succeeds {
+    every route in all.list {
+      any chance in result { chance.text == route.text }
+    }
   }
 
-  claim every chance in result {
-    any route in all.list { route.text == chance.text }
+  claim if succeeds {
+    every chance in result {
+      any route in all.list { route.text == chance.text }
+    }
   }
 
   // Each is listed once, with its exact chance, which isn't zero.
-  claim every i in 0..result.size {
-    every j in 0..i { result[i].text != result[j].text }
+  claim if succeeds {
+    every i in 0..result.size {
+      every j in 0..i { result[i].text != result[j].text }
+    }
   }
 
-  claim every chance in result {
-    is_exact(chance, all) and chance.fraction.numerator.value() > 0
+  claim if succeeds {
+    every chance in result {
+      is_exact(chance, all) and chance.fraction.numerator.value() > 0
+    }
   }
 
   // The chances add up to exactly one, and the likeliest comes first.
-  claim result.sum(chance => weight_of(all.list, chance.text)) == all.total
-  claim every at in 1..result.size {
-    weight_of(all.list, result[at - 1].text) >= weight_of(all.list, result[at].text)
+  claim if succeeds {
+    result.sum(chance => weight_of(all.list, chance.text)) == all.total
   }
 
-  found = odds.outcomes_from(checked, start)
+  claim if succeeds {
+    every at in 1..result.size {
+      weight_of(all.list, result[at - 1].text) >= weight_of(all.list, result[at].text)
+    }
+  }
+
+  found = odds.outcomes_from(checked, start, limit)
   entries = ranked(found)
   var listed = List<Chance>()
   for entry in entries {

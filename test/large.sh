@@ -15,6 +15,17 @@ assert sum(Fraction(line[0]) for line in lines) == 1
 PYTHON
 }
 
+# Checks that table a is refused in good time, and that the error names this line and table.
+expect_too_many() {
+  code=0
+  timeout 30 "$PROGRAM" tables a > out 2> err || code=$?
+  [ "$code" = 4 ]
+  [ ! -s out ]
+  echo "tables:$1: error: table \"$2\" has more than 1,000,000 outcomes, too many to list" | diff - err
+}
+
+hundred() { echo 'table b: d100'; seq 100 | sed 's/.*/&: &/'; }
+
 # Many dice, with a row for each total.
 { echo 'table a: 100d100'; seq 100 10000 | sed 's/.*/&: total &/'; } > tables
 expect_outcomes 9901
@@ -25,8 +36,15 @@ expect_outcomes 2
 [ "$(grep -c '^1/2 ' out)" = 2 ]
 
 # A million outcomes from one row.
-{ printf 'table a: d1\n1: [b] [b] [b]\ntable b: d100\n'; seq 100 | sed 's/.*/&: &/'; } > tables
+{ printf 'table a: d1\n1: [b] [b] [b]\n'; hundred; } > tables
 expect_outcomes 1000000
+
+# Far too many, from one row and from many rows.
+{ printf 'table a: d1\n1: [c] [c] [c]\ntable c: d1\n1: [b] [b] [b]\n'; hundred; } > tables
+expect_too_many 1 a
+
+{ echo 'table a: d1000'; seq 1000 | sed 's/.*/&: & [b] [b] [b]/'; hundred; } > tables
+expect_too_many 1 a
 
 # A chain of 100,000 tables, and then the same chain closed into a loop.
 chain() {
