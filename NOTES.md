@@ -1,7 +1,11 @@
 # Notes
 
 ## Open questions about the spec
-None.
+- **Is it worth a slow refusal to be told where the trouble starts?** To name a table, the program has
+  to know that none that it leads to is over the limit. Adding and multiplying usually shows that. But a
+  table that's only under the limit because its texts repeat has to be worked out, so twenty such tables
+  of a million each take 8 s and 2 GB before the refusal. Here the table that's named is always the
+  right one. Naming any table that's over the limit would let the program stop sooner.
 
 ## Rules that must always hold
 1. I get the whole list or none of it. In a list, every outcome that I can roll is there with its

@@ -76,6 +76,10 @@ the limit though no table that it can lead to is. What's counted is the lines th
 not the paths, so rows that no roll can reach and tables that aren't led to count for nothing. Such a
 file isn't faulty. Checking it still says `ok`, and its smaller tables can still be asked for.
 
+A refusal takes about as much time and memory as a list of a million such outcomes, however far over
+the limit the table is. There's one exception. If it leads to tables that are only under the limit
+because their texts repeat, each of those is worked out first, to see whether the trouble starts there.
+
 A number or a total in the file can have up to 18 digits, and fractions can be any length. One roll
 can have up to 10,000 dice and modifiers. Checking a file doesn't work out any chances. When they are
 worked out, nothing limits the time or the memory that these take:
@@ -94,7 +98,7 @@ These are proved:
   those that end in its text. The chances add up to exactly one, and the likeliest comes first.
   src/routes.stet defines the paths, and the claims are on `chances` in src/report.stet.
 - **The limit.** No list is longer than the limit, and none is cut short to fit it. That a table is
-  only refused if it's over the limit is only tested.
+  refused only if it's over the limit is tested, and not proved.
 - **Dice.** The number of ways to land on a row is what you'd get by going through every face of every
   die. Dice can make every total from their lowest to their highest, and no other. No roll has more
   than 10,000 dice and modifiers.

@@ -27,9 +27,16 @@ spec fn are_right(known: Known, checked: Book, limit: Size) -> Bool {
   every id, found in known { is_right(found, checked, id, limit) }
 }
 
-// Each table that `start` leads to is worked out once, after those that it refers to. A table has
-// at least as many outcomes as any that it leads to, so the first that's over `limit` ends the
-// work.
+// The state of the tables that the starting table leads to, by id.
+type Work {
+  known: Known = Known(),
+  references_left: Map<Int, Int> = Map(),
+  positions: Map<Int, Int> = Map(),  // In the book's order.
+  most: Map<Int, Int> = Map(),  // No table has more outcomes than this. It's exact once it's known.
+}
+
+// Each table that `start` leads to is worked out once. A table has at least as many outcomes as any
+// that it leads to, so the first that's over `limit` ends the work.
 pub fn outcomes_from(checked: Book, start: Int, limit: Size) -> Outcomes {
   require 0 <= start < checked.tables.size
 
@@ -37,32 +44,78 @@ pub fn outcomes_from(checked: Book, start: Int, limit: Size) -> Outcomes {
   claim if succeeds { is_right(result, checked, start, limit) }
 
   needed = graph.reachable([start], id => checked.next_tables(id))
-  var references_left = Map<Int, Int>()
+  var work = Work {}
   for id in needed {
-    for next in checked.next_tables(id) { references_left.increment(next) }
+    for next in checked.next_tables(id) { work.references_left.increment(next) }
   }
 
-  var known = Known()
-  for id in checked.order {
-    invariant are_right(known, checked, limit)
+  // A table that could be over the limit is worked out before any that leads to it. The others wait
+  // until a row needs them, or a refusal could come after a million outcomes from each.
+  for position, id in checked.order {
+    invariant are_right(work.known, checked, limit)
 
     if not needed.has(id) { continue }
-    known[id] = roll_table(checked, id, known, limit)
-
-    // A table's outcomes can be large, so they're dropped after their last use.
-    for next in checked.next_tables(id) {
-      references_left[next] -= 1
-      if references_left[next] == 0 { _ = known.swap_remove(next) }
+    work.positions[id] = position
+    if id != start and most_outcomes(checked, id, work.most, limit) is some(most) {
+      work.most[id] = most
+    } else {
+      add_table(checked, id, edit work, limit)
     }
   }
 
-  known.swap_remove(start) else panic("every table is in the book's order")
+  work.known.swap_remove(start) else panic("every table is in the book's order")
 }
 
-fn roll_table(checked: Book, id: Int, known: Known, limit: Size) -> Outcomes {
+// Counts a table's outcomes as if no two were the same. Returns none if that's more than `limit`.
+fn most_outcomes(checked: Book, id: Int, most: Map<Int, Int>, limit: Size) -> Int? {
+  rolled = checked.tables[id]
+  var total = 0
+  for row in rolled.rows {
+    if not rolled.can_reach(row) { continue }
+    var texts = 1
+    for piece in row.parts {
+      :reference(name) = piece else continue
+      texts *= most[checked.find(name) else panic("every reference names a table")]
+      if texts > limit { return none }
+    }
+
+    total += texts
+    if total > limit { return none }
+  }
+
+  total
+}
+
+// Works out a table that has been waiting, and those that it leads to. They're taken in order, so
+// that none waits for another, and a long chain doesn't use up the stack.
+fn catch_up(checked: Book, id: Int, edit work: Work, limit: Size) {
+  proved require are_right(work.known, checked, limit)
+  claim if succeeds { are_right(work.known, checked, limit) }
+
+  waiting =
+    graph.reachable([id], from => checked.next_tables(from).filter(to => not work.known.has(to)))
+  for next in waiting.keys().sorted_by(each => work.positions[each]) {
+    invariant are_right(work.known, checked, limit)
+
+    add_table(checked, next, edit work, limit)
+  }
+}
+
+fn add_table(checked: Book, id: Int, edit work: Work, limit: Size) {
+  proved require are_right(work.known, checked, limit)
+  claim if succeeds { are_right(work.known, checked, limit) }
+
+  found = roll_table(checked, id, edit work, limit)
+  work.most[id] = found.weights.size
+  work.known[id] = found
+}
+
+fn roll_table(checked: Book, id: Int, edit work: Work, limit: Size) -> Outcomes {
   require 0 <= id < checked.tables.size
-  proved require are_right(known, checked, limit)
-  claim if succeeds { is_right(result, checked, id, limit) }
+  proved require are_right(work.known, checked, limit)
+  claim if succeeds {
+    are_right(work.known, checked, limit) and is_right(result, checked, id, limit)
+  }
 
   rolled = checked.tables[id]
   thrown = rolled.dice.list()
@@ -71,11 +124,11 @@ fn roll_table(checked: Book, id: Int, known: Known, limit: Size) -> Outcomes {
   for at, row in rolled.rows {
     invariant mixture.ways.value() == rolled.rows[..at].sum(done => ways_within(thrown, done.rolls))
     invariant same_chances(mixture.routes(), rows_routes(checked, id, rolled.rows[..at]))
-    invariant mixture.weights.size <= limit
+    invariant mixture.weights.size <= limit and are_right(work.known, checked, limit)
 
     if counts[at].is_zero() { continue }
     proof book.references_come_first(checked, id, row)
-    found = read_row(row, checked, known, id, limit)
+    found = read_row(row, checked, edit work, id, limit)
     spec before = mixture.routes()
     mixture.add(counts[at], found)
     if mixture.weights.size > limit { fail TooMany { id } }
@@ -101,9 +154,10 @@ fn roll_table(checked: Book, id: Int, known: Known, limit: Size) -> Outcomes {
   finished
 }
 
-fn read_row(row: Row, checked: Book, known: Known, table_id: Int, limit: Size) -> Outcomes {
+fn read_row(row: Row, checked: Book, edit work: Work, table_id: Int, limit: Size) -> Outcomes {
   proved require names_only_tables(row, checked.tables), refers_back(checked, table_id, row)
-  proved require are_right(known, checked, limit)
+  proved require are_right(work.known, checked, limit)
+  claim if succeeds { are_right(work.known, checked, limit) }
   claim if succeeds {
     same_chances(result.routes(), parts_routes(checked, table_id, row.parts))
   }
@@ -112,6 +166,7 @@ fn read_row(row: Row, checked: Book, known: Known, table_id: Int, limit: Size) -
   for at, piece in row.parts {
     // The parts that have been read have their routes' chances, and each kind of part keeps that.
     invariant same_chances(so_far.routes(), parts_routes(checked, table_id, row.parts[..at]))
+    invariant are_right(work.known, checked, limit)
 
     spec before = so_far.routes()
     spec expected = parts_routes(checked, table_id, row.parts[..at])
@@ -133,14 +188,19 @@ fn read_row(row: Row, checked: Book, known: Known, table_id: Int, limit: Size) -
         found = checked.find(name)
         prove found is not none  // The book's claims rule out a reference that names no table.
         to = found else never
-        so_far = so_far.followed_by(known[to], limit) else fail TooMany { id: table_id }
+        if not work.known.has(to) { catch_up(checked, to, edit work, limit) }
+        so_far = so_far.followed_by(work.known[to], limit) else fail TooMany { id: table_id }
         proof routes.followed_by_keeps_chances(
           so_far.routes(),
           before,
           expected,
-          known[to].routes(),
+          work.known[to].routes(),
           table_routes(checked, to),
         )
+
+        // A table's outcomes can be large, so they're dropped after their last use.
+        work.references_left[to] -= 1
+        if work.references_left[to] == 0 { _ = work.known.swap_remove(to) }
       }
     }
   }

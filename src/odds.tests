@@ -59,3 +59,15 @@ test "a row is given up as soon as it's over the limit" {
     expect odds(file) fails TooMany { id: 0 }
   }
 }
+
+// It would take most of an hour to work out the table "slow".
+test "a refusal doesn't wait for a table that can't be over the limit" {
+  rest = "table slow: 10000d6\n35000 or less: low\n35001+: high\ntable b: d2\n1: x\n2: y"
+  expect odds("table a: d1\n1: [b][b][slow]\n{rest}", 3) fails TooMany { id: 0 }
+  expect odds("table a: d4\n1: z\n2: [b]\n3: z[b]\n4: [slow]\n{rest}", 3) fails TooMany { id: 0 }
+}
+
+test "a table that's over the limit is named, even if an earlier row is over it too" {
+  file = "table a: d2\n1: [b][b]\n2: [c]\ntable b: d2\n1: x\n2: y\ntable c: d1\n1: [b] [b]"
+  expect odds(file, 3) fails TooMany { id: 2 }
+}

@@ -46,6 +46,21 @@ expect_too_many 1 a
 { echo 'table a: d1000'; seq 1000 | sed 's/.*/&: & [b] [b] [b]/'; hundred; } > tables
 expect_too_many 1 a
 
+# Far too many, from 300 tables that each have just a million. Then the last of them has more.
+millions() {
+  echo 'table a: d300'
+  seq 300 | sed 's/.*/&: [t&]/'
+  printf 'table t300: d1\n1: [b] [b] [b] %s\n' "$1"
+  seq 299 | awk '{ print "table t" $1 ": d1\n1: " $1 " [b] [b] [b]" }'
+  hundred
+}
+
+millions end > tables
+expect_too_many 1 a
+
+millions '[b]' > tables
+expect_too_many 302 t300
+
 # A chain of 100,000 tables, and then the same chain closed into a loop.
 chain() {
   printf 'table a: d1\n1: [t1]\n'
