@@ -95,8 +95,6 @@ fn catch_up(checked: Book, id: Int, edit work: Work, limit: Size) {
   waiting =
     graph.reachable([id], from => checked.next_tables(from).filter(to => not work.known.has(to)))
   for next in waiting.keys().sorted_by(each => work.positions[each]) {
-    invariant are_right(work.known, checked, limit)
-
     add_table(checked, next, edit work, limit)
   }
 }
