@@ -382,6 +382,26 @@ test "every small web of references gets the model's verdict" {
   }
 }
 
+// Drawn files seldom have a row whose texts only merge late, so this tries every row of five parts
+// that are a space, or that may be blank and can spell one text in several ways.
+test "every short row of parts that may be blank gets the model's verdict" {
+  choices: List<Piece> = [:space, :roll_on(:b), :spaced_roll_on(:b), :roll_on(:c), :roll_on(:d)]
+  others = [or_blank([:e]), or_blank([:accent]), or_blank([:e, :accent])]
+  for number in 0..choices.size.pow(5) {
+    pieces = List.filled_by(5, at => choices[number / choices.size.pow(at) % choices.size])
+    expect_agreement([or_blank(pieces)] + others)
+  }
+}
+
+fn or_blank(pieces: Pieces) -> Sheet {
+  Sheet {
+    first: Die { sides: 2, is_subtracted: false },
+    second: none,
+    modifier: 0,
+    lines: [Line { from: 1, to: 1, pieces }, Line { from: 2, to: 2, pieces: [] }],
+  }
+}
+
 test "any references get the model's verdict" (sheets: Sheets) {
   expect_agreement(sheets.map(sheet => tiled(sheet)))
 }
