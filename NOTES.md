@@ -1,11 +1,7 @@
 # Notes
 
 ## Open questions about the spec
-- **Is it worth a slow refusal to be told where the trouble starts?** To name a table, the program has
-  to know that none that it leads to is over the limit. Adding and multiplying usually shows that. But a
-  table that's only under the limit because its texts repeat has to be worked out, so twenty such tables
-  of a million each take 8 s and 2 GB before the refusal. Here the table that's named is always the
-  right one. Naming any table that's over the limit would let the program stop sooner.
+None.
 
 ## Rules that must always hold
 1. I get the whole list or none of it. In a list, every outcome that I can roll is there with its
@@ -18,6 +14,11 @@
    can follow.
 7. I'm told that a table has too many outcomes only if it really has more than 1,000,000.
 8. The limit changes nothing in a list of up to 1,000,000 outcomes.
+9. A count's chances are exactly what I'd get by counting the matches in every line of the full list,
+   however long it would be, and adding up.
+10. A count's "exactly" lines add up to exactly one.
+11. A count is refused just if some outcome of the starting table has more than 1,000 matches.
+12. The work of a count doesn't grow with the number of outcomes.
 
 ## Other rules
 - Two outcomes are the same if their texts are, once runs of white space have become one space, the
@@ -43,3 +44,12 @@
   middle of a line, even a comment. At either end of one, it's white space.
 - An en dash or a minus sign works as a hyphen in dice and rolls.
 - `d66` is a die with 66 sides, and not two d6 that are read as digits.
+- A list's refusal names the table where the trouble starts, even when that's slow.
+- Beside a match, a letter is any of Unicode's letters, a digit is a decimal digit, so not ² or ½, and an
+  accent is any combining mark, such as a Hindi vowel sign or an emoji's variation selector.
+- That goes for a phrase that starts or ends with a sign too, so "+1" isn't in "sword+1".
+- Case is ignored one printed character at a time. So "ς" matches "Σ", but "ß" doesn't match "SS", and
+  "İ" doesn't match "i". An accent has no case.
+- A phrase that's given twice is counted once.
+- Whatever follows `--count` is the phrase, even if it starts with a dash.
+- A wrong `--count` is reported before the file is read.
