@@ -1,0 +1,51 @@
+// Counts the matches in a whole outcome as a reader would, by the words of the README. It shares
+// no code with the program.
+import unicode
+
+fn kind_of(char: Char) -> Str { unicode.category(char).label }
+
+fn touches(char: Char?) -> Bool {
+  kind = kind_of(char else return false)
+  kind.starts_with("L") or kind == "Nd" or kind.starts_with("M")
+}
+
+fn is_same(a: Char, b: Char) -> Bool {
+  a == b
+    or not kind_of(a).starts_with("M")
+      and not kind_of(b).starts_with("M")
+      and unicode.equals_no_case("{a}", "{b}")
+}
+
+fn is_at(text: [Char], start: Int, phrase: [Char]) -> Bool {
+  end = start + phrase.size
+  if end > text.size or touches(text.get(start - 1)) or touches(text.get(end)) { return false }
+  for at, char in phrase {
+    if not is_same(text[start + at], char) { return false }
+  }
+
+  true
+}
+
+pub fn matches_in(outcome: Str, written: [Text]) -> Int {
+  text = outcome.char_list()
+  wanted = written.map(phrase => unicode.nfc(unicode.words(phrase).join(" ")).char_list())
+  var at = 0, matches = 0
+  while at < text.size {
+    longest = wanted.filter(phrase => is_at(text, at, phrase)).map(phrase => phrase.size).max()
+    if longest is not none { matches += 1 }
+    at += longest else 1
+  }
+
+  matches
+}
+
+// Returns every text of one to `most` of these pieces.
+pub fn spellings(pieces: [Text], most: Int) -> List<Text> {
+  var all = List<Text>(), longest: List<Text> = [""]
+  for _ in 0..most {
+    longest = longest.flat_map(start => pieces.map(piece => start + piece))
+    all.extend(longest)
+  }
+
+  all
+}
