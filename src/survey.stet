@@ -1,0 +1,127 @@
+// Finds the states in which a search can come to each table, and refuses a count that would have
+// too many matches. It works out no chances, so a refusal never waits for long fractions or many
+// dice.
+import ./book { Book }
+import ./reader { Place, Reader, Step, first_state, over_reference, start_of_row }
+import ./syntax { Part }
+
+// Some outcome of the starting table has more matches than the limit.
+pub data TooManyMatches {}
+
+// A roll on a table, with the search in this state.
+pub data Visit { id: Int, state: Int }
+
+// `most` is the most matches in any outcome of the starting table.
+pub data Survey { visits: List<Visit>, most: Int }
+
+// The places that can be reached, each with the most matches on the way there.
+type Reach = Map<Place, Int>
+
+// Where each visit's outcomes can end.
+type Done = Map<Visit, Reach>
+
+// A visit that has got as far as this part of this row. `ends` is for the rows before it.
+data Progress { visit: Visit, row: Int = 0, part: Int = 0, here: Reach, ends: Reach = Reach() }
+
+// Matches are only ever added, so the work ends at the first stretch of an outcome that's over
+// `limit`. The visits wait in a list, so that a long chain of tables doesn't use up the stack.
+pub fn survey(checked: Book, start: Int, edit search: Reader, limit: Size) -> Survey {
+  first = Visit { id: start, state: first_state }
+  var done = Done(), waiting: List<Progress> = [begin(first)]
+  while waiting.pop() is some(popped) {
+    var progress = popped
+    if done.has(progress.visit) { continue }
+    needed = progress.advance(checked, done, edit search, limit)
+    if needed.is_empty() {
+      done[progress.visit] = progress.ends
+    } else {
+      waiting.push(progress)
+      waiting.append(needed.map(visit => begin(visit)))
+    }
+  }
+
+  most = done[first].map((place, matches) => matches + search.finish(place)).max()
+    else panic("a roll has at least one outcome")
+  if most > limit { fail TooManyMatches {} }
+  Survey { visits: done.keys(), most }
+}
+
+fn begin(visit: Visit) -> Progress { Progress { visit, here: before_row(visit) } }
+
+fn before_row(visit: Visit) -> Reach { Map.of_pairs([(start_of_row(visit.state), 0)]) }
+
+// Goes on to the end of the table, or to a reference that needs visits which aren't done, and
+// returns those.
+fn Progress.advance(
+  edit self,
+  checked: Book,
+  done: Done,
+  edit search: Reader,
+  limit: Size,
+) -> List<Visit> {
+  rolled = checked.tables[@visit.id]
+  while rolled.rows.get(@row) is some(row) {
+    if rolled.can_reach(row) {
+      for piece in row.parts[@part..] {
+        needed = @read_part(piece, checked, done, edit search, limit)
+        if not needed.is_empty() { return needed }
+      }
+
+      for place, matches in @here {
+        reach(edit @ends, 0, Step { to: place.trimmed(), matches }, limit)
+      }
+    }
+
+    @here = before_row(@visit)
+    @part = 0
+    @row += 1
+  }
+
+  []
+}
+
+// Stays where it is if it needs visits that aren't done, and returns those.
+fn Progress.read_part(
+  edit self,
+  piece: Part,
+  checked: Book,
+  done: Done,
+  edit search: Reader,
+  limit: Size,
+) -> List<Visit> {
+  var next = Reach(), needed = List<Visit>()
+  match piece {
+    :text(text) => for place, before in @here {
+      reach(edit next, before, search.read(place, text), limit)
+    }
+    :reference(name) => {
+      id = checked.find(name) else panic("every reference names a table")
+      for place, before in @here {
+        resumed = search.resume(place)
+        visit = Visit { id, state: resumed.to.state }
+        ends = done.get(visit) else {
+          needed.push(visit)
+          continue
+        }
+
+        for to, matches in ends {
+          reach(edit next, before, over_reference(place, resumed, Step { to, matches }), limit)
+        }
+      }
+    }
+  }
+
+  if needed.is_empty() {
+    @here = next
+    @part += 1
+  }
+
+  needed
+}
+
+fn reach(edit reached: Reach, before: Int, step: Step, limit: Size) {
+  matches = before + step.matches
+  if matches > limit { fail TooManyMatches {} }
+  edit most = reached.get_or_insert(step.to, matches)
+  most = max(most, matches)
+}
