@@ -32,13 +32,20 @@ pub fn Fraction.text(self) -> Text {
   "{@numerator}/{@denominator}"
 }
 
-// Rounds to two places, with halves going up. What's only nearly impossible or nearly certain
-// doesn't show as 0.00% or 100.00%.
+// What's only nearly impossible or nearly certain doesn't show as 0.00% or 100.00%.
 pub fn Fraction.percent(self) -> Text {
-  scaled = @numerator.mul(Nat.from_u64(20_000)).add(@denominator)
+  rounded = @times_to_two_places(100)
+  if rounded == "100.00" and @numerator.compare(@denominator) < 0 { return ">99.99%" }
+  rounded + "%"
+}
+
+pub fn Fraction.two_places(self) -> Text { @times_to_two_places(1) }
+
+// Halves go up, and only 0 shows as 0.00.
+fn Fraction.times_to_two_places(self, factor: u8) -> Text {
+  scaled = @numerator.mul(Nat.from_u64(u64(factor) * 200)).add(@denominator)
   division = scaled.div_rem(@denominator.add(@denominator)) else never
   hundredths = division.quotient.decimal().pad_start(3, '0')
-  if hundredths == "000" and not @numerator.is_zero() { return "<0.01%" }
-  if hundredths == "10000" and @numerator.compare(@denominator) < 0 { return ">99.99%" }
-  "{hundredths[..hundredths.size - 2]}.{hundredths[hundredths.size - 2..]}%"
+  if hundredths == "000" and not @numerator.is_zero() { return "<0.01" }
+  "{hundredths[..hundredths.size - 2]}.{hundredths[hundredths.size - 2..]}"
 }

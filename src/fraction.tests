@@ -18,6 +18,16 @@ test "a percentage is rounded, but never to impossible or certain" {
   expect fraction(19_999, 20_000).percent() == ">99.99%"
 }
 
+test "an average has two places, with halves going up, and is never rounded to 0" {
+  expect fraction(0, 7).text() == "0/1" and fraction(0, 7).two_places() == "0.00"
+  expect fraction(1, 201).two_places() == "<0.01"
+  expect fraction(1, 200).two_places() == "0.01"
+  expect fraction(9, 8).two_places() == "1.13"
+  expect fraction(199, 200).two_places() == "1.00"
+  expect fraction(99_999, 1000).two_places() == "100.00"
+  expect fraction(1000, 1).two_places() == "1000.00"
+}
+
 test "any chance is in lowest terms, and its percentage is the nearest" (a: u32, b: u32) {
   (top, bottom) = (Int(min(a, b)) + 1, Int(max(a, b)) + 1)
   chance = fraction(u64(top), u64(bottom))

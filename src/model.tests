@@ -2,6 +2,7 @@
 // roll of the dice and every path through the tables, and shares no code with the program.
 import random
 import ./book
+import ./by_hand
 import ./problems { Problem }
 import ./report
 import ./syntax
@@ -222,6 +223,56 @@ fn expect_refusals(sheets: [Sheet], checked: book.Book, ids: [Int]) {
   }
 }
 
+// A count is what you get by counting the matches at the end of every path, and adding up. It's
+// refused just if one of them is over the limit.
+fn expect_count(all: [Ending], checked: book.Book, id: Int, phrases: [Text]) {
+  var found = Map<Int, Chance>(), average = chance(0, 1)
+  for ending in all {
+    matches = by_hand.matches_in(ending.text, phrases)
+    found[matches] = ending.chance.plus(found.get(matches) else chance(0, 1))
+    average = average.plus(chance(ending.chance.top * matches, ending.chance.bottom))
+  }
+
+  numbers = found.keys().sorted()
+  var expected =
+    numbers.map(number => "{found[number].top}/{found[number].bottom} exactly {number}")
+  for least in numbers.filter(number => number > 0) {
+    var sum = chance(0, 1)
+    for number in numbers.filter(number => number >= least) { sum = sum.plus(found[number]) }
+
+    expected.push("{sum.top}/{sum.bottom} at least {least}")
+  }
+
+  expected.push("{average.top}/{average.bottom} on average")
+
+  // The rounded figure is left out.
+  most = numbers[numbers.size - 1]
+  printed = report.format_count(report.count(checked, id, phrases, most)).lines().map(line => {
+    words = line.words().list()
+    "{words[0]} {words[2..].join(" ")}"
+  })
+
+  expect printed == expected
+  if most > 0 { expect report.count(checked, id, phrases, most - 1) fails _ }
+}
+
+// Drawn phrases would seldom match, so these are cut from the table's own outcomes.
+fn expect_counts(sheets: [Sheet], edit rng: random.Rng) {
+  checked = book.check(syntax.parse(write(sheets)))
+  for id in 0..sheets.size {
+    all = endings(sheets, id)
+    var phrases = List<Text>()
+    for _ in 0..4 {
+      chars = all[rng.below(all.size)].text.char_list()
+      cut = chars[rng.below(chars.size + 1)..].first_items(1 + rng.below(5))
+        .map(char => "{char}")
+        .join("")
+      phrases.push(if cut.is_blank() { "X" } else { cut })
+      expect_count(all, checked, id, phrases)
+    }
+  }
+}
+
 // The line of the file that has the table's heading. Its rows are on the lines after that.
 fn heading_line(sheets: [Sheet], id: Int) -> Int {
   1 + sheets[..id].sum(sheet => 1 + sheet.lines.size)
@@ -416,6 +467,42 @@ test "a full file gets the model's chances" (seed: u64) {
   for _ in Name.all { sheets.push(full_sheet(edit rng)) }
 
   expect_agreement(without_loops(sheets, rng.below(sheets.size)))
+}
+
+test "a good file gets the model's counts" (sheets: Sheets, seed: u64) {
+  var rng = random.new(seed)
+  expect_counts(without_loops(sheets.map(sheet => tiled(sheet)), rng.below(sheets.size)), edit rng)
+}
+
+test "a full file gets the model's counts" (seed: u64) {
+  var rng = random.new(seed), sheets = List<Sheet>()
+  for _ in Name.all { sheets.push(full_sheet(edit rng)) }
+
+  expect_counts(without_loops(sheets, rng.below(sheets.size)), edit rng)
+}
+
+test "every short row of parts that may be blank gets the model's counts" {
+  choices: List<Piece> = [
+    :space,
+    :bracket,
+    :roll_on(:b),
+    :spaced_roll_on(:b),
+    :roll_on(:c),
+    :roll_on(:d),
+  ]
+  others: List<Sheet> = [
+    or_blank([:e]),
+    or_blank([:accent]),
+    or_blank([:spaced_roll_on(:b), :roll_on(:c)]),
+  ]
+  for number in 0..choices.size.pow(4) {
+    pieces = List.filled_by(4, at => choices[number / choices.size.pow(at) % choices.size])
+    sheets = [or_blank(pieces)] + others
+    (all, checked) = (endings(sheets, 0), book.check(syntax.parse(write(sheets))))
+    for phrases in ["e", "\u{e9}", "e e", "\u{301}", "[|e|e [", "ee|e \u{301}"] {
+      expect_count(all, checked, 0, phrases.split('|').map(phrase => copy phrase))
+    }
+  }
 }
 
 // Returns a table of d3 plus d2, d3 or d4, with three rows that share its rolls.

@@ -1,6 +1,7 @@
 // Lays out the chances for a reader.
 import big { Nat }
 import ./book { Book }
+import ./counts
 import ./fraction { Fraction }
 import ./odds
 import ./outcomes { Outcomes, as_routes, total_weight }
@@ -99,15 +100,67 @@ fn ranked(found: Outcomes) -> List<MapEntry<Text, Nat>> {
 }
 
 // Returns a line for each outcome, with its exact chance, a percentage and its text.
-pub fn format(listed: [Chance]) -> Text {
-  exact = listed.map(chance => chance.fraction.text())
+pub fn format(listed: [Chance]) -> Text { lay_out(listed, at => listed[at].fraction.percent()) }
+
+fn lay_out(lines: [Chance], rounded: fn(Int) -> Text) -> Text {
+  exact = lines.map(line => line.fraction.text())
   width = exact.map(text => text.size).max() else panic("a roll has at least one outcome")
 
   var output = ""
-  for at, chance in listed {
-    output.add("{exact[at].pad_start(width)}  {chance.fraction.percent().pad_start(percent_width)}")
-    output.add(if chance.text.is_empty() { "\n" } else { "  {chance.text}\n" })
+  for at, line in lines {
+    output.add("{exact[at].pad_start(width)}  {rounded(at).pad_start(percent_width)}")
+    output.add(if line.text.is_empty() { "\n" } else { "  {line.text}\n" })
   }
 
   output
+}
+
+// The most matches that can be counted in an outcome. This limit comes from the project's owner.
+pub const max_matches = 1000
+
+// A number of matches that can happen. Its chances are these weights divided by the count's total.
+pub data Number { matches: Int, exactly: Nat, at_least: Nat }
+
+// `numbers` has the smallest first. The average is `all_matches` divided by `total`.
+pub data Count { numbers: List<Number>, all_matches: Nat, total: Nat }
+
+// Counts the phrases in a roll on the table `start`, or fails with `survey.TooManyMatches`. Only
+// tests give a limit of their own.
+pub fn count(checked: Book, start: Int, phrases: [Text], limit: Size = max_matches) -> Count {
+  require 0 <= start < checked.tables.size
+
+  found = counts.matches_from(checked, start, phrases, limit)
+  entries = found.weights.entry_list().sorted_by(entry => entry.key.matches)
+  var numbers = List<Number>(), at_least = Nat.zero(), all_matches = Nat.zero()
+  for entry in reverse entries {
+    at_least = at_least.add(entry.value)
+    all_matches = all_matches.add(entry.value.mul(Nat.from_u64(u64(entry.key.matches))))
+    numbers.insert(0, Number { matches: entry.key.matches, exactly: entry.value, at_least })
+  }
+
+  Count { numbers, all_matches, total: found.total }
+}
+
+// Returns the "exactly" lines, the "at least" lines and the average, in a list's columns.
+pub fn format_count(counted: Count) -> Text {
+  var lines = counted.numbers.map(number => Chance {
+    text: "exactly {number.matches}",
+    fraction: Fraction(number.exactly, counted.total),
+  })
+
+  for number in counted.numbers {
+    if number.matches == 0 { continue }
+    lines.push(Chance {
+      text: "at least {number.matches}",
+      fraction: Fraction(number.at_least, counted.total),
+    })
+  }
+
+  average = Fraction(counted.all_matches, counted.total)
+  lines.push(Chance { text: "on average", fraction: average })
+  lay_out(lines, at => if at < lines.size - 1 {
+    lines[at].fraction.percent()
+  } else {
+    average.two_places()
+  })
 }
