@@ -2,6 +2,7 @@
 
 Checks a file of linked dice tables, and prints the exact chance of every outcome of one of them.
 It rejects a file in which a possible roll has no row or two, or in which references can loop.
+It can also say how many of something to expect, with `--count`.
 
     stet build                                   # writes tmp/main
     tmp/main examples/treasure.tables            # only checks the file
@@ -40,8 +41,37 @@ are two paths to "a ruby", and it's listed once.
 
 Give `-` as the file to read standard input. The exit code is 0 if the file is accepted, 1 if it's
 rejected, 2 for a wrong command line, an unknown starting table or a file that can't be read, 3 if
-output was lost, 4 if there are too many outcomes to list, and 141 if the pipe that the output went
-to was closed.
+output was lost, 4 if there are too many outcomes to list or matches to count, and 141 if the pipe
+that the output went to was closed.
+
+## Counting
+`--count PHRASE` prints the chance of each number of matches in the outcome, in place of the list. It
+needs a starting table and a phrase that isn't blank. Repeat it to count several phrases together.
+`tmp/main examples/treasure.tables treasure --count ruby --count silver` prints:
+
+    301/432   69.68%  exactly 0
+     65/216   30.09%  exactly 1
+      1/432    0.23%  exactly 2
+    131/432   30.32%  at least 1
+      1/432    0.23%  at least 2
+      11/36     0.31  on average
+
+There's an "exactly" line for each number that can happen, and an "at least" line for each of those
+above 0. The average's decimal is `<0.01` if it would round to 0 without being so.
+- **The phrase** is plain text, in which brackets and backslashes stand for themselves. Its white space
+  and accents are tidied as an outcome's are. Case doesn't matter, letter for letter. Accents do.
+- **A match** has no letter, digit or accent, in any script, right before or after it. So "ring" is in
+  "Ring" and "ring's", but not in "earring" or "rings".
+- **What's searched** is the outcome as a list would print it, so a match can run across references.
+  `star [gem]` can give "star ruby", and `[gem]fish` gives no "ruby".
+- **Matches never overlap.** The outcome is read from the left. Where several phrases match at one
+  place, the longest is taken, and the search goes on after its end.
+
+A count doesn't go through the outcomes, so there can be any number of them. But if one has more than
+1,000 matches, nothing goes to standard output, the exit code is 4, and there's one error, after any
+warnings. It names the starting table, and comes quickly however far over that is:
+
+    loot.tables:1: error: table "hoard" can have more than 1,000 matches, too many to count
 
 ## Writing tables
 - **A table** starts with `table NAME: DICE`. Tables can come in any order. A name can have spaces,

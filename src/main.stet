@@ -1,7 +1,8 @@
-// dicetables FILE [TABLE]
+// dicetables FILE [TABLE] [--count PHRASE]...
 //
 // Exits with 1 if the file is rejected, with 2 if the command line is wrong or the file can't be
-// read, with 3 if output was lost, and with 4 if there are too many outcomes to list.
+// read, with 3 if output was lost, and with 4 if there are too many outcomes to list or matches to
+// count.
 import cli
 import io
 import ./book { Book }
@@ -11,11 +12,14 @@ import ./syntax { Table }
 
 // Checks a file of linked dice tables, and prints the exact chance of every outcome of one of them.
 data Options {
-  file: cli.FileOrDash,  // the file of tables, or - for standard input
-  start: Text?,          // the table to roll on. Without it, the file is only checked
+  file: cli.FileOrDash,      // the file of tables, or - for standard input
+  start: Text?,              // the table to roll on. Without it, the file is only checked
+  count: List<cli.AnyText>,  // print the chance of each number of matches, in place of the list
 }
+  where start is not none or count.is_empty(), "--count needs a table to roll on",
+    count.all(phrase => not syntax.tidy(phrase.text()).is_empty()), "--count can't be blank"
 
-Options is cli.Cli { file as "FILE", start as "TABLE" }
+Options is cli.Cli { file as "FILE", start as "TABLE", count as "--count PHRASE" }
 
 fn print_problems(file: cli.FileOrDash, severity: Str, found: [Problem]) {
   for problem in found {
@@ -35,9 +39,8 @@ fn report_unknown_table(checked: Book, name: Str) -> u8 {
   2
 }
 
-fn report_too_many(file: cli.FileOrDash, large: Table) -> u8 {
-  limit = report.max_outcomes.with_commas()
-  message = "table \"{large.name}\" has more than {limit} outcomes, too many to list"
+fn report_too_many(file: cli.FileOrDash, large: Table, excess: Str) -> u8 {
+  message = "table \"{large.name}\" {excess}"
   print_problems(file, "error", [Problem { line: large.line, message }])
   4
 }
@@ -56,11 +59,21 @@ fn main() -> u8 {
 
   output = if options.start is some(name) {
     start = checked.find(name) else return report_unknown_table(checked, name)
-    listed = report.chances(checked, start) catch e {
-      return report_too_many(options.file, checked.tables[e.id])
-    }
+    if options.count.is_empty() {
+      listed = report.chances(checked, start) catch e {
+        excess = "has more than {report.max_outcomes.with_commas()} outcomes, too many to list"
+        return report_too_many(options.file, checked.tables[e.id], excess)
+      }
 
-    report.format(listed)
+      report.format(listed)
+    } else {
+      counted = report.count(checked, start, options.count.map(phrase => phrase.text())) catch _ {
+        excess = "can have more than {report.max_matches.with_commas()} matches, too many to count"
+        return report_too_many(options.file, checked.tables[start], excess)
+      }
+
+      report.format_count(counted)
+    }
   } else {
     "ok: {checked.tables.size.with_noun("table", "tables")}\n"
   }

@@ -222,6 +222,260 @@ test "it's the lines that count toward the limit, and not the paths" with scenar
   })
 }
 
+// `expected` has no line break at its end.
+fn expect_count(file: Str, arguments: Str, expected: Str) {
+  with_file(file, () => {
+    expect run_command("in {arguments}") == CommandResult { stdout: "{expected}\n" }
+  })
+}
+
+test "a count has the chance of each number of matches, and the average" with scenarios {
+  file = """
+    table hoard: d1
+      1: [gem], [gem] and [gem]
+    table gem: d4
+      1-3: pearl
+      4: ruby
+    """
+
+  expected = """
+    27/64   42.19%  exactly 0
+    27/64   42.19%  exactly 1
+     9/64   14.06%  exactly 2
+     1/64    1.56%  exactly 3
+    37/64   57.81%  at least 1
+     5/32   15.63%  at least 2
+     1/64    1.56%  at least 3
+      3/4     0.75  on average
+    """
+
+  expect_count(file, "hoard --count ruby", expected)
+}
+
+test "a match is a whole word, in any case" with scenarios {
+  file = """
+    table find: 2d4
+      2: a Ring
+      3: an earring and two rings
+      4: a ring's box, with a RING in it
+      5: ring2 or éring
+      6: a ríng
+      7: ring,ring-ring
+      8:
+    """
+
+  expected = """
+      5/8   62.50%  exactly 0
+     1/16    6.25%  exactly 1
+     3/16   18.75%  exactly 2
+      1/8   12.50%  exactly 3
+      3/8   37.50%  at least 1
+     5/16   31.25%  at least 2
+      1/8   12.50%  at least 3
+    13/16     0.81  on average
+    """
+
+  expect_count(file, "find --count ring", expected)
+}
+
+test "a match can run across references" with scenarios {
+  file = """
+    table find: d4
+      1: [kind] [blank] [gem]
+      2: star ru[ending]
+      3: star [gem]fish
+      4: star[padded]
+    table kind: d3
+      1: Star
+      2: lodestar
+      3:
+    table ending: d2
+      1: by
+      2: ne
+    table padded: d1
+      1: [blank] ruby
+    table blank: d1
+      1:
+    table gem: d4
+      1-3: pearl
+      4: ruby
+    """
+
+  expected = """
+    41/48   85.42%  exactly 0
+     7/48   14.58%  exactly 1
+     7/48   14.58%  at least 1
+     7/48     0.15  on average
+    """
+
+  expect_count(file, "find --count ' star   ruby '", expected)
+}
+
+test "several phrases are counted together, and never overlap" with scenarios {
+  file = """
+    table box: d6
+      1: a star ruby
+      2: a [gem] ring
+      3: two rubies and a ring
+      4: a star [gem] ring
+      5: a ruby ringlet
+      6: dust
+    table gem: d4
+      1-3: pearl
+      4: ruby
+    """
+
+  expected = """
+      1/6   16.67%  exactly 0
+      5/8   62.50%  exactly 1
+     5/24   20.83%  exactly 2
+      5/6   83.33%  at least 1
+     5/24   20.83%  at least 2
+    25/24     1.04  on average
+    """
+
+  expect_count(
+    file,
+    "box --count ruby --count rubies --count ring --count 'ruby ring' --count 'star ruby'",
+    expected,
+  )
+}
+
+test "a hoard with too many outcomes to list can be counted" with scenarios {
+  file = """
+    table hoard: d%
+    1-6: [coins]
+    7-60: [coins], [gems]
+    61-90: [coins], [gems], [items]
+    91-100: [coins], [gems], [gems], [items]
+    table coins: d6
+    1-3: 6d6 x 100 cp
+    4-5: 3d6 x 100 sp
+    6: 2d6 x 10 gp
+    table gems: d4
+    1: [gem]
+    2: [gem], [gem]
+    3: [gem], [gem], [gem]
+    4: [gem], [gem], [gem], [gem]
+    table items: d3
+    1: [item]
+    2: [item], [item]
+    3: [item], [item], [item]
+    table gem: d12
+    1: azurite
+    2: agate
+    3: quartz
+    4: hematite
+    5: malachite
+    6: obsidian
+    7: onyx
+    8: jade
+    9: pearl
+    10: topaz
+    11: emerald
+    12: ruby
+    table item: d8
+    1: potion of healing
+    2: potion of climbing
+    3: spell scroll
+    4: bag of holding
+    5: driftglobe
+    6: ring of warmth
+    7: sword +1
+    8: ruby amulet
+    """
+
+  expected = """
+    387594385994723/528361508044800   73.36%  exactly 0
+      13039570460447/58706834227200   22.21%  exactly 1
+     20563905401413/528361508044800    3.89%  exactly 2
+       859672210451/176120502681600    0.49%  exactly 3
+         41347302533/88060251340800    0.05%  exactly 4
+            208905167/5870683422720   <0.01%  exactly 5
+              2502197/1174136684544   <0.01%  exactly 6
+             1756471/17612050268160   <0.01%  exactly 7
+                24845/7044820107264   <0.01%  exactly 8
+               9239/105672301608960   <0.01%  exactly 9
+                  47/35224100536320   <0.01%  exactly 10
+                  1/105672301608960   <0.01%  exactly 11
+    140767122050077/528361508044800   26.64%  at least 1
+     11705493953027/264180754022400    4.43%  at least 2
+       949027501547/176120502681600    0.54%  at least 3
+           3723137129/7338354278400    0.05%  at least 4
+           666068603/17612050268160   <0.01%  at least 5
+             19676551/8806025134080   <0.01%  at least 6
+             1820147/17612050268160   <0.01%  at least 7
+                15919/4403012567040   <0.01%  at least 8
+                3127/35224100536320   <0.01%  at least 9
+                  71/52836150804480   <0.01%  at least 10
+                  1/105672301608960   <0.01%  at least 11
+                              19/60     0.32  on average
+    """
+
+  expect_count(file, "hoard --count ruby", expected)
+}
+
+test "a row that no roll can reach adds no match, and still gets its warning" with scenarios {
+  door = "table door: d6\n1-6: a [gem]\n7: a diamond\ntable gem: d4\n1-3: pearl\n4: ruby"
+  with_file(door, () => {
+    expect run_command("in door --count diamond") == CommandResult {
+      stdout: "1/1  100.00%  exactly 0\n0/1     0.00  on average\n",
+      stderr: "in:3: warning: no roll can reach this row: table \"door\" only has rolls 1 to 6\n",
+    }
+  })
+}
+
+test "up to 1,000 matches are counted, and more are refused after any warnings" with scenarios {
+  heap = "table gem: d4\n1-3: pearl\n4: ruby\n5: opal\n"
+    + "table Hoard: d%\n1-99: a ruby\n100: [chest] and a [gem]\n"
+    + "table chest: d1\n1: {"[bag] ".repeat(10)}\ntable bag: d1\n1: {"[pouch] ".repeat(10)}\n"
+    + "table pouch: d1\n1: {"ruby ".repeat(10)}"
+  warning = "in:4: warning: no roll can reach this row: table \"gem\" only has rolls 1 to 4\n"
+  with_file(heap, () => {
+    expect run_command("in hoard --count ruby") == CommandResult {
+      exit_code: 4,
+      stderr: warning
+        + "in:5: error: table \"Hoard\" can have more than 1,000 matches, too many to count\n",
+    }
+
+    expect run_command("in chest --count ruby") == CommandResult {
+      stdout: "   1/1  100.00%  exactly 1000\n   1/1  100.00%  at least 1000\n"
+        + "1000/1  1000.00  on average\n",
+      stderr: warning,
+    }
+  })
+}
+
+test "a count needs a starting table, a phrase and a good file" with scenarios {
+  with_file(loot, () => {
+    expect run_command("in --count ruby") == CommandResult {
+      exit_code: 2,
+      stderr: "dicetables: --count needs a table to roll on (see --help)\n",
+    }
+
+    for blank in ["", " ", "\t\u{a0}\n"] {
+      expect run_command("in loot --count ruby --count '{blank}'") == CommandResult {
+        exit_code: 2,
+        stderr: "dicetables: --count can't be blank (see --help)\n",
+      }
+    }
+
+    expect run_command("in loot --count").exit_code == 2
+    expect run_command("in gems --count ruby").exit_code == 2
+    expect run_command("- a --count x", input: "table a: d2\n1: x")
+      == CommandResult { exit_code: 1, stderr: "-:1: error: table \"a\" has no row for roll 2\n" }
+    expect run_command("--help").stdout.contains("--count PHRASE")
+  })
+}
+
+test "a phrase can have brackets and backslashes, or start with a dash" with scenarios {
+  expect_count(
+    "table a: d1\n1: \\[a\\] \\\\ -ish",
+    "a --count '[a]' --count '\\' --count -ish",
+    "1/1  100.00%  exactly 3\n1/1  100.00%  at least 3\n3/1     3.00  on average",
+  )
+}
+
 const readme: Str = embed "../README.md"
 const treasure: Str = embed "../examples/treasure.tables"
 const broken: Str = embed "../examples/broken.tables"
@@ -238,6 +492,9 @@ test "the examples print what the README says they do" with scenarios {
     rolled = run_command("examples/treasure.tables treasure")
     expect readme_shows(treasure)
     expect rolled.exit_code == 0 and readme_shows(rolled.stdout) and rolled.stderr.is_empty()
+
+    counted = run_command("examples/treasure.tables treasure --count ruby --count silver")
+    expect counted.exit_code == 0 and readme_shows(counted.stdout) and counted.stderr.is_empty()
 
     rejected = run_command("examples/broken.tables")
     expect rejected.exit_code == 1 and readme_shows(rejected.stderr) and rejected.stdout.is_empty()
