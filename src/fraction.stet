@@ -32,20 +32,24 @@ pub fn Fraction.text(self) -> Text {
   "{@numerator}/{@denominator}"
 }
 
-// What's only nearly impossible or nearly certain doesn't show as 0.00% or 100.00%.
+// Rounds to two places, with halves going up. What's only nearly impossible or nearly certain
+// doesn't show as 0.00% or 100.00%.
 pub fn Fraction.percent(self) -> Text {
-  rounded = @times_to_two_places(100)
-  if rounded == "100.00" and @numerator.compare(@denominator) < 0 { return ">99.99%" }
-  rounded + "%"
+  hundredths = @rounded(10_000) else return "<0.01%"
+  if hundredths == "10000" and @numerator.compare(@denominator) < 0 { return ">99.99%" }
+  with_point(hundredths, "%")
 }
 
-pub fn Fraction.two_places(self) -> Text { @times_to_two_places(1) }
+pub fn Fraction.two_places(self) -> Text { with_point(@rounded(100) else return "<0.01", "") }
 
-// Halves go up, and only 0 shows as 0.00.
-fn Fraction.times_to_two_places(self, factor: u8) -> Text {
-  scaled = @numerator.mul(Nat.from_u64(u64(factor) * 200)).add(@denominator)
+// Multiplies by `factor`, and returns three digits or more, or none if only rounding makes it 0.
+fn Fraction.rounded(self, factor: u16) -> Text? {
+  scaled = @numerator.mul(Nat.from_u64(u64(factor) * 2)).add(@denominator)
   division = scaled.div_rem(@denominator.add(@denominator)) else never
-  hundredths = division.quotient.decimal().pad_start(3, '0')
-  if hundredths == "000" and not @numerator.is_zero() { return "<0.01" }
-  "{hundredths[..hundredths.size - 2]}.{hundredths[hundredths.size - 2..]}"
+  if division.quotient.is_zero() and not @numerator.is_zero() { return none }
+  division.quotient.decimal().pad_start(3, '0')
+}
+
+fn with_point(hundredths: Str, unit: Str) -> Text {
+  "{hundredths[..hundredths.size - 2]}.{hundredths[hundredths.size - 2..]}{unit}"
 }
