@@ -129,6 +129,9 @@ These are proved:
   src/routes.stet defines the paths, and the claims are on `chances` in src/report.stet.
 - **The limit.** No list is longer than the limit, and none is cut short to fit it. That a table is
   refused only if it's over the limit is tested, and not proved.
+- **A count's totals.** Each number of matches is there once, smallest first, and its chance isn't zero.
+  The "exactly" chances add up to exactly one, and the "at least" chances and the average follow from
+  them. See `count` in src/report.stet. That each "exactly" chance is the right one is only tested.
 - **Dice.** The number of ways to land on a row is what you'd get by going through every face of every
   die. Dice can make every total from their lowest to their highest, and no other. No roll has more
   than 10,000 dice and modifiers.
@@ -154,14 +157,18 @@ The proofs take three things as given, and these are only tested:
 
 These are only tested too:
 - Reading the file, choosing the starting table, the wording of messages, the percentages, the layout
-  of the list and the exit codes.
+  of a list or a count, and the exit codes.
 - That every bad roll and every tangle of loops is reported, and that the loop shown is a shortest one.
 - Which table and line an error about a name, or about too many outcomes, points to.
 - That the limit is 1,000,000, and that a refusal comes quickly.
+- What matches a phrase, the chance of each number of matches, and that a count is refused just if some
+  outcome has more than 1,000.
 - That fractions are in lowest terms, and the order of equal chances.
 - That the program finishes without a panic. For one thing, it drops a table's outcomes after their
   last use, and would panic if it did that too soon.
 
 src/model.tests compares the chances, their order, the warnings, and the errors about rolls and loops
 with a slow model, on files of up to six tables. It does the same for refusals, with small limits on
-both sides of each table's count. test/large.sh tries large files.
+both sides of each table's count. It compares counts and their refusals with a plain search of every
+path's text, and src/reader.tests does that for short texts whose accents and letters join.
+test/large.sh and test/count.sh try large files.

@@ -1,11 +1,12 @@
 // Lays out the chances for a reader.
 import big { Nat }
 import ./book { Book }
-import ./counts
+import ./counts { Finished }
 import ./fraction { Fraction }
 import ./odds
 import ./outcomes { Outcomes, as_routes, total_weight }
 import ./routes { Routes, are_possible, same_chances, table_routes, weight_of }
+import ./spread { Spread, Tally, sum_of }
 
 part proofs/report
 
@@ -129,16 +130,69 @@ pub data Count { numbers: List<Number>, all_matches: Nat, total: Nat }
 pub fn count(checked: Book, start: Int, phrases: [Text], limit: Size = max_matches) -> Count {
   require 0 <= start < checked.tables.size
 
+  // Each number is there once, smallest first, and its chance isn't zero.
+  claim if succeeds {
+    every at in 1..result.numbers.size {
+      result.numbers[at - 1].matches < result.numbers[at].matches
+    }
+  }
+
+  claim if succeeds {
+    every number in result.numbers { number.exactly.value() > 0 }
+  }
+
+  // The "exactly" lines add up to exactly one, and the other lines follow from them.
+  claim if succeeds {
+    result.numbers.sum(number => number.exactly.value()) == result.total.value()
+  }
+
+  claim if succeeds {
+    every at, number in result.numbers {
+      number.at_least.value() == result.numbers[at..].sum(other => other.exactly.value())
+    }
+  }
+
+  claim if succeeds {
+    result.all_matches.value()
+      == result.numbers.sum(number => number.matches * number.exactly.value())
+  }
+
   found = counts.matches_from(checked, start, phrases, limit)
-  entries = found.weights.entry_list().sorted_by(entry => entry.key.matches)
+  entries = fewest_first(found)
   var numbers = List<Number>(), at_least = Nat.zero(), all_matches = Nat.zero()
-  for entry in reverse entries {
+  for at, entry in reverse entries {
+    invariant numbers.size == entries.size - at
+    invariant every done, number in numbers {
+      number.matches == entries[at + done].key.matches
+        and number.exactly == entries[at + done].value
+    }
+
+    invariant at_least.value() == sum_of(entries[at..])
+    invariant at_least.value() == numbers.sum(number => number.exactly.value())
+    invariant every done, number in numbers {
+      number.at_least.value() == numbers[done..].sum(other => other.exactly.value())
+    }
+
     at_least = at_least.add(entry.value)
     all_matches = all_matches.add(entry.value.mul(Nat.from_u64(u64(entry.key.matches))))
     numbers.insert(0, Number { matches: entry.key.matches, exactly: entry.value, at_least })
   }
 
   Count { numbers, all_matches, total: found.total }
+}
+
+fn fewest_first(found: Spread<Finished>) -> List<MapEntry<Tally<Finished>, Nat>> {
+  claim is_permutation(result, found.weights.entry_list())
+  claim every i in 0..result.size {
+    every j in 0..i { result[i].key != result[j].key }
+  }
+
+  claim sum_of(result) == found.total.value()
+  claim every at in 1..result.size { result[at - 1].key.matches <= result[at].key.matches }
+
+  var entries = found.weights.entry_list()
+  entries.sort_by(entry => entry.key.matches)
+  entries
 }
 
 // Returns the "exactly" lines, the "at least" lines and the average, in a list's columns.
