@@ -1,7 +1,10 @@
 # Notes
 
 ## Open questions about the spec
-None.
+- **Does a count have to be quick when one outcome takes millions of rolls that may be blank?** A phrase
+  can run across blanks, so a count keeps the exact chance that they all are, and its digits grow with
+  the number of rolls. Twenty tables that each refer twice to the next take up to 8 s, and thirty won't
+  finish, even if that chance cancels out in the end. The ticket gives no limit for this, so there's none.
 
 ## Rules that must always hold
 1. I get the whole list or none of it. In a list, every outcome that I can roll is there with its

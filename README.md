@@ -116,7 +116,12 @@ worked out, nothing limits the time or the memory that these take:
 - **Many dice in one roll.** 1000d6 takes about 3 seconds, and 3000d6 over a minute.
 - **Many sizes of large dice in one roll.** One die's size hardly matters, but each new size can double
   the work. Twenty sizes of up to a million sides take about 3 seconds and 300 MB.
-- **The length of an outcome.** It can double with each table that refers twice to the next.
+- **The length of an outcome,** in a list. It can double with each table that refers twice to the next.
+- **The length of the fractions,** in a count. Rolls that make no difference are cancelled out, but not
+  if they may be blank. A million of those in one outcome, from twenty tables that each refer twice to
+  the next, take up to 8 seconds even if the answer is short. Each further table can quadruple that.
+- **Many phrases of several words,** in a count. A row of 100 references to a d100 takes a hundredth of a
+  second for one phrase or fifty words, and 3 seconds for a hundred phrases that run across references.
 
 ## What's proved, and what's tested
 The proofs start from the tables once they've been read, and stop at the list of chances or the
