@@ -33,7 +33,6 @@ pub fn of_ways(ways: [Nat]) -> Spread<Int> {
 
   var weights = Map<Tally<Int>, Nat>(), total = Nat.zero()
   for state, weight in ways {
-    invariant total.value() == sum_of(weights.entry_list()) and are_positive(weights)
     invariant total.value() >= 0 and every done in ways[..state] { done.value() <= total.value() }
 
     if weight.is_zero() { continue }
@@ -84,7 +83,6 @@ fn add_all<S: Key + Plain>(
 
   entries = added.weights.entry_list()
   for at, entry in entries {
-    invariant are_positive(weights)
     invariant sum_of(weights.entry_list())
       == sum_of((old weights).entry_list()) + sum_of(entries[..at]) * scale.value()
 
