@@ -1,17 +1,15 @@
 # Notes
 
 ## Open questions about the spec
-- **Does a count have to be quick when one outcome takes millions of rolls that may be blank?** A phrase
-  can run across blanks, so a count keeps the exact chance that they all are, and its digits grow with
-  the number of rolls. Twenty tables that each refer twice to the next take up to 8 s, and thirty won't
-  finish, even if that chance cancels out in the end. The ticket gives no limit for this, so there's none.
+- **May a modifier take a total past 18 digits?** The ticket doesn't say. A heading's modifier can't, so
+  a reference's can't either: the file is rejected, even if a row such as `7+` would have the total.
 
 ## Rules that must always hold
 1. I get the whole list or none of it. In a list, every outcome that I can roll is there with its
    exact chance, and nothing else is.
 2. The chances add up to exactly one.
 3. An outcome is listed once, however many paths lead to it.
-4. If my file is accepted, every roll that I can make has exactly one row.
+4. If my file is accepted, every roll that I can make, plain or modified, has exactly one row.
 5. If my file is accepted, I can't be kept rolling forever.
 6. An error names a real fault: a roll that I can make and that has no row or two, or a loop that I
    can follow.
@@ -22,6 +20,8 @@
 10. A count's "exactly" lines add up to exactly one.
 11. A count is refused just if some outcome of the starting table has more than 1,000 matches.
 12. The work of a count doesn't grow with the number of outcomes.
+13. A modifier changes only the roll that it's written on, and the chances stay exact.
+14. A file with no modifier gets the same answers as it did before there were modifiers, and no slower.
 
 ## Other rules
 - Two outcomes are the same if their texts are, once runs of white space have become one space, the
@@ -40,14 +40,20 @@
 - Every malformed line is reported. Rolls, names and loops are only checked once there are none.
 - A fault anywhere rejects the file, even if the starting table never leads to it.
 - A loop through a row that no roll can reach doesn't count. The row gets a warning.
-- Among tables that all lead to each other, one loop is shown: the shortest through the first of them.
+- Among rolls that all lead to each other, one loop is shown: the shortest through the first of their
+  tables, rolled plain if that's among them, or else with its lowest modifier.
+- A modifier counts if a roll on any table can lead to it, even if the starting table never does.
+- A bad roll is reported once, however many modifiers can make it. If only modified rolls can make some
+  of an error's rolls, it shows one reference that can.
+- An error for a total of more than 18 digits is on the first line that has that modifier for that table.
 - A file has to be UTF-8 and have a table. Outside comments, it can't have control characters other
   than white space, or marks that change the direction of text.
 - Lines end with LF or CR LF. Any other line break, such as a lone CR or U+2028, is an error in the
   middle of a line, even a comment. At either end of one, it's white space.
-- An en dash or a minus sign works as a hyphen in dice and rolls.
+- An en dash or a minus sign works as a hyphen in dice, rolls and modifiers.
 - `d66` is a die with 66 sides, and not two d6 that are read as digits.
 - A list's refusal names the table where the trouble starts, even when that's slow.
+- A count may be slow when one outcome takes millions of rolls that may be blank.
 - Beside a match, a letter is any of Unicode's letters, a digit is a decimal digit, so not ² or ½, and an
   accent is any combining mark, such as a Hindi vowel sign or an emoji's variation selector.
 - That goes for a phrase that starts or ends with a sign too, so "+1" isn't in "sword+1".
