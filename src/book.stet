@@ -73,7 +73,7 @@ pub fn Book.next_tables(self, id: Int) -> List<Int> { successors(@tables[id], @i
 // Some roll on the table lands on a row that refers to the table `to`.
 spec fn leads_to(from: Table, to: Int, ids: Ids) -> Bool {
   any row in from.rows {
-    from.can_reach(row)
+    from.can_reach(row, 0)
       and any piece in row.parts { piece is :reference(name) and ids.get(key(name)) == to }
   }
 }
@@ -91,7 +91,7 @@ pub proof fn chains_end(book: Book, chain: [Int]) {
 pub proof fn references_come_first(book: Book, from: Int, row: Row) {
   require 0 <= from < book.tables.size,
     book.tables[from].rows.has(row),
-    book.tables[from].ways_to(row) > 0
+    book.tables[from].ways_to(row, 0) > 0
   claim refers_back(book, from, row)
 }
 
@@ -161,13 +161,16 @@ pub fn check(tables: [Table]) -> Book {
 // A row that no roll can reach does no harm, but it's probably a slip.
 pub fn warnings(tables: [Table]) -> List<Problem> {
   // There's a warning for each row that the dice have no way to land on, and for no other.
-  claim result.map(warning => warning.line)
-    == tables.flat_map(each => each.rows.filter(row => each.ways_to(row) <= 0).map(row => row.line))
+  claim result.map(warning => warning.line) == tables.flat_map(
+    each => each.rows.filter(row => each.ways_to(row, 0) <= 0).map(row => row.line)
+  )
 
   tables.flat_map(each => {
     message =
       "no roll can reach this row: table \"{each.name}\" only has {each.dice.totals.describe()}"
-    each.rows.filter(row => not each.can_reach(row)).map(row => Problem { line: row.line, message })
+    each.rows
+      .filter(row => not each.can_reach(row, 0))
+      .map(row => Problem { line: row.line, message })
   })
 }
 
@@ -274,7 +277,7 @@ fn successors(from: Table, ids: Ids) -> List<Int> {
     if leads_to(from, to, ids) { result.has(to) }
   }
 
-  from.rows.filter(row => from.can_reach(row)).flat_map(row => targets(row, ids))
+  from.rows.filter(row => from.can_reach(row, 0)).flat_map(row => targets(row, ids))
 }
 
 fn links(tables: [Table], ids: Ids) -> List<Link> {
@@ -327,7 +330,7 @@ fn find_step(from: Int, to: Int, tables: [Table], ids: Ids) -> Step? {
   }
 
   rolled = tables[from]
-  row = try rolled.rows.first_where(row => rolled.can_reach(row) and targets(row, ids).has(to))
+  row = try rolled.rows.first_where(row => rolled.can_reach(row, 0) and targets(row, ids).has(to))
   proof ways.totals_can_be_made(rolled.dice)
   Step { from, roll: max(row.rolls.low, rolled.dice.totals.low), line: row.line, to }
 }

@@ -48,7 +48,7 @@ fn roll_table(
   edit search: Reader,
 ) -> Map<Int, Spread<Place>> {
   rolled = checked.tables[id]
-  rows = spread.of_ways(ways.count_within(rolled.dice.list(), rolled.rows.map(row => row.rolls)))
+  rows = spread.of_ways(ways.count_within(rolled.dice.list(), 0, rolled.rows.map(row => row.rolls)))
   Map.of(visits, visit => {
     (
       visit.state,

@@ -71,7 +71,7 @@ fn most_outcomes(checked: Book, id: Int, most: Map<Int, Int>, limit: Size) -> In
   rolled = checked.tables[id]
   var total = 0
   for row in rolled.rows {
-    if not rolled.can_reach(row) { continue }
+    if not rolled.can_reach(row, 0) { continue }
     var texts = 1
     for piece in row.parts {
       :reference(name) = piece else continue
@@ -117,10 +117,11 @@ fn roll_table(checked: Book, id: Int, edit work: Work, limit: Size) -> Outcomes 
 
   rolled = checked.tables[id]
   thrown = rolled.dice.list()
-  counts = ways.count_within(thrown, rolled.rows.map(row => row.rolls))
+  counts = ways.count_within(thrown, 0, rolled.rows.map(row => row.rolls))
   var mixture = Mixture()
   for at, row in rolled.rows {
-    invariant mixture.ways.value() == rolled.rows[..at].sum(done => ways_within(thrown, done.rolls))
+    invariant mixture.ways.value()
+      == rolled.rows[..at].sum(done => ways_within(thrown, 0, done.rolls))
     invariant same_chances(mixture.routes(), rows_routes(checked, id, rolled.rows[..at]))
     invariant mixture.weights.size <= limit and are_right(work.known, checked, limit)
 

@@ -51,7 +51,7 @@ pub spec fn rows_routes(checked: Book, id: Int, rows: [Row]) -> Routes {
 
   row = rows.last() else return no_routes()
   before = rows_routes(checked, id, rows[..rows.size - 1])
-  ways = checked.tables[id].ways_to(row)
+  ways = checked.tables[id].ways_to(row, 0)
   if ways > 0 { before.with_row(ways, parts_routes(checked, id, row.parts)) } else { before }
 }
 

@@ -61,7 +61,7 @@ fn Progress.advance(
 ) -> List<Visit> {
   rolled = checked.tables[@visit.id]
   while rolled.rows.get(@row) is some(row) {
-    if rolled.can_reach(row) {
+    if rolled.can_reach(row, 0) {
       for piece in row.parts[@part..] {
         needed = @read_part(piece, checked, done, edit search, limit)
         if not needed.is_empty() { return needed }

@@ -16,16 +16,24 @@ pub data Table { line: Int, name: Text, dice: Dice, rows: List<Row> }
 pub data Row { line: Int, rolls: Span, parts: List<Part> }
 pub type Part = text(Text) | reference(Text)
 
-// The number of ways for the table's dice to fall so that they land on the row.
-pub spec fn Table.ways_to(self, row: Row) -> Int { ways_within(each_die(@dice.groups), row.rolls) }
+// The number of ways for the table's dice to fall so that, with the modifier, they land on the row.
+pub spec fn Table.ways_to(self, row: Row, modifier: Int) -> Int {
+  ways_within(each_die(@dice.groups), modifier, row.rolls)
+}
 
-pub fn Table.can_reach(self, row: Row) -> Bool {
-  claim result == (@ways_to(row) > 0)
-  claim result == any roll in @dice.totals.low..=@dice.totals.high { row.rolls.has(roll) }
+pub fn Table.can_reach(self, row: Row, modifier: Roll) -> Bool {
+  claim result == (@ways_to(row, modifier) > 0)
+  claim result
+    == any total in @dice.totals.low..=@dice.totals.high { row.rolls.has(total + modifier) }
 
-  proof ways.overlaps_can_be_made(@dice, row.rolls)
-  prove if row.rolls.overlaps(@dice.totals) { row.rolls.has(max(row.rolls.low, @dice.totals.low)) }
-  row.rolls.overlaps(@dice.totals)
+  proof ways.overlaps_can_be_made(@dice, modifier, row.rolls)
+  is_reached =
+    row.rolls.low <= @dice.totals.high + modifier and @dice.totals.low + modifier <= row.rolls.high
+  prove if is_reached {
+    row.rolls.has(max(row.rolls.low - modifier, @dice.totals.low) + modifier)
+  }
+
+  is_reached
 }
 
 // A mistake in the line that's being read.

@@ -6,7 +6,7 @@
 // every die leaves only sums of endless dice, and those are counted by binomial coefficients.
 import big { Integer, Nat }
 import ./dice { Dice, each_die, highest, lowest }
-import ./span { Span }
+import ./span { Roll, Span }
 
 part proofs/ways
 
@@ -16,8 +16,9 @@ pub spec fn ways_up_to(dice: [Span], total: Int) -> Int {
   range_list(die.low, die.high + 1).sum(face => ways_up_to(dice[1..], total - face))
 }
 
-pub spec fn ways_within(dice: [Span], totals: Span) -> Int {
-  ways_up_to(dice, totals.high) - ways_up_to(dice, totals.low - 1)
+// The number of ways for their total to be in the span, once the modifier has been added to it.
+pub spec fn ways_within(dice: [Span], modifier: Int, totals: Span) -> Int {
+  ways_up_to(dice, totals.high - modifier) - ways_up_to(dice, totals.low - 1 - modifier)
 }
 
 pub spec fn all_ways(dice: [Span]) -> Int {
@@ -42,19 +43,21 @@ pub proof fn totals_can_be_made(dice: Dice) {
 }
 
 // So there's a way to land in a span if it overlaps their totals, and none if it doesn't.
-pub proof fn overlaps_can_be_made(dice: Dice, rolls: Span) {
-  claim (ways_within(each_die(dice.groups), rolls) > 0) == rolls.overlaps(dice.totals)
-  claim ways_within(each_die(dice.groups), rolls) >= 0
-
+pub proof fn overlaps_can_be_made(dice: Dice, modifier: Int, rolls: Span) {
+  (low, high) = (rolls.low - modifier, rolls.high - modifier)
   thrown = each_die(dice.groups)
-  shared = max(rolls.low, dice.totals.low)
-  if rolls.overlaps(dice.totals) {
-    ways_grow(thrown, rolls.low - 1, shared - 1)
+  claim (ways_within(thrown, modifier, rolls) > 0)
+    == (low <= dice.totals.high and dice.totals.low <= high)
+  claim ways_within(thrown, modifier, rolls) >= 0
+
+  shared = max(low, dice.totals.low)
+  if low <= dice.totals.high and dice.totals.low <= high {
+    ways_grow(thrown, low - 1, shared - 1)
     no_total_is_skipped(thrown, shared)
-    ways_grow(thrown, shared, rolls.high)
+    ways_grow(thrown, shared, high)
   } else {
-    ways_at_the_ends(thrown, rolls.high)
-    ways_at_the_ends(thrown, rolls.low - 1)
+    ways_at_the_ends(thrown, high)
+    ways_at_the_ends(thrown, low - 1)
   }
 }
 
@@ -67,23 +70,24 @@ pub fn count_all(dice: [Span]) -> Nat {
   ways
 }
 
-// Returns, for each span, the number of ways for the dice's total to be in it.
-pub fn count_within(dice: [Span], spans: [Span]) -> List<Nat> {
+// Returns, for each span, the number of ways for the dice's total plus `modifier` to be in it.
+pub fn count_within(dice: [Span], modifier: Roll, spans: [Span]) -> List<Nat> {
   claim result.size == spans.size
-  claim every at in 0..spans.size { result[at].value() == ways_within(dice, spans[at]) }
+  claim every at in 0..spans.size { result[at].value() == ways_within(dice, modifier, spans[at]) }
 
   terms = expand(dice)
   var endless = EndlessDice { count: dice.size, known: Map() }, counts = List<Nat>()
   for at, totals in spans {
     invariant endless.count == dice.size and counts.size == at
 
-    up_to_high = add_up(terms, edit endless, totals.high)
-    below_low = add_up(terms, edit endless, totals.low - 1)
+    (low, high) = (totals.low - modifier, totals.high - modifier)
+    up_to_high = add_up(terms, edit endless, high)
+    below_low = add_up(terms, edit endless, low - 1)
 
     // Both are true counts and the first is no smaller, so their difference has no sign to lose.
-    proof expansion_counts(dice, totals.high)
-    proof expansion_counts(dice, totals.low - 1)
-    proof ways_grow(dice, totals.low - 1, totals.high)
+    proof expansion_counts(dice, high)
+    proof expansion_counts(dice, low - 1)
+    proof ways_grow(dice, low - 1, high)
     counts.push(up_to_high.sub(below_low).magnitude)
   }
 

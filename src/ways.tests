@@ -1,7 +1,7 @@
 import ./dice as notation
 
-fn ways(text: Str, low: Int, high: Int) -> Text {
-  count_within(notation.parse(text).list(), [Span { low, high }])[0].decimal()
+fn ways(text: Str, low: Int, high: Int, modifier: Int = 0) -> Text {
+  count_within(notation.parse(text).list(), modifier, [Span { low, high }])[0].decimal()
 }
 
 test "some totals are likelier than others" {
@@ -10,6 +10,17 @@ test "some totals are likelier than others" {
   expect ways("2d6+1", 8, 8) == "6"
   expect ways("d6-d6", 0, 0) == "6"
   expect ways("d6", 7, 9) == "0"
+}
+
+test "a modifier moves the totals, on top of the dice's own" {
+  expect ways("d6", 7, 99, modifier: 2) == "2" and ways("d6", 1, 2, modifier: 2) == "0"
+  expect ways("2d6+1", 6, 6, modifier: -2) == "6"
+  expect ways(
+    "d6",
+    -span.max_roll,
+    span.max_roll,
+    modifier: each(6 - span.max_roll, span.max_roll - 6),
+  ) == "6"
 }
 
 test "counts can outgrow an Int" {
@@ -22,7 +33,7 @@ test "counts can outgrow an Int" {
 type Small = Int where -4 <= it <= 4
 type SmallDice = List<(Small, Small)> where it.size <= 4
 
-test "agrees with writing out every roll" (ends: SmallDice, a: Small, b: Small) {
+test "agrees with writing out every roll" (ends: SmallDice, modifier: Small, a: Small, b: Small) {
   thrown = ends.map(((x, y)) => Span { low: min(x, y), high: max(x, y) })
   var totals: List<Int> = [0]
   for die in thrown {
@@ -35,7 +46,7 @@ test "agrees with writing out every roll" (ends: SmallDice, a: Small, b: Small) 
   }
 
   wanted = Span { low: min(a, b), high: max(a, b) }
-  expected = totals.count(total => wanted.low <= total <= wanted.high)
-  expect count_within(thrown, [wanted])[0].decimal() == "{expected}"
+  expected = totals.count(total => wanted.low <= total + modifier <= wanted.high)
+  expect count_within(thrown, modifier, [wanted])[0].decimal() == "{expected}"
   expect count_all(thrown).decimal() == "{totals.size}"
 }

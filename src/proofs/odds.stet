@@ -41,12 +41,12 @@ proof fn rows_share_all_ways(thrown: [Span], rows: [Row], totals: Span) {
   require has_one_row_each(rows, totals),
     totals.low == lowest(thrown),
     totals.high == highest(thrown)
-  claim rows.sum(row => ways_within(thrown, row.rolls)) == all_ways(thrown)
+  claim rows.sum(row => ways_within(thrown, 0, row.rolls)) == all_ways(thrown)
 
   rows_share_ways_up_to(thrown, rows, totals, totals.high)
   ways.ways_at_the_ends(thrown, totals.high)
   prove every row in rows {
-    ways_within(thrown, row.rolls)
+    ways_within(thrown, 0, row.rolls)
       == ways_up_to(thrown, min(row.rolls.high, totals.high))
         - ways_up_to(thrown, min(row.rolls.low - 1, totals.high))
   } by {
