@@ -1,7 +1,7 @@
 // Checks that a file's tables make sense, alone and together.
-import unicode
 import ./coverage { has_one_row_each }
 import ./loops { Link, Loop, comes_before }
+import ./names { Ids, is_called, is_numbering, key }
 import ./problems { Problem }
 import ./syntax { Row, Table }
 import ./ways { can_make }
@@ -24,13 +24,6 @@ pub type Book { pub readonly tables: List<Table>, pub readonly order: List<Int>,
     }
   }
 
-// The tables' ids, by the keys of their names.
-type Ids = Map<Text, Int>
-
-fn key(name: Str) -> Text { unicode.name_key(syntax.tidy(name)) }
-
-pub spec fn is_called(named: Table, name: Str) -> Bool { key(named.name) == key(name) }
-
 pub spec fn has_distinct_names(tables: [Table]) -> Bool {
   every id, each in tables {
     every earlier in 0..id { not is_called(tables[earlier], each.name) }
@@ -52,14 +45,9 @@ pub spec fn names_only_tables(row: Row, tables: [Table]) -> Bool {
   }
 }
 
-// Each name has the id of the first table that's called by it, and no other name has an id.
-spec fn is_numbering(ids: Ids, tables: [Table]) -> Bool {
-  (every name_key, id in ids { 0 <= id < tables.size and key(tables[id].name) == name_key })
-    and every id, each in tables { ids.get(key(each.name)) is some(first) and first <= id }
-}
-
 pub fn Book.find(self, name: Str) -> Int? {
   claim if result is some(id) { 0 <= id < @tables.size and is_called(@tables[id], name) }
+
   claim every id, each in @tables {
     if is_called(each, name) { result == id }
   }
@@ -141,7 +129,7 @@ pub fn check(tables: [Table]) -> Book {
   claim succeeds == is_sound(tables)
   claim if succeeds { result.tables == tables }
 
-  ids = number(tables)
+  ids = names.number(tables)
   var errors =
     repeated_names(tables, ids) + unknown_references(tables, ids) + coverage_errors(tables)
   order = loops.dependency_order(tables.size, links(tables, ids)) catch found {
@@ -172,16 +160,6 @@ pub fn warnings(tables: [Table]) -> List<Problem> {
       .filter(row => not each.can_reach(row, 0))
       .map(row => Problem { line: row.line, message })
   })
-}
-
-// If a name is used twice, it goes to the first table.
-fn number(tables: [Table]) -> Ids {
-  claim is_numbering(result, tables)
-
-  var ids = Ids()
-  for id, each in tables { _ = ids.get_or_insert(key(each.name), id) }
-
-  ids
 }
 
 fn repeated_names(tables: [Table], ids: Ids) -> List<Problem> {

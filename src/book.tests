@@ -1,3 +1,5 @@
+import ./names
+
 fn errors(file: Str) -> List<Text> {
   _ = check(syntax.parse(file)) catch e {
     return e.errors.map(error => "{error.line}: {error.message}")
@@ -39,7 +41,7 @@ test "two names are the same just if they differ only in case, spacing and how a
   for a in Spelling.all {
     for b in Spelling.all {
       for c in Spelling.all {
-        keys.push(key("{a.written}{b.written}{c.written}"))
+        keys.push(names.key("{a.written}{b.written}{c.written}"))
         plain.push("{a.reads_as}{b.reads_as}{c.reads_as}".words().list().join(" "))
       }
     }
