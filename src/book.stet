@@ -3,24 +3,26 @@ import ./coverage { has_one_row_each }
 import ./loops { Link, Loop, comes_before }
 import ./names { Ids, is_called, is_numbering, key }
 import ./problems { Problem }
-import ./syntax { Row, Table }
+import ./syntax { Part, Row, Table }
+import ./throws { Throw }
 import ./ways { can_make }
 
 part proofs/book
 
 // Tables that have passed every check. A table's id is its index.
-pub type Book { pub readonly tables: List<Table>, pub readonly order: List<Int>, ids: Ids }
+pub type Book { pub readonly tables: List<Table>, pub readonly order: List<Throw>, ids: Ids }
   // Every roll that can be made has exactly one row.
   claim every each in @tables { has_one_row_each(each.rows, each.dice.totals) }
   // No two tables have one name, and every reference names a table.
   claim is_numbering(@ids, @tables)
     and has_distinct_names(@tables)
     and has_known_references(@tables)
-  // In `order`, each table comes after all those that it can send the reader to.
-  claim @order.size == @tables.size
-  claim every from, each in @tables {
-    every to: Int {
-      if leads_to(each, to, @ids) { comes_before(@order, to, from) }
+  // `order` has every table's plain throw, and each throw comes after all those that it can lead
+  // to.
+  claim every id in 0..@tables.size { @order.has(Throw { id }) }
+  claim every from in @order {
+    every to: Throw {
+      if leads_to(from, to, @tables, @ids) { comes_before(@order, to, from) }
     }
   }
 
@@ -55,49 +57,52 @@ pub fn Book.find(self, name: Str) -> Int? {
   @ids.get(key(name))
 }
 
-// Returns the tables that a roll on this one can lead to, once for each reference.
-pub fn Book.next_tables(self, id: Int) -> List<Int> { successors(@tables[id], @ids) }
+// Returns the throw that a reference asks for.
+pub fn Book.target(self, name: Str) -> Throw? { Throw { id: try @find(name) } }
 
-// Some roll on the table lands on a row that refers to the table `to`.
-spec fn leads_to(from: Table, to: Int, ids: Ids) -> Bool {
-  any row in from.rows {
-    from.can_reach(row, 0)
-      and any piece in row.parts { piece is :reference(name) and ids.get(key(name)) == to }
+// Returns the throws that this one can lead to, once for each reference.
+pub fn Book.next_throws(self, from: Throw) -> List<Throw> { successors(from, @tables, @ids) }
+
+// The throw `from` can land on a row that asks for the throw `to`.
+spec fn leads_to(from: Throw, to: Throw, tables: [Table], ids: Ids) -> Bool {
+  tables.get(from.id) is some(rolled) and any row in rolled.rows {
+    rolled.can_reach(row, from.modifier) and any piece in row.parts { target(piece, ids) == to }
   }
 }
 
-// Nobody rolls forever: a chain of references can't be longer than the number of tables.
-pub proof fn chains_end(book: Book, chain: [Int]) {
-  require every id in chain { 0 <= id < book.tables.size }
-  require every at in 1..chain.size { leads_to(book.tables[chain[at - 1]], chain[at], book.ids) }
-  claim chain.size <= book.tables.size
+// Nobody rolls forever: a chain of references can't be longer than the number of throws.
+pub proof fn chains_end(book: Book, chain: [Throw]) {
+  require every throw in chain { book.order.has(throw) }
+  require every at in 1..chain.size { leads_to(chain[at - 1], chain[at], book.tables, book.ids) }
+  claim chain.size <= book.order.size
 
   loops.chains_end(book.order, chain)
 }
 
-// Whatever a roll can send the reader to is earlier in the book's order.
-pub proof fn references_come_first(book: Book, from: Int, row: Row) {
-  require 0 <= from < book.tables.size,
-    book.tables[from].rows.has(row),
-    book.tables[from].ways_to(row, 0) > 0
+// Whatever a throw can send the reader to is earlier in the book's order.
+pub proof fn references_come_first(book: Book, from: Throw, row: Row) {
+  require book.order.has(from),
+    0 <= from.id < book.tables.size,
+    book.tables[from.id].rows.has(row),
+    book.tables[from.id].ways_to(row, from.modifier) > 0
   claim refers_back(book, from, row)
 }
 
-pub spec fn refers_back(book: Book, from: Int, row: Row) -> Bool {
+pub spec fn refers_back(book: Book, from: Throw, row: Row) -> Bool {
   every piece in row.parts {
-    if piece is :reference(name) and book.find(name) is some(to) {
+    if piece is :reference(name) and book.target(name) is some(to) {
       comes_before(book.order, to, from)
     }
   }
 }
 
-// This roll on the table `from` lands on the row at this line, which refers to the table `to`.
-pub data Step { from: Int, roll: Int, line: Int, to: Int }
+// The throw `from` can make this roll, which lands on the row at this line, which asks for `to`.
+pub data Step { from: Throw, roll: Int, line: Int, to: Throw }
 
 pub spec fn can_take(step: Step, tables: [Table]) -> Bool {
-  tables.get(step.from) is some(from)
-    and tables.get(step.to) is some(to)
-    and can_make(from.dice, step.roll)
+  tables.get(step.from.id) is some(from)
+    and tables.get(step.to.id) is some(to)
+    and can_make(from.dice, step.roll - step.from.modifier)
     and any row in from.rows {
       row.line == step.line and row.rolls.has(step.roll) and refers_to(row, to)
     }
@@ -107,7 +112,7 @@ pub spec fn refers_to(row: Row, to: Table) -> Bool {
   any piece in row.parts { piece is :reference(name) and is_called(to, name) }
 }
 
-// A reader can take these steps one after another, and end up on the table where they began.
+// A reader can take these steps one after another, and end up at the throw where they began.
 pub spec fn is_loop(steps: [Step], tables: [Table]) -> Bool {
   steps.size > 0
     and (every step in steps { can_take(step, tables) })
@@ -132,7 +137,8 @@ pub fn check(tables: [Table]) -> Book {
   ids = names.number(tables)
   var errors =
     repeated_names(tables, ids) + unknown_references(tables, ids) + coverage_errors(tables)
-  order = loops.dependency_order(tables.size, links(tables, ids)) catch found {
+  all = List.filled_by(tables.size, id => Throw { id })
+  order = loops.dependency_order(all, links(all, tables, ids)) catch found {
     for chain in found.loops {
       errors.push(explain_loop(steps_around(chain, tables, ids), tables))
     }
@@ -237,43 +243,43 @@ fn explain_fault(fault: coverage.Fault, faulty: Table) -> Problem {
   }
 }
 
-// Returns the tables that a row refers to, leaving out any that don't exist.
-fn targets(row: Row, ids: Ids) -> List<Int> {
-  claim every piece in row.parts {
-    if piece is :reference(name) and ids.get(key(name)) is some(to) { result.has(to) }
-  }
-
-  claim every to in result {
-    any piece in row.parts { piece is :reference(name) and ids.get(key(name)) == to }
-  }
-
-  row.parts.filter_map(piece => if piece is :reference(name) { ids.get(key(name)) } else { none })
+// Returns none for a text, or for a reference to a table that doesn't exist.
+fn target(piece: Part, ids: Ids) -> Throw? {
+  :reference(name) = piece else return none
+  Throw { id: try ids.get(key(name)) }
 }
 
-fn successors(from: Table, ids: Ids) -> List<Int> {
-  claim every to: Int {
-    if leads_to(from, to, ids) { result.has(to) }
+fn targets(row: Row, ids: Ids) -> List<Throw> {
+  claim every to: Throw {
+    result.has(to) == any piece in row.parts { target(piece, ids) == to }
   }
 
-  from.rows.filter(row => from.can_reach(row, 0)).flat_map(row => targets(row, ids))
+  row.parts.filter_map(piece => target(piece, ids))
 }
 
-fn links(tables: [Table], ids: Ids) -> List<Link> {
-  claim every from, each in tables {
-    every to: Int {
-      if leads_to(each, to, ids) { result.has((from, to)) }
+fn successors(from: Throw, tables: [Table], ids: Ids) -> List<Throw> {
+  claim every to: Throw { result.has(to) == leads_to(from, to, tables, ids) }
+
+  rolled = tables[from.id]
+  rolled.rows.filter(row => rolled.can_reach(row, from.modifier)).flat_map(row => targets(row, ids))
+}
+
+fn links(all: [Throw], tables: [Table], ids: Ids) -> List<Link> {
+  claim every from in all {
+    every to: Throw {
+      if leads_to(from, to, tables, ids) { result.has((from, to)) }
     }
   }
 
   var found = List<Link>()
-  for from, each in tables {
-    invariant every done in 0..from {
-      every to: Int {
-        if leads_to(tables[done], to, ids) { found.has((done, to)) }
+  for at, from in all {
+    invariant every done in all[..at] {
+      every to: Throw {
+        if leads_to(done, to, tables, ids) { found.has((done, to)) }
       }
     }
 
-    found.append(successors(each, ids).map(to => (from, to)))
+    found.append(successors(from, tables, ids).map(to => (from, to)))
   }
 
   found
@@ -301,26 +307,33 @@ fn steps_around(chain: Loop, tables: [Table], ids: Ids) -> List<Step> {
 }
 
 // Chooses the first row that leads there, and the lowest roll that lands on it.
-fn find_step(from: Int, to: Int, tables: [Table], ids: Ids) -> Step? {
+fn find_step(from: Throw, to: Throw, tables: [Table], ids: Ids) -> Step? {
   proved require is_numbering(ids, tables)
   claim if result is some(step) {
     step.from == from and step.to == to and can_take(step, tables)
   }
 
-  rolled = tables[from]
-  row = try rolled.rows.first_where(row => rolled.can_reach(row, 0) and targets(row, ids).has(to))
+  rolled = tables[from.id]
+  row = try rolled.rows.first_where(
+    row => rolled.can_reach(row, from.modifier) and targets(row, ids).has(to)
+  )
   proof ways.totals_can_be_made(rolled.dice)
-  Step { from, roll: max(row.rolls.low, rolled.dice.totals.low), line: row.line, to }
+  Step {
+    from,
+    roll: max(row.rolls.low, rolled.dice.totals.low + from.modifier),
+    line: row.line,
+    to,
+  }
 }
 
 // Shows the loop, and then the rolls that would take a reader around it.
 fn explain_loop(steps: [Step], tables: [Table]) -> Problem {
   proved require is_loop(steps, tables)
 
-  first = tables[steps[0].from]
+  first = tables[steps[0].from.id]
   var names = "", rolls = ""
   for step in steps {
-    (from, to) = (tables[step.from].name, tables[step.to].name)
+    (from, to) = (tables[step.from.id].name, tables[step.to.id].name)
     names.add("\"{from}\" -> ")
     rolls.add("\n  line {step.line}: roll {step.roll} on \"{from}\" leads to \"{to}\"")
   }

@@ -109,7 +109,7 @@ test "separate loops are each shown, along with other errors" {
 
 test "two paths to one table aren't a loop" {
   file = "table a: d2\n1: [b] [c]\n2: [c]\ntable b: d1\n1: [c]\ntable c: d1\n1: x"
-  expect check(syntax.parse(file)).order == [2, 1, 0]
+  expect check(syntax.parse(file)).order.map(throw => throw.id) == [2, 1, 0]
 }
 
 test "a row that can't be reached can't make a loop" {

@@ -4,13 +4,14 @@ import ./reader { Place, Reader, Step, first_state, over_reference, start_of_row
 import ./spread { Spread, certain }
 import ./survey { Visit }
 import ./syntax { Row }
+import ./throws { Throw }
 import ./ways
 
 // The one state that's left once an outcome has been read.
 pub data Finished {}
 
-// For each table by id, and each state that it's visited in, where its outcomes end.
-type Known = Map<Int, Map<Int, Spread<Place>>>
+// For each throw, and each state that it's visited in, where its outcomes end.
+type Known = Map<Throw, Map<Int, Spread<Place>>>
 
 // Fails with `survey.TooManyMatches` if some outcome has more than `limit`.
 pub fn matches_from(checked: Book, start: Int, phrases: [Text], limit: Size) -> Spread<Finished> {
@@ -20,35 +21,37 @@ pub fn matches_from(checked: Book, start: Int, phrases: [Text], limit: Size) -> 
   found = survey.survey(checked, start, edit search, limit)
   if found.most == 0 { return certain(Finished {}) }
 
-  visits = found.visits.group_by(visit => visit.id)
-  var known = Known(), references_left = Map<Int, Int>()
-  for id, _ in visits {
-    for next in checked.next_tables(id) { references_left.increment(next) }
+  visits = found.visits.group_by(visit => visit.throw)
+  var known = Known(), references_left = Map<Throw, Int>()
+  for throw, _ in visits {
+    for next in checked.next_throws(throw) { references_left.increment(next) }
   }
 
-  for id in checked.order {
-    rolled = roll_table(checked, id, visits.get(id) else continue, known, edit search)
-    known[id] = rolled
+  for throw in checked.order {
+    rolled = roll_table(checked, throw, visits.get(throw) else continue, known, edit search)
+    known[throw] = rolled
 
-    // The weights can be long, so a table's are dropped after their last use.
-    for next in checked.next_tables(id) {
+    // The weights can be long, so a throw's are dropped after their last use.
+    for next in checked.next_throws(throw) {
       references_left[next] -= 1
       if references_left[next] == 0 { _ = known.swap_remove(next) }
     }
   }
 
-  known[start][first_state].then(place => certain(Finished {}, search.finish(place)))
+  known[Throw { id: start }][first_state].then(place => certain(Finished {}, search.finish(place)))
 }
 
 fn roll_table(
   checked: Book,
-  id: Int,
+  throw: Throw,
   visits: [Visit],
   known: Known,
   edit search: Reader,
 ) -> Map<Int, Spread<Place>> {
-  rolled = checked.tables[id]
-  rows = spread.of_ways(ways.count_within(rolled.dice.list(), 0, rolled.rows.map(row => row.rolls)))
+  rolled = checked.tables[throw.id]
+  rows = spread.of_ways(
+    ways.count_within(rolled.dice.list(), throw.modifier, rolled.rows.map(row => row.rolls))
+  )
   Map.of(visits, visit => {
     (
       visit.state,
@@ -69,7 +72,7 @@ fn read_row(
     so_far = match piece {
       :text(text) => so_far.then(place => taken(search.read(place, text)))
       :reference(name) => {
-        ends = known[checked.find(name) else panic("every reference names a table")]
+        ends = known[checked.target(name) else panic("every reference names a table")]
         so_far.then(place => {
           resumed = search.resume(place)
           ends[resumed.to.state].then(to => taken(over_reference(place, resumed, Step {

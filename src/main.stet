@@ -62,7 +62,7 @@ fn main() -> u8 {
     if options.count.is_empty() {
       listed = report.chances(checked, start) catch e {
         excess = "has more than {report.max_outcomes.with_commas()} outcomes, too many to list"
-        return report_too_many(options.file, checked.tables[e.id], excess)
+        return report_too_many(options.file, checked.tables[e.throw.id], excess)
       }
 
       report.format(listed)

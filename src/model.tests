@@ -212,9 +212,11 @@ fn expect_refusals(sheets: [Sheet], checked: book.Book, ids: [Int]) {
     for limit in limits {
       listed = report.chances(checked, id, limit) catch e {
         // The table that's named is where the trouble starts.
-        expect counts[id] > limit and counts[e.id] > limit
-        expect e.id == id or distance(sheets, id, e.id) is not none
-        expect ids.all(other => counts[other] <= limit or distance(sheets, e.id, other) is none)
+        expect counts[id] > limit and counts[e.throw.id] > limit
+        expect e.throw.id == id or distance(sheets, id, e.throw.id) is not none
+        expect ids.all(
+          other => counts[other] <= limit or distance(sheets, e.throw.id, other) is none
+        )
         continue
       }
 

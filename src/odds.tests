@@ -46,28 +46,33 @@ test "texts that only differ until the row's end are counted once" {
   spaces =
     "table a: d1\n1: [b] [c][d]\ntable b: d2\n1: x\n2: x y\ntable c: d2\n1: y\n2:\ntable d: d1\n1:"
   expect odds(spaces, 3) == "x y=2/4, x=1/4, x y y=1/4"
-  expect odds(spaces, 2) fails TooMany { id: 0 }
+  expect odds(spaces, 2) fails TooMany { throw: Throw { id: 0, modifier: 0 } }
 
   accents = "table a: d1\n1: q[b][b]\ntable b: d2\n1: \u{301}\n2: \u{323}"
   expect odds(accents, 3) == "q\u{301}\u{301}=1/4, q\u{323}\u{301}=2/4, q\u{323}\u{323}=1/4"
-  expect odds(accents, 2) fails TooMany { id: 0 }
+  expect odds(accents, 2) fails TooMany { throw: Throw { id: 0, modifier: 0 } }
 }
 
 test "a row is given up as soon as it's over the limit" {
   for between in ["", " "] {
     file = "table a: d1\n1: {"[b]{between}".repeat(100)}\ntable b: d2\n1: x\n2: y"
-    expect odds(file) fails TooMany { id: 0 }
+    expect odds(file) fails TooMany { throw: Throw { id: 0, modifier: 0 } }
   }
 }
 
 // It would take most of an hour to work out the table "slow".
 test "a refusal doesn't wait for a table that can't be over the limit" {
   rest = "table slow: 10000d6\n35000 or less: low\n35001+: high\ntable b: d2\n1: x\n2: y"
-  expect odds("table a: d1\n1: [b][b][slow]\n{rest}", 3) fails TooMany { id: 0 }
-  expect odds("table a: d4\n1: z\n2: [b]\n3: z[b]\n4: [slow]\n{rest}", 3) fails TooMany { id: 0 }
+  expect odds("table a: d1\n1: [b][b][slow]\n{rest}", 3) fails TooMany {
+    throw: Throw { id: 0, modifier: 0 },
+  }
+
+  expect odds("table a: d4\n1: z\n2: [b]\n3: z[b]\n4: [slow]\n{rest}", 3) fails TooMany {
+    throw: Throw { id: 0, modifier: 0 },
+  }
 }
 
 test "a table that's over the limit is named, even if an earlier row is over it too" {
   file = "table a: d2\n1: [b][b]\n2: [c]\ntable b: d2\n1: x\n2: y\ntable c: d1\n1: [b] [b]"
-  expect odds(file, 3) fails TooMany { id: 2 }
+  expect odds(file, 3) fails TooMany { throw: Throw { id: 2, modifier: 0 } }
 }

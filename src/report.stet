@@ -7,6 +7,7 @@ import ./odds
 import ./outcomes { Outcomes, as_routes, total_weight }
 import ./routes { Routes, are_possible, same_chances, table_routes, weight_of }
 import ./spread { Spread, Tally, sum_of }
+import ./throws { Throw }
 
 part proofs/report
 
@@ -26,7 +27,7 @@ pub spec fn is_exact(chance: Chance, all: Routes) -> Bool {
 pub fn chances(checked: Book, start: Int, limit: Size = max_outcomes) -> List<Chance> {
   require 0 <= start < checked.tables.size
 
-  spec all = table_routes(checked, start)
+  spec all = table_routes(checked, Throw { id: start })
 
   // No list is too long to be of use.
   claim if succeeds { result.size <= limit }

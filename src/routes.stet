@@ -7,6 +7,7 @@ import ./book { Book }
 import ./dice { each_die }
 import ./loops { comes_before }
 import ./syntax { Part, Row }
+import ./throws { Throw }
 import ./ways { all_ways }
 
 part proofs/routes
@@ -33,47 +34,51 @@ pub spec fn same_chances(a: Routes, b: Routes) -> Bool {
   }
 }
 
-// All the routes from a roll on a table. Each way for its dice to fall is as likely as any other.
-pub spec fn table_routes(checked: Book, id: Int) -> Routes {
-  require 0 <= id < checked.tables.size
-  decreases (checked.order.find(id) else 0, 2, 0)
+// All the routes from a throw. Each way for the dice to fall is as likely as any other.
+pub spec fn table_routes(checked: Book, throw: Throw) -> Routes {
+  require 0 <= throw.id < checked.tables.size
+  decreases (checked.order.find(throw) else 0, 2, 0)
   claim result.total > 0 and are_possible(result.list)
 
-  rolled = checked.tables[id]
-  rows_routes(checked, id, rolled.rows).divided_by(all_ways(each_die(rolled.dice.groups)))
+  rolled = checked.tables[throw.id]
+  rows_routes(checked, throw, rolled.rows).divided_by(all_ways(each_die(rolled.dice.groups)))
 }
 
-// A row of the table `id` counts once for each way that the dice can land on it.
-pub spec fn rows_routes(checked: Book, id: Int, rows: [Row]) -> Routes {
-  require 0 <= id < checked.tables.size
-  decreases (checked.order.find(id) else 0, 1, rows.size)
+// A row of the throw's table counts once for each way that the throw can land on it.
+pub spec fn rows_routes(checked: Book, throw: Throw, rows: [Row]) -> Routes {
+  require 0 <= throw.id < checked.tables.size
+  decreases (checked.order.find(throw) else 0, 1, rows.size)
   claim result.total > 0 and are_possible(result.list)
 
   row = rows.last() else return no_routes()
-  before = rows_routes(checked, id, rows[..rows.size - 1])
-  ways = checked.tables[id].ways_to(row, 0)
-  if ways > 0 { before.with_row(ways, parts_routes(checked, id, row.parts)) } else { before }
+  before = rows_routes(checked, throw, rows[..rows.size - 1])
+  ways = checked.tables[throw.id].ways_to(row, throw.modifier)
+  if ways > 0 {
+    before.with_row(ways, parts_routes(checked, throw, row.parts))
+  } else {
+    before
+  }
 }
 
 // A row is read from left to right, and each reference is a fresh roll on the table that it names.
-pub spec fn parts_routes(checked: Book, id: Int, parts: [Part]) -> Routes {
-  decreases (checked.order.find(id) else 0, 0, parts.size)
+pub spec fn parts_routes(checked: Book, throw: Throw, parts: [Part]) -> Routes {
+  decreases (checked.order.find(throw) else 0, 0, parts.size)
   claim result.total > 0 and are_possible(result.list)
 
   piece = parts.last() else return only("")
   next = match piece {
     :text(text) => only(text)
     // The test only shows that this definition ends. It's true in every row that can be reached.
-    :reference(name) => if checked.find(name) is some(to)
-        and 0 <= to < checked.tables.size
-        and comes_before(checked.order, to, id) {
+    :reference(name) => if checked.target(name) is some(to)
+        and 0 <= to.id < checked.tables.size
+        and comes_before(checked.order, to, throw) {
       table_routes(checked, to)
     } else {
       no_routes()
     }
   }
 
-  parts_routes(checked, id, parts[..parts.size - 1]).followed_by(next)
+  parts_routes(checked, throw, parts[..parts.size - 1]).followed_by(next)
 }
 
 pub spec fn no_routes() -> Routes { Routes { list: [], total: 1 } }

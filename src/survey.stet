@@ -4,12 +4,13 @@
 import ./book { Book }
 import ./reader { Place, Reader, Step, first_state, over_reference, start_of_row }
 import ./syntax { Part }
+import ./throws { Throw }
 
 // Some outcome of the starting table has more matches than the limit.
 pub data TooManyMatches {}
 
-// A roll on a table, with the search in this state.
-pub data Visit { id: Int, state: Int }
+// A throw, with the search in this state.
+pub data Visit { throw: Throw, state: Int }
 
 // `most` is the most matches in any outcome of the starting table.
 pub data Survey { visits: List<Visit>, most: Int }
@@ -26,7 +27,7 @@ data Progress { visit: Visit, row: Int = 0, part: Int = 0, here: Reach, ends: Re
 // Matches are only ever added, so the work ends at the first stretch of an outcome that's over
 // `limit`. The visits wait in a list, so that a long chain of tables doesn't use up the stack.
 pub fn survey(checked: Book, start: Int, edit search: Reader, limit: Size) -> Survey {
-  first = Visit { id: start, state: first_state }
+  first = Visit { throw: Throw { id: start }, state: first_state }
   var done = Done(), waiting: List<Progress> = [begin(first)]
   while waiting.pop() is some(popped) {
     var progress = popped
@@ -59,9 +60,9 @@ fn Progress.advance(
   edit search: Reader,
   limit: Size,
 ) -> List<Visit> {
-  rolled = checked.tables[@visit.id]
+  rolled = checked.tables[@visit.throw.id]
   while rolled.rows.get(@row) is some(row) {
-    if rolled.can_reach(row, 0) {
+    if rolled.can_reach(row, @visit.throw.modifier) {
       for piece in row.parts[@part..] {
         needed = @read_part(piece, checked, done, edit search, limit)
         if not needed.is_empty() { return needed }
@@ -95,10 +96,10 @@ fn Progress.read_part(
       reach(edit next, before, search.read(place, text), limit)
     }
     :reference(name) => {
-      id = checked.find(name) else panic("every reference names a table")
+      throw = checked.target(name) else panic("every reference names a table")
       for place, before in @here {
         resumed = search.resume(place)
-        visit = Visit { id, state: resumed.to.state }
+        visit = Visit { throw, state: resumed.to.state }
         ends = done.get(visit) else {
           needed.push(visit)
           continue

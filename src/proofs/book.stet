@@ -5,7 +5,7 @@ proof fn step_goes_back(book: Book, step: Step) {
   require can_take(step, book.tables)
   claim comes_before(book.order, step.to, step.from)
 
-  ways.totals_can_be_made(book.tables[step.from].dice)
+  ways.totals_can_be_made(book.tables[step.from.id].dice)
 }
 
 proof fn steps_go_back(book: Book, steps: [Step], last: Int) {
