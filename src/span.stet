@@ -14,6 +14,34 @@ pub spec fn Span.contains(self, other: Span) -> Bool { @low <= other.low and oth
 
 pub fn Span.overlaps(self, other: Span) -> Bool { @low <= other.high and other.low <= @high }
 
+// Returns none if a roll would be too large.
+pub fn Span.plus(self, modifier: Roll) -> Span? {
+  Span { low: try Roll.of(@low + modifier), high: try Roll.of(@high + modifier) }
+}
+
+// Returns the same rolls in as few spans as can hold them, lowest first.
+pub fn merged(spans: [Span]) -> List<Span> {
+  claim every roll: Int { has_roll(result, roll) == has_roll(spans, roll) }
+
+  sorted = spans.sorted_by(span => span.low)
+  var runs = List<Span>()
+  for at, span in sorted {
+    invariant every roll: Int { has_roll(runs, roll) == has_roll(sorted[..at], roll) }
+
+    if runs.last() is some(last) and last.low <= span.low <= last.high + 1 {
+      runs[runs.size - 1] = Span { low: last.low, high: max(last.high, span.high) }
+    } else {
+      runs.push(span)
+    }
+  }
+
+  runs
+}
+
+pub spec fn has_roll(spans: [Span], roll: Int) -> Bool {
+  any span in spans { span.has(roll) }
+}
+
 // Returns the span in the words of a message: "roll 7" or "rolls 2 to 5".
 pub fn Span.describe(self) -> Text {
   if @low == @high { "roll {@low}" } else { "rolls {@low} to {@high}" }
