@@ -1,10 +1,12 @@
 // Checks that a file's tables make sense, alone and together.
 import ./coverage { has_one_row_each }
+import ./dice
 import ./loops { Link, Loop, comes_before }
 import ./names { Ids, is_called, is_numbering, key }
 import ./problems { Problem }
-import ./syntax { Part, Row, Table }
-import ./throws { Throw }
+import ./syntax { Row, Table }
+import ./throws { Modifiers, Throw, are_all, asks_for, is_possible, leads_to, successors, targets }
+import ./span { Roll }
 import ./ways { can_make }
 
 part proofs/book
@@ -12,19 +14,26 @@ part proofs/book
 // Tables that have passed every check. A table's id is its index.
 pub type Book { pub readonly tables: List<Table>, pub readonly order: List<Throw>, ids: Ids }
   // Every roll that can be made has exactly one row.
-  claim every each in @tables { has_one_row_each(each.rows, each.dice.totals) }
+  claim every throw in @order { is_covered(throw, @tables) }
   // No two tables have one name, and every reference names a table.
   claim is_numbering(@ids, @tables)
     and has_distinct_names(@tables)
     and has_known_references(@tables)
-  // `order` has every table's plain throw, and each throw comes after all those that it can lead
+  // `order` has the throws that a reader can make, and each comes after all those that it can lead
   // to.
-  claim every id in 0..@tables.size { @order.has(Throw { id }) }
+  claim every throw: Throw { @order.has(throw) == is_possible(throw, @tables) }
   claim every from in @order {
     every to: Throw {
-      if leads_to(from, to, @tables, @ids) { comes_before(@order, to, from) }
+      if leads_to(from, to, @tables) { comes_before(@order, to, from) }
     }
   }
+
+// Every total that the throw can make has at most 18 digits, and exactly one row.
+pub spec fn is_covered(throw: Throw, tables: [Table]) -> Bool {
+  tables.get(throw.id) is some(rolled)
+    and rolled.dice.totals.plus(throw.modifier) is some(totals)
+    and has_one_row_each(rolled.rows, totals)
+}
 
 pub spec fn has_distinct_names(tables: [Table]) -> Bool {
   every id, each in tables {
@@ -41,7 +50,7 @@ pub spec fn has_known_references(tables: [Table]) -> Bool {
 
 pub spec fn names_only_tables(row: Row, tables: [Table]) -> Bool {
   every piece in row.parts {
-    if piece is :reference(name) {
+    if piece is :reference(name, _) {
       any named in tables { is_called(named, name) }
     }
   }
@@ -58,22 +67,17 @@ pub fn Book.find(self, name: Str) -> Int? {
 }
 
 // Returns the throw that a reference asks for.
-pub fn Book.target(self, name: Str) -> Throw? { Throw { id: try @find(name) } }
+pub fn Book.target(self, name: Str, modifier: Roll) -> Throw? {
+  Throw { id: try @find(name), modifier }
+}
 
 // Returns the throws that this one can lead to, once for each reference.
 pub fn Book.next_throws(self, from: Throw) -> List<Throw> { successors(from, @tables, @ids) }
 
-// The throw `from` can land on a row that asks for the throw `to`.
-spec fn leads_to(from: Throw, to: Throw, tables: [Table], ids: Ids) -> Bool {
-  tables.get(from.id) is some(rolled) and any row in rolled.rows {
-    rolled.can_reach(row, from.modifier) and any piece in row.parts { target(piece, ids) == to }
-  }
-}
-
 // Nobody rolls forever: a chain of references can't be longer than the number of throws.
 pub proof fn chains_end(book: Book, chain: [Throw]) {
   require every throw in chain { book.order.has(throw) }
-  require every at in 1..chain.size { leads_to(chain[at - 1], chain[at], book.tables, book.ids) }
+  require every at in 1..chain.size { leads_to(chain[at - 1], chain[at], book.tables) }
   claim chain.size <= book.order.size
 
   loops.chains_end(book.order, chain)
@@ -90,7 +94,7 @@ pub proof fn references_come_first(book: Book, from: Throw, row: Row) {
 
 pub spec fn refers_back(book: Book, from: Throw, row: Row) -> Bool {
   every piece in row.parts {
-    if piece is :reference(name) and book.target(name) is some(to) {
+    if piece is :reference(name, modifier) and book.target(name, modifier) is some(to) {
       comes_before(book.order, to, from)
     }
   }
@@ -101,20 +105,16 @@ pub data Step { from: Throw, roll: Int, line: Int, to: Throw }
 
 pub spec fn can_take(step: Step, tables: [Table]) -> Bool {
   tables.get(step.from.id) is some(from)
-    and tables.get(step.to.id) is some(to)
     and can_make(from.dice, step.roll - step.from.modifier)
     and any row in from.rows {
-      row.line == step.line and row.rolls.has(step.roll) and refers_to(row, to)
+      row.line == step.line and row.rolls.has(step.roll) and asks_for(row, step.to, tables)
     }
-}
-
-pub spec fn refers_to(row: Row, to: Table) -> Bool {
-  any piece in row.parts { piece is :reference(name) and is_called(to, name) }
 }
 
 // A reader can take these steps one after another, and end up at the throw where they began.
 pub spec fn is_loop(steps: [Step], tables: [Table]) -> Bool {
   steps.size > 0
+    and is_possible(steps[0].from, tables)
     and (every step in steps { can_take(step, tables) })
     and (every at in 1..steps.size { steps[at - 1].to == steps[at].from })
     and steps[steps.size - 1].to == steps[0].from
@@ -124,7 +124,9 @@ pub spec fn is_loop(steps: [Step], tables: [Table]) -> Bool {
 pub spec fn is_sound(tables: [Table]) -> Bool {
   has_distinct_names(tables)
     and has_known_references(tables)
-    and (every each in tables { has_one_row_each(each.rows, each.dice.totals) })
+    and (every throw: Throw {
+      if is_possible(throw, tables) { is_covered(throw, tables) }
+    })
     and every steps: List<Step> { not is_loop(steps, tables) }
 }
 
@@ -135,9 +137,12 @@ pub fn check(tables: [Table]) -> Book {
   claim if succeeds { result.tables == tables }
 
   ids = names.number(tables)
-  var errors =
-    repeated_names(tables, ids) + unknown_references(tables, ids) + coverage_errors(tables)
-  all = List.filled_by(tables.size, id => Throw { id })
+  modifiers = throws.modifiers_in(tables)
+  all = throws.list(modifiers)
+  var errors = repeated_names(tables, ids)
+    + unknown_references(tables, ids)
+    + large_totals(all, tables, ids)
+    + coverage_errors(tables, modifiers)
   order = loops.dependency_order(all, links(all, tables, ids)) catch found {
     for chain in found.loops {
       errors.push(explain_loop(steps_around(chain, tables, ids), tables))
@@ -154,18 +159,39 @@ pub fn check(tables: [Table]) -> Book {
 
 // A row that no roll can reach does no harm, but it's probably a slip.
 pub fn warnings(tables: [Table]) -> List<Problem> {
-  // There's a warning for each row that the dice have no way to land on, and for no other.
-  claim result.map(warning => warning.line) == tables.flat_map(
-    each => each.rows.filter(row => each.ways_to(row, 0) <= 0).map(row => row.line)
-  )
+  // There's a warning for each row that no possible throw has a way to land on, and for no other.
+  claim result.map(warning => warning.line) == unreached_lines(tables, tables.size)
 
-  tables.flat_map(each => {
-    message =
-      "no roll can reach this row: table \"{each.name}\" only has {each.dice.totals.describe()}"
-    each.rows
-      .filter(row => not each.can_reach(row, 0))
-      .map(row => Problem { line: row.line, message })
-  })
+  modifiers = throws.modifiers_in(tables)
+  var found = List<Problem>()
+  for id, each in tables {
+    for row in each.rows {
+      if modifiers[id].any(modifier => each.can_reach(row, modifier)) { continue }
+      rolls = throws.totals(each, modifiers[id]).map(run => run.describe()).join(" and ")
+      message = "no roll can reach this row: table \"{each.name}\" only has {rolls}"
+      found.push(Problem { line: row.line, message })
+    }
+  }
+
+  found
+}
+
+// The lines of the rows that can't be reached, in the first `count` tables.
+pub spec fn unreached_lines(tables: [Table], count: Int) -> [Int] {
+  if not 0 < count <= tables.size { return [] }
+  unreached_lines(tables, count - 1)
+    + tables[count - 1].rows
+      .filter(row => not is_reached(row, count - 1, tables))
+      .map(row => row.line)
+}
+
+pub spec fn is_reached(row: Row, id: Int, tables: [Table]) -> Bool {
+  any throw: Throw {
+    throw.id == id
+      and is_possible(throw, tables)
+      and tables.get(id) is some(rolled)
+      and rolled.ways_to(row, throw.modifier) > 0
+  }
 }
 
 fn repeated_names(tables: [Table], ids: Ids) -> List<Problem> {
@@ -199,7 +225,7 @@ fn unknown_references(tables: [Table], ids: Ids) -> List<Problem> {
         == every done in each.rows[..at] { names_only_tables(done, tables) }
 
       for piece in row.parts {
-        if piece is :reference(name) and not ids.has(key(name)) {
+        if piece is :reference(name, _) and not ids.has(key(name)) {
           message = "table \"{each.name}\" refers to \"{name}\", but there's no such table"
           errors.push(Problem { line: row.line, message })
         }
@@ -210,21 +236,36 @@ fn unknown_references(tables: [Table], ids: Ids) -> List<Problem> {
   errors
 }
 
-fn coverage_errors(tables: [Table]) -> List<Problem> {
-  claim result.is_empty() == every each in tables { has_one_row_each(each.rows, each.dice.totals) }
+// A reference's modifier can't take a total past 18 digits, just as a heading's can't.
+fn large_totals(all: [Throw], tables: [Table], ids: Ids) -> List<Problem> {
+  large = all.filter(throw => tables[throw.id].dice.totals.plus(throw.modifier) is none)
+  if large.is_empty() { return [] }
+  lines = throws.first_lines(all, tables, ids)
+  large.map(throw => Problem {
+    line: lines[throw],
+    message: "table {throw.describe(tables)}: {dice.Error.too_large.message}",
+  })
+}
 
+// A table's totals are checked together, so a bad one is reported once, whichever throws make it.
+fn coverage_errors(tables: [Table], modifiers: Modifiers) -> List<Problem> {
   var errors = List<Problem>()
-  for each in tables {
-    errors.append(
-      coverage.faults(each.rows, each.dice.totals).map(fault => explain_fault(fault, each))
-    )
+  for id, each in tables {
+    for run in throws.totals(each, modifiers[id]) {
+      errors.append(
+        coverage.faults(each.rows, run).map(fault => explain_fault(fault, each, modifiers[id]))
+      )
+    }
   }
 
   errors
 }
 
-fn explain_fault(fault: coverage.Fault, faulty: Table) -> Problem {
-  proved require coverage.is_real(fault, faulty.rows, faulty.dice.totals)
+fn explain_fault(fault: coverage.Fault, faulty: Table, modifiers: [Roll]) -> Problem {
+  proved require coverage.is_real(fault, faulty.rows, fault.rolls())
+  proved require every roll in fault.rolls().low..=fault.rolls().high {
+    any modifier in modifiers { faulty.dice.totals.has(roll - modifier) }
+  }
 
   rolls = fault.rolls().describe()
   match fault {
@@ -243,31 +284,11 @@ fn explain_fault(fault: coverage.Fault, faulty: Table) -> Problem {
   }
 }
 
-// Returns none for a text, or for a reference to a table that doesn't exist.
-fn target(piece: Part, ids: Ids) -> Throw? {
-  :reference(name) = piece else return none
-  Throw { id: try ids.get(key(name)) }
-}
-
-fn targets(row: Row, ids: Ids) -> List<Throw> {
-  claim every to: Throw {
-    result.has(to) == any piece in row.parts { target(piece, ids) == to }
-  }
-
-  row.parts.filter_map(piece => target(piece, ids))
-}
-
-fn successors(from: Throw, tables: [Table], ids: Ids) -> List<Throw> {
-  claim every to: Throw { result.has(to) == leads_to(from, to, tables, ids) }
-
-  rolled = tables[from.id]
-  rolled.rows.filter(row => rolled.can_reach(row, from.modifier)).flat_map(row => targets(row, ids))
-}
-
 fn links(all: [Throw], tables: [Table], ids: Ids) -> List<Link> {
+  proved require is_numbering(ids, tables)
   claim every from in all {
     every to: Throw {
-      if leads_to(from, to, tables, ids) { result.has((from, to)) }
+      if leads_to(from, to, tables) { result.has((from, to)) }
     }
   }
 
@@ -275,7 +296,7 @@ fn links(all: [Throw], tables: [Table], ids: Ids) -> List<Link> {
   for at, from in all {
     invariant every done in all[..at] {
       every to: Throw {
-        if leads_to(done, to, tables, ids) { found.has((done, to)) }
+        if leads_to(done, to, tables) { found.has((done, to)) }
       }
     }
 

@@ -115,3 +115,41 @@ test "two paths to one table aren't a loop" {
 test "a row that can't be reached can't make a loop" {
   expect errors("table a: 2d6\n1: [a]\n2-12: x").is_empty()
 }
+
+test "a modified roll needs one row, though the starting table may never lead to it" {
+  gem = "table gem: d6\n1-6: ruby\n6-8: opal"
+  expect errors("table a: d1\n1: [gem: +3]\n{gem}").map(error => error.lines()[0]) == [
+    `3: table "gem" has no row for roll 9`,
+    `5: table "gem" has two rows for roll 6, on lines 4 and 5`,
+  ]
+}
+
+test "totals between those of two modifiers need no row, and can have two" {
+  expect errors("table a: d1\n1: [b: +10]\ntable b: d2\n1-5: x\n5: y\n11-12: z").is_empty()
+}
+
+test "a modifier in a row that can't be reached counts for nothing, even if it would reach itself" {
+  file = "table a: d2\n1-2: x\n3: [a: +1] [a: +{span.max_roll}]"
+  expect errors(file).is_empty()
+  expect warnings(syntax.parse(file)).map(warning => warning.line) == [3]
+}
+
+test "a table can lead to itself, if a modifier keeps it from doing so forever" {
+  expect errors("table a: d6\n5 or less: x\n6: y and [a: -1]").is_empty()
+  expect errors("table a: 1\n1: [a: +1]\n2: [a: +2]\n3: x").is_empty()
+}
+
+test "a modifier can't take a total past 18 digits" {
+  gem = "table gem: d6-2\n0 or less: x\n1+: y"
+  expect errors("table a: d1\n1: [gem: +999999999999999995] [gem: -999999999999999998]\n{gem}")
+    .is_empty()
+  expect errors("table a: d2\n2: [gem: +999999999999999996]\n1: [gem: -999999999999999999]\n{gem}")
+    == [
+      `2: table "gem" at +999999999999999996: numbers and totals can have at most 18 digits`,
+      `3: table "gem" at -999999999999999999: numbers and totals can have at most 18 digits`,
+    ]
+}
+
+test "a modifier doesn't count toward a heading's 10,000 dice" {
+  expect errors("table a: d1\n1: [b: +1]\ntable b: 10000d6\n1+: x").is_empty()
+}

@@ -71,8 +71,8 @@ fn read_row(
   for piece in row.parts {
     so_far = match piece {
       :text(text) => so_far.then(place => taken(search.read(place, text)))
-      :reference(name) => {
-        ends = known[checked.target(name) else panic("every reference names a table")]
+      :reference(name, modifier) => {
+        ends = known[checked.target(name, modifier) else panic("every reference names a table")]
         so_far.then(place => {
           resumed = search.resume(place)
           ends[resumed.to.state].then(to => taken(over_reference(place, resumed, Step {

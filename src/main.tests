@@ -476,6 +476,93 @@ test "a phrase can have brackets and backslashes, or start with a dash" with sce
   )
 }
 
+const gem = "table gem: d6\n  2 or less: quartz\n  3-5: pearl\n  6: ruby\n  7+: diamond\n"
+
+fn expect_printed(file: Str, args: Str, lines: [Str], warnings: Str = "") {
+  with_file(file, () => {
+    expect run_command("in {args}")
+      == CommandResult { stdout: "{lines.join("\n")}\n", stderr: warnings }
+  })
+}
+
+test "a reference's modifier is added to the roll, and the starting table is rolled plain"
+    with scenarios {
+  file = "table dragon: d2\n  1: a [gem]\n  2: a [gem: +2]\n\n{gem}"
+  expect_printed(file, "dragon", [
+    "1/2   50.00%  a pearl",
+    "1/6   16.67%  a quartz",
+    "1/6   16.67%  a ruby",
+    "1/6   16.67%  a diamond",
+  ])
+  expect_printed(file, "gem", ["1/2   50.00%  pearl", "1/3   33.33%  quartz", "1/6   16.67%  ruby"])
+}
+
+test "a modifier is added on top of the heading's, however it's spaced" with scenarios {
+  file = """
+    table meeting: d3
+      1: [Mood:-2]
+      2: [mood : − 2]
+      3: [mood: +0]
+
+    table mood: 2d6+1
+      2 or less: attacks
+      3-6: hostile
+      7-9: wary
+      10+: friendly
+    """
+  expect_printed(file, "meeting", [
+    "23/54   42.59%  hostile",
+    "10/27   37.04%  wary",
+    " 4/27   14.81%  friendly",
+    " 1/18    5.56%  attacks",
+  ])
+}
+
+test "a modifier isn't passed on to the references in the row" with scenarios {
+  chest = "table chest: d4\n  1-4: coins\n  5-6: a [gem]\n  7: a fine [gem: +4]\n"
+  expect_printed("table lair: 1\n  1: [chest: +3]\n\n{chest}\n{gem}", "lair", [
+    " 1/4   25.00%  coins",
+    " 1/4   25.00%  a pearl",
+    " 1/6   16.67%  a quartz",
+    " 1/6   16.67%  a fine diamond",
+    "1/12    8.33%  a ruby",
+    "1/24    4.17%  a fine pearl",
+    "1/24    4.17%  a fine ruby",
+  ])
+}
+
+test "modifiers work with a count" with scenarios {
+  file = "table hoard: 1\n  1: [gem: -1], [gem], [gem: +2]\n\n{gem}"
+  expect_printed(file, "hoard --count ruby --count diamond", [
+    "5/12   41.67%  exactly 0",
+    " 1/2   50.00%  exactly 1",
+    "1/12    8.33%  exactly 2",
+    "7/12   58.33%  at least 1",
+    "1/12    8.33%  at least 2",
+    " 2/3     0.67  on average",
+  ])
+}
+
+test "a modifier in a row that no roll can reach doesn't save another from its warning"
+    with scenarios {
+  expect_printed(
+    "table goblin: d2\n  1-2: a [gem]\n  3: a [gem: +2]\n\n{gem}",
+    "goblin",
+    ["1/2   50.00%  a pearl", "1/3   33.33%  a quartz", "1/6   16.67%  a ruby"],
+    "in:3: warning: no roll can reach this row: table \"goblin\" only has rolls 1 to 2\n"
+      + "in:9: warning: no roll can reach this row: table \"gem\" only has rolls 1 to 6\n",
+  )
+}
+
+test "a modifier that isn't a sign and a number makes its line malformed" with scenarios {
+  error = "error: expected a sign and a whole number after the colon, as in \"[gem: +2]\"\n"
+  with_file("table dragon: d2\n  1: a [gem]\n  2: a [gem: 2]\n\n{gem}", () => {
+    expect run_command("in dragon") == CommandResult { exit_code: 1, stderr: "in:3: {error}" }
+    expect run_command("-", input: "table dragon: d2\n  1: a [gem: +d4]\n  2: a [gem: +2]\n\n{gem}")
+      == CommandResult { exit_code: 1, stderr: "-:2: {error}" }
+  })
+}
+
 const readme: Str = embed "../README.md"
 const treasure: Str = embed "../examples/treasure.tables"
 const broken: Str = embed "../examples/broken.tables"

@@ -9,6 +9,11 @@ pub fn key(name: Str) -> Text { unicode.name_key(syntax.tidy(name)) }
 
 pub spec fn is_called(named: Table, name: Str) -> Bool { key(named.name) == key(name) }
 
+// A name stands for the first table that's called by it.
+pub spec fn id_of(name: Str, tables: [Table]) -> Int? {
+  tables.find_where(each => is_called(each, name))
+}
+
 // Each name has the id of the first table that's called by it, and no other name has an id.
 pub spec fn is_numbering(ids: Ids, tables: [Table]) -> Bool {
   (every name_key, id in ids { 0 <= id < tables.size and key(tables[id].name) == name_key })

@@ -77,8 +77,8 @@ fn most_outcomes(checked: Book, throw: Throw, most: Map<Throw, Int>, limit: Size
     if not rolled.can_reach(row, throw.modifier) { continue }
     var texts = 1
     for piece in row.parts {
-      :reference(name) = piece else continue
-      texts *= most[checked.target(name) else panic("every reference names a table")]
+      :reference(name, modifier) = piece else continue
+      texts *= most[checked.target(name, modifier) else panic("every reference names a table")]
       if texts > limit { return none }
     }
 
@@ -186,8 +186,8 @@ fn read_row(row: Row, checked: Book, edit work: Work, throw: Throw, limit: Size)
           only(text),
         )
       }
-      :reference(name) => {
-        found = checked.target(name)
+      :reference(name, modifier) => {
+        found = checked.target(name, modifier)
         prove found is not none  // The book's claims rule out a reference that names no table.
         to = found else never
         if not work.known.has(to) { catch_up(checked, to, edit work, limit) }

@@ -60,7 +60,8 @@ pub spec fn rows_routes(checked: Book, throw: Throw, rows: [Row]) -> Routes {
   }
 }
 
-// A row is read from left to right, and each reference is a fresh roll on the table that it names.
+// A row is read from left to right, and each reference is a fresh roll on the table that it names,
+// with its own modifier and no other.
 pub spec fn parts_routes(checked: Book, throw: Throw, parts: [Part]) -> Routes {
   decreases (checked.order.find(throw) else 0, 0, parts.size)
   claim result.total > 0 and are_possible(result.list)
@@ -69,10 +70,10 @@ pub spec fn parts_routes(checked: Book, throw: Throw, parts: [Part]) -> Routes {
   next = match piece {
     :text(text) => only(text)
     // The test only shows that this definition ends. It's true in every row that can be reached.
-    :reference(name) => if checked.target(name) is some(to)
-        and 0 <= to.id < checked.tables.size
-        and comes_before(checked.order, to, throw) {
-      table_routes(checked, to)
+    :reference(name, modifier) => if checked.find(name) is some(id)
+        and 0 <= id < checked.tables.size
+        and comes_before(checked.order, Throw { id, modifier }, throw) {
+      table_routes(checked, Throw { id, modifier })
     } else {
       no_routes()
     }

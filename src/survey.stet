@@ -95,8 +95,8 @@ fn Progress.read_part(
     :text(text) => for place, before in @here {
       reach(edit next, before, search.read(place, text), limit)
     }
-    :reference(name) => {
-      throw = checked.target(name) else panic("every reference names a table")
+    :reference(name, modifier) => {
+      throw = checked.target(name, modifier) else panic("every reference names a table")
       for place, before in @here {
         resumed = search.resume(place)
         visit = Visit { throw, state: resumed.to.state }

@@ -4,7 +4,7 @@
 //     table treasure: 2d6+1
 //       5 or less: nothing
 //       6-12: a bag of [coins]
-//       13: [gem] and [gem]
+//       13: [gem] and [gem: +2]
 import scan
 import unicode
 import ./dice { Dice, each_die }
@@ -14,7 +14,7 @@ import ./ways { ways_within }
 
 pub data Table { line: Int, name: Text, dice: Dice, rows: List<Row> }
 pub data Row { line: Int, rolls: Span, parts: List<Part> }
-pub type Part = text(Text) | reference(Text)
+pub type Part = text(Text) | reference(Text, Roll)  // A table's name and a modifier.
 
 // The number of ways for the table's dice to fall so that, with the modifier, they land on the row.
 pub spec fn Table.ways_to(self, row: Row, modifier: Int) -> Int {
@@ -162,12 +162,15 @@ fn parse_rolls(text: Str) -> Span {
 
 fn read_roll(edit scanner: scan.Scanner) -> Roll {
   is_negative = scanner.eat_token("-")
-  written = scanner.eat_while(digits)
-  if written.is_empty() { fail BadLine { message: expected_rolls } }
-  if written.parse_digits(10) is some(number) and number <= max_roll {
-    return if is_negative { -number } else { number }
-  }
+  number = read_number(edit scanner, expected_rolls)
+  if is_negative { -number } else { number }
+}
 
+// `expected` is the message if no digit comes next.
+fn read_number(edit scanner: scan.Scanner, expected: Str) -> Roll {
+  written = scanner.eat_while(digits)
+  if written.is_empty() { fail BadLine { message: expected } }
+  if written.parse_digits(10) is some(number) and number <= max_roll { return number }
   fail BadLine { message: dice.Error.too_large.message }
 }
 
@@ -177,9 +180,9 @@ fn parse_parts(result_text: Str) -> List<Part> {
   var scanner = scan.new(result_text), parts = List<Part>()
   while not scanner.is_at_end() {
     if scanner.eat("[") {
-      name = scanner.eat_until(']')
+      written = scanner.eat_until(']')
       if not scanner.eat("]") { fail BadLine { message: "a [ is never closed" } }
-      parts.push(:reference(parse_name(name)))
+      parts.push(parse_reference(written))
     } else if scanner.eat("]") {
       fail BadLine { message: "a ] has no [ before it" }
     } else if scanner.eat("\\") {
@@ -190,6 +193,25 @@ fn parse_parts(result_text: Str) -> List<Part> {
   }
 
   parts
+}
+
+// Reads what's between the brackets.
+fn parse_reference(text: Str) -> Part {
+  (name, modifier) = text.cut(':')
+  :reference(parse_name(name), if modifier is some(written) { parse_modifier(written) } else { 0 })
+}
+
+const expected_modifier = "expected a sign and a whole number after the colon, as in \"[gem: +2]\""
+
+fn parse_modifier(text: Str) -> Roll {
+  plain = with_plain_dashes(text)
+  var scanner = scan.new(plain)
+  is_negative = scanner.eat_token("-")
+  if not is_negative and not scanner.eat_token("+") { fail BadLine { message: expected_modifier } }
+  _ = scanner.skip_to_token()
+  number = read_number(edit scanner, expected_modifier)
+  if scanner.skip_to_token() is not none { fail BadLine { message: expected_modifier } }
+  if is_negative { -number } else { number }
 }
 
 fn read_escaped(edit scanner: scan.Scanner) -> Text {

@@ -35,9 +35,31 @@ test "each way to write a row's rolls" {
 }
 
 test "a row's text can have references and escapes, or be empty" {
-  expect row("1: [ gem ] and [gem]").parts == [:reference("gem"), :text(" and "), :reference("gem")]
+  expect row("1: [ gem ] and [gem]").parts
+    == [:reference("gem", 0), :text(" and "), :reference("gem", 0)]
   expect row(`1: \[a\]\\`).parts == [:text("["), :text("a"), :text("]"), :text("\\")]
   expect row("1:").parts.is_empty()
+}
+
+test "a reference can have a modifier" {
+  expect row("1: [{each("gem:+2", " gem : + 2 ", "gem:\t+\u{a0}02")}]").parts
+    == [:reference("gem", 2)]
+  expect row("1: [gem: {each("-", "–", "−")}{each("", " ")}12]").parts == [:reference("gem", -12)]
+  expect row("1: [gem: {each("+", "-")}0]") == row("1: [gem]")
+  expect row("1: [gem: -{max_roll}]: +2").parts == [:reference("gem", -max_roll), :text(": +2")]
+}
+
+test "nothing else can follow a reference's colon" {
+  for written in [
+    "", "2", "+", "+d4", "+2d4", "+1+1", "+-1", "-+1", "--1", "+1 2", "+1.5", "+1,000", "+1: +1",
+    "+²", "—1",
+  ] {
+    expect row_error("1: [gem:{written}]") == "2: {expected_modifier}"
+  }
+
+  expect row_error("1: [: +2]") == "2: a table's name is missing"
+  expect row_error("1: [gem: {each("+", "-")}{each("1000000000000000000", "9".repeat(30))}]")
+    == "2: numbers and totals can have at most 18 digits"
 }
 
 test "mistakes in a row" {
