@@ -6,7 +6,7 @@ import ./names { Ids, is_called, is_numbering, key }
 import ./problems { Problem }
 import ./syntax { Row, Table }
 import ./throws { Modifiers, Throw, are_all, asks_for, is_possible, leads_to, successors, targets }
-import ./span { Roll }
+import ./span { Roll, Span }
 import ./ways { can_make }
 
 part proofs/book
@@ -142,7 +142,7 @@ pub fn check(tables: [Table]) -> Book {
   var errors = repeated_names(tables, ids)
     + unknown_references(tables, ids)
     + large_totals(all, tables, ids)
-    + coverage_errors(tables, modifiers)
+    + coverage_errors(tables, modifiers, ids)
   order = loops.dependency_order(all, links(all, tables, ids)) catch found {
     for chain in found.loops {
       errors.push(explain_loop(steps_around(chain, tables, ids), tables))
@@ -165,15 +165,29 @@ pub fn warnings(tables: [Table]) -> List<Problem> {
   modifiers = throws.modifiers_in(tables)
   var found = List<Problem>()
   for id, each in tables {
-    for row in each.rows {
-      if modifiers[id].any(modifier => each.can_reach(row, modifier)) { continue }
-      rolls = throws.totals(each, modifiers[id]).map(run => run.describe()).join(" and ")
-      message = "no roll can reach this row: table \"{each.name}\" only has {rolls}"
-      found.push(Problem { line: row.line, message })
-    }
+    unreached =
+      each.rows.filter(row => not modifiers[id].any(modifier => each.can_reach(row, modifier)))
+    if unreached.is_empty() { continue }
+    runs = throws.totals(each, modifiers[id])
+    found.append(unreached.map(row => Problem {
+      line: row.line,
+      message: explain_unreached(row, each, runs),
+    }))
   }
 
   found
+}
+
+// Modifiers can leave gaps between the table's runs of totals, and the row may be in one.
+fn explain_unreached(row: Row, rolled: Table, runs: [Span]) -> Text {
+  below = runs.partition_point(run => run.high < row.rolls.low)
+  reason = if 0 < below < runs.size {
+    "skips {Span { low: runs[below - 1].high + 1, high: runs[below].low - 1 }.describe()}"
+  } else {
+    "only has {Span { low: runs[0].low, high: runs[runs.size - 1].high }.describe()}"
+  }
+
+  "no roll can reach this row: table \"{rolled.name}\" {reason}"
 }
 
 // The lines of the rows that can't be reached, in the first `count` tables.
@@ -248,17 +262,36 @@ fn large_totals(all: [Throw], tables: [Table], ids: Ids) -> List<Problem> {
 }
 
 // A table's totals are checked together, so a bad one is reported once, whichever throws make it.
-fn coverage_errors(tables: [Table], modifiers: Modifiers) -> List<Problem> {
-  var errors = List<Problem>()
+fn coverage_errors(tables: [Table], modifiers: Modifiers, ids: Ids) -> List<Problem> {
+  var errors = List<Problem>(), lines = Map<Throw, Int>()
   for id, each in tables {
     for run in throws.totals(each, modifiers[id]) {
-      errors.append(
-        coverage.faults(each.rows, run).map(fault => explain_fault(fault, each, modifiers[id]))
-      )
+      for fault in coverage.faults(each.rows, run) {
+        var error = explain_fault(fault, each, modifiers[id])
+        if modified_roll(fault.rolls(), each, modifiers[id]) is some((roll, modifier)) {
+          if lines.is_empty() {
+            lines = throws.first_lines(throws.list(modifiers), tables, ids)
+          }
+
+          throw = Throw { id, modifier }
+          error.message.add("\n  line {lines[throw]}: {throw.describe(tables)} can roll {roll}")
+        }
+
+        errors.push(error)
+      }
     }
   }
 
   errors
+}
+
+// Returns one of the rolls that takes a modifier to make, and a modifier that can make it. It's
+// none if a plain throw can make them all.
+fn modified_roll(rolls: Span, rolled: Table, modifiers: [Roll]) -> (Int, Roll)? {
+  plain = rolled.dice.totals
+  roll = if plain.low <= rolls.low <= plain.high { plain.high + 1 } else { rolls.low }
+  if roll > rolls.high { return none }
+  (roll, try modifiers.first_where(modifier => plain.low <= roll - modifier <= plain.high))
 }
 
 fn explain_fault(fault: coverage.Fault, faulty: Table, modifiers: [Roll]) -> Problem {
@@ -351,16 +384,16 @@ fn find_step(from: Throw, to: Throw, tables: [Table], ids: Ids) -> Step? {
 fn explain_loop(steps: [Step], tables: [Table]) -> Problem {
   proved require is_loop(steps, tables)
 
-  first = tables[steps[0].from.id]
+  first = steps[0].from
   var names = "", rolls = ""
   for step in steps {
-    (from, to) = (tables[step.from.id].name, tables[step.to.id].name)
-    names.add("\"{from}\" -> ")
-    rolls.add("\n  line {step.line}: roll {step.roll} on \"{from}\" leads to \"{to}\"")
+    (from, to) = (step.from.describe(tables), step.to.describe(tables))
+    names.add("{from} -> ")
+    rolls.add("\n  line {step.line}: roll {step.roll} on {from} leads to {to}")
   }
 
   Problem {
-    line: first.line,
-    message: "references can loop forever: {names}\"{first.name}\"{rolls}",
+    line: tables[first.id].line,
+    message: "references can loop forever: {names}{first.describe(tables)}{rolls}",
   }
 }

@@ -153,3 +153,34 @@ test "a modifier can't take a total past 18 digits" {
 test "a modifier doesn't count toward a heading's 10,000 dice" {
   expect errors("table a: d1\n1: [b: +1]\ntable b: 10000d6\n1+: x").is_empty()
 }
+
+test "a bad roll that takes a modifier is shown with a reference that can make it" {
+  expect errors("table a: d1\n0: [gem: +2]\n1: [gem: -1] [gem: +2]\ntable gem: d6\n1-6: x") == [
+    `4: table "gem" has no row for roll 0` + "\n" + `  line 3: "gem" at -1 can roll 0`,
+    `4: table "gem" has no row for rolls 7 to 8` + "\n" + `  line 3: "gem" at +2 can roll 7`,
+  ]
+}
+
+test "a bad roll is reported once, however many modifiers can make it" {
+  expect errors("table a: d1\n1: [b: +1] [b: +2] [b: -1]\ntable b: d6\n3 or less: x\n5+: y")
+    == [`3: table "b" has no row for roll 4`]
+}
+
+test "a loop that takes a modifier is shown with it" {
+  expect errors("table a: d1\n1: [b: +2]\ntable b: d6\n1-7: x\n8: [c]\ntable c: d1\n1: [b: +2]")
+    == [
+      """
+        3: references can loop forever: "b" at +2 -> "c" -> "b" at +2
+          line 5: roll 8 on "b" at +2 leads to "c"
+          line 7: roll 1 on "c" leads to "b" at +2
+        """,
+    ]
+}
+
+test "a warning gives the totals that modifiers add, or the gap that they leave" {
+  file = "table a: d1\n1: [b: +10]\ntable b: d6\n1-7: x\n8: y\n11-16: z\n17+: w"
+  expect warnings(syntax.parse(file)) == [
+    Problem { line: 5, message: `no roll can reach this row: table "b" skips rolls 7 to 10` },
+    Problem { line: 7, message: `no roll can reach this row: table "b" only has rolls 1 to 16` },
+  ]
+}

@@ -61,7 +61,8 @@ fn main() -> u8 {
     start = checked.find(name) else return report_unknown_table(checked, name)
     if options.count.is_empty() {
       listed = report.chances(checked, start) catch e {
-        excess = "has more than {report.max_outcomes.with_commas()} outcomes, too many to list"
+        outcomes = "{report.max_outcomes.with_commas()} outcomes{e.throw.at_modifier()}"
+        excess = "has more than {outcomes}, too many to list"
         return report_too_many(options.file, checked.tables[e.throw.id], excess)
       }
 

@@ -563,6 +563,17 @@ test "a modifier that isn't a sign and a number makes its line malformed" with s
   })
 }
 
+test "a table that only has too many outcomes with a modifier is named with it" with scenarios {
+  file = "table a: d1\n1: [b: +1]\ntable b: d1\n1: open\n2: {"[digit]".repeat(7)}\n{digit_table()}"
+  expect_printed(file, "b", ["1/1  100.00%  open"])
+  with_file(file, () => {
+    expect run_command("in a") == CommandResult {
+      exit_code: 4,
+      stderr: "in:3: error: table \"b\" has more than 1,000,000 outcomes at +1, too many to list\n",
+    }
+  })
+}
+
 const readme: Str = embed "../README.md"
 const treasure: Str = embed "../examples/treasure.tables"
 const broken: Str = embed "../examples/broken.tables"
