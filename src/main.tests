@@ -104,7 +104,7 @@ test "a damaged file is accepted or rejected, and never crashes the program" (
   new_byte: u8?,
 ) with scenarios {
   var file =
-    copy "# é\ntable a: 2d6-d%+1\n-9 or less: \\[[b]\n-8–3: [b]\n4+:\ntable b: d2\n1-2: x".bytes
+    copy "# é\ntable a: 2d6-d%+1\n-9 or less: \\[[b]\n-8–3: [b: +1]\n4+:\ntable b: d2\n1-3: x".bytes
   at = Int(position) % file.size
   if new_byte is some(byte) { file[at] = byte } else { file.truncate(at) }
   with_file("", () => {

@@ -10,23 +10,45 @@ import ./syntax
 // Everything is drawn from a few values, so that rows clash, references loop and outcomes repeat.
 // Nothing is put between a row's pieces, so different ones can spell the same text.
 type Name = a | b | c | d | e | f
-type Piece = x | e | space | accent | bracket | roll_on(Name) | spaced_roll_on(Name)
+
+type Piece =
+  | x
+  | e
+  | space
+  | accent
+  | bracket
+  | roll_on(Name)
+  | spaced_roll_on(Name)
+  | roll_at(Name, Modifier)
+
 type Pieces = List<Piece> where it.size <= 5
 type Sides = Int where 1 <= it <= 4
 type Modifier = Int where -3 <= it <= 3
-type End = Int where -12 <= it <= 12
+type End = Int where -14 <= it <= 14
 data Die { sides: Sides, is_subtracted: Bool }
 data Line { from: End, to: End, pieces: Pieces }
 type Lines = List<Line> where it.size <= 4
 data Sheet { first: Die, second: Die?, modifier: Modifier, lines: Lines }
 type Sheets = List<Sheet> where 1 <= it.size <= 6
 
-// The table that the piece refers to. In a short file, the names wrap around.
-fn Piece.target(self, sheets: [Sheet]) -> Int? {
+// A roll on a table, and what's added to its total.
+data Cast { id: Int, bonus: Int = 0 }
+
+// The roll that the piece asks for. In a short file, the names wrap around.
+fn Piece.target(self, sheets: [Sheet]) -> Cast? {
   match self {
-    :roll_on(name) | :spaced_roll_on(name) => Int(name) % sheets.size
+    :roll_on(name) | :spaced_roll_on(name) => Cast { id: Int(name) % sheets.size }
+    :roll_at(name, bonus) => Cast { id: Int(name) % sheets.size, bonus }
     else => none
   }
+}
+
+fn signed(number: Int) -> Text {
+  if number < 0 { "{number}" } else { "+{number}" }
+}
+
+fn Cast.in_words(self) -> Text {
+  "\"{name_of(@id)}\"" + if @bonus == 0 { "" } else { " at {signed(@bonus)}" }
 }
 
 // What the piece reads as, if a reference turns into `inner`.
@@ -37,7 +59,7 @@ fn Piece.text_around(self, inner: Str) -> Text {
     :space => " "
     :accent => "\u{301}"
     :bracket => "["
-    :roll_on(_) => inner
+    :roll_on(_) | :roll_at(_, _) => inner
     :spaced_roll_on(_) => " {inner} "
   }
 }
@@ -47,8 +69,8 @@ fn name_of(id: Int) -> Str { Name.all[id].name }
 fn Line.covers(self, roll: Int) -> Bool { @from <= roll <= @to }
 
 // Returns the total for each way that the dice can fall.
-fn Sheet.rolls(self) -> List<Int> {
-  var totals: List<Int> = [@modifier]
+fn Sheet.rolls(self, bonus: Int) -> List<Int> {
+  var totals: List<Int> = [@modifier + bonus]
   for die in @dice() {
     faces = List.filled_by(die.sides, at => if die.is_subtracted { -at - 1 } else { at + 1 })
     totals = totals.flat_map(total => faces.map(face => total + face))
@@ -73,7 +95,12 @@ fn write(sheets: [Sheet]) -> Text {
       file.add("\n{line.from}-{line.to}: ")
       for piece in line.pieces {
         if piece is :bracket { file.add("\\") }
-        file.add(piece.text_around("[{name_of(piece.target(sheets) else 0)}]"))
+        name = name_of(piece.target(sheets)?.id else 0)
+        file.add(
+          piece.text_around(
+            if piece is :roll_at(_, bonus) { "[{name}: {signed(bonus)}]" } else { "[{name}]" }
+          )
+        )
       }
     }
 
@@ -89,28 +116,50 @@ fn tiled(take sheet: Sheet) -> Sheet {
   lines.dedup_by(line => line.from)
   if lines.is_empty() { lines.push(Line { from: 0, to: 0, pieces: [:x] }) }
   for at in 1..lines.size { lines[at - 1].to = lines[at].from - 1 }
-  lines[0].from = -12
-  lines[lines.size - 1].to = 12
+  lines[0].from = -14
+  lines[lines.size - 1].to = 14
   Sheet { ..sheet, lines: lines.reversed() }
 }
 
-fn is_covered(sheet: Sheet) -> Bool {
-  sheet.rolls().all(roll => sheet.lines.count(line => line.covers(roll)) == 1)
+fn Sheet.can_land_on(self, line: Line, bonus: Int) -> Bool {
+  @rolls(bonus).any(roll => line.covers(roll))
 }
 
-fn Sheet.can_land_on(self, line: Line) -> Bool { @rolls().any(roll => line.covers(roll)) }
+// Returns the rolls that a reader can be sent to, one reference on from any of these.
+fn onward(sheets: [Sheet], casts: [Cast]) -> List<Cast> {
+  Set.of(casts.flat_map(cast => {
+    sheets[cast.id].lines
+      .filter(line => sheets[cast.id].can_land_on(line, cast.bonus))
+      .flat_map(line => line.pieces.filter_map(piece => piece.target(sheets)))
+  })).keys()
+}
 
-// Returns the fewest references that a reader can follow to get from one table to the other.
-fn distance(sheets: [Sheet], from: Int, to: Int) -> Int? {
-  var here: List<Int> = [from]
-  for steps in 1..=sheets.size {
-    here = here.flat_map(id => {
-      sheets[id].lines
-        .filter(line => sheets[id].can_land_on(line))
-        .flat_map(line => line.pieces.filter_map(piece => piece.target(sheets)))
-    })
+// Returns the rolls that a reader can make, table by table: plain, and then from the lowest bonus.
+fn all_casts(sheets: [Sheet]) -> List<Cast> {
+  var casts = List.filled_by(sheets.size, id => Cast { id })
+  loop {
+    more = onward(sheets, casts).filter(cast => not casts.has(cast))
+    if more.is_empty() {
+      return casts.sorted_by(cast => (cast.id, cast.bonus != 0, cast.bonus))
+    }
 
-    here = Set.of(here).keys()
+    casts.append(more)
+  }
+}
+
+// Returns every total that any of the casts can make on the table, lowest first.
+fn all_rolls(sheets: [Sheet], casts: [Cast], id: Int) -> List<Int> {
+  Set.of(casts.filter(cast => cast.id == id).flat_map(cast => sheets[id].rolls(cast.bonus)))
+    .keys()
+    .sorted()
+}
+
+// Returns the fewest references that a reader can follow to get from one roll to the other.
+fn distance(sheets: [Sheet], from: Cast, to: Cast) -> Int? {
+  var here: List<Cast> = [from], seen = Set<Cast>(), steps = 0
+  while not here.is_empty() {
+    here = onward(sheets, here).filter(cast => seen.add(cast))
+    steps += 1
     if here.has(to) { return steps }
   }
 
@@ -131,10 +180,10 @@ fn Chance.plus(self, other: Chance) -> Chance {
 data Ending { text: Text, chance: Chance }
 
 // Returns the end of every path from a roll on the table, in the order of its rows.
-fn endings(sheets: [Sheet], id: Int) -> List<Ending> {
-  rolls = sheets[id].rolls()
+fn endings(sheets: [Sheet], cast: Cast) -> List<Ending> {
+  rolls = sheets[cast.id].rolls(cast.bonus)
   var all = List<Ending>()
-  for line in sheets[id].lines {
+  for line in sheets[cast.id].lines {
     hits = rolls.count(roll => line.covers(roll))
     if hits == 0 { continue }
     var so_far: List<Ending> = [Ending { text: "", chance: chance(hits, rolls.size) }]
@@ -167,8 +216,8 @@ fn endings(sheets: [Sheet], id: Int) -> List<Ending> {
 const roll_limit = 8
 
 // The most rolls that one path from the table can take. The tables mustn't loop.
-fn most_rolls(sheets: [Sheet], id: Int) -> Int {
-  lines = sheets[id].lines.filter(line => sheets[id].can_land_on(line))
+fn most_rolls(sheets: [Sheet], cast: Cast) -> Int {
+  lines = sheets[cast.id].lines.filter(line => sheets[cast.id].can_land_on(line, cast.bonus))
   1
     + (lines
         .map(
@@ -182,7 +231,7 @@ fn most_rolls(sheets: [Sheet], id: Int) -> Int {
 
 fn expect_chances(sheets: [Sheet], checked: book.Book, id: Int) {
   var found = Map<Text, Chance>()
-  for ending in endings(sheets, id) {
+  for ending in endings(sheets, Cast { id }) {
     found[ending.text] = ending.chance.plus(found.get(ending.text) else chance(0, 1))
   }
 
@@ -204,23 +253,23 @@ fn expect_chances(sheets: [Sheet], checked: book.Book, id: Int) {
 
 // With a small limit in place of a million, a table is refused just if it has more different
 // outcomes than that. The limits that are tried are on both sides of each table's count.
-fn expect_refusals(sheets: [Sheet], checked: book.Book, ids: [Int]) {
-  counts = Map.of(ids, id => (id, Set.of(endings(sheets, id).map(ending => ending.text)).size))
+fn expect_refusals(sheets: [Sheet], checked: book.Book, casts: [Cast]) {
+  counts =
+    Map.of(casts, cast => (cast, Set.of(endings(sheets, cast).map(ending => ending.text)).size))
   limits = Set.of(counts.values() + counts.values().map(count => max(count - 1, 1)))
-  for id in ids {
-    whole = report.chances(checked, id)
+  for start in casts.filter(cast => cast.bonus == 0) {
+    whole = report.chances(checked, start.id)
     for limit in limits {
-      listed = report.chances(checked, id, limit) catch e {
-        // The table that's named is where the trouble starts.
-        expect counts[id] > limit and counts[e.throw.id] > limit
-        expect e.throw.id == id or distance(sheets, id, e.throw.id) is not none
-        expect ids.all(
-          other => counts[other] <= limit or distance(sheets, e.throw.id, other) is none
-        )
+      listed = report.chances(checked, start.id, limit) catch e {
+        // The roll that's named is where the trouble starts.
+        named = Cast { id: e.throw.id, bonus: e.throw.modifier }
+        expect counts[start] > limit and counts[named] > limit
+        expect named == start or distance(sheets, start, named) is not none
+        expect casts.all(other => counts[other] <= limit or distance(sheets, named, other) is none)
         continue
       }
 
-      expect counts[id] <= limit and listed == whole
+      expect counts[start] <= limit and listed == whole
     }
   }
 }
@@ -262,7 +311,7 @@ fn expect_count(all: [Ending], checked: book.Book, id: Int, phrases: [Text]) {
 fn expect_counts(sheets: [Sheet], edit rng: random.Rng) {
   checked = book.check(syntax.parse(write(sheets)))
   for id in 0..sheets.size {
-    all = endings(sheets, id)
+    all = endings(sheets, Cast { id })
     var phrases = List<Text>()
     for _ in 0..4 {
       chars = all[rng.below(all.size)].text.char_list()
@@ -296,18 +345,44 @@ fn in_words(low: Int, high: Int) -> Text {
   if low == high { "roll {low}" } else { "rolls {low} to {high}" }
 }
 
+// The first line that can send a reader to this roll.
+fn first_line_with(sheets: [Sheet], casts: [Cast], to: Cast) -> Int? {
+  casts
+    .filter_map(from => {
+      sheet = sheets[from.id]
+      at = try sheet.lines.find_where(line => {
+        sheet.can_land_on(line, from.bonus) and line.pieces.any(piece => piece.target(sheets) == to)
+      })
+
+      heading_line(sheets, from.id) + 1 + at
+    })
+    .min()
+}
+
 // A roll on a table that has no row, or more than one.
 data BadRoll { id: Int, roll: Int, has_no_row: Bool }
 
 // The errors name every bad roll and no other, each with its own table and rows.
-fn expect_bad_rolls(sheets: [Sheet], errors: [Problem]) {
+fn expect_bad_rolls(sheets: [Sheet], casts: [Cast], errors: [Problem]) {
   var named = Set<BadRoll>()
-  for error in errors {
+  for whole in errors {
+    (first_line, shown) = whole.message.cut('\n')
+    error = Problem { line: whole.line, message: first_line }
     id = tables_in(error.message)[0]
     has_no_row = error.message.contains("no row")
     numbers = numbers_in(error.message)
     (low, high) = (numbers[0], numbers[numbers.size - if has_no_row { 1 } else { 3 }])
     for roll in low..=high { named.add(BadRoll { id, roll, has_no_row }) }
+
+    // If it takes a bonus to make one of the rolls, a reference that can make it is shown.
+    expect (shown is none) == (sheets[id].rolls(0).has(low) and sheets[id].rolls(0).has(high))
+    if shown is some(text) {
+      [line, bonus, roll] = numbers_in(text) else panic("it has a line, a bonus and a roll")
+      cast = Cast { id, bonus }
+      expect text == "  line {line}: {cast.in_words()} can roll {roll}"
+      expect low <= roll <= high and not sheets[id].rolls(0).has(roll)
+      expect sheets[id].rolls(bonus).has(roll) and first_line_with(sheets, casts, cast) == line
+    }
 
     start = "table \"{name_of(id)}\" has"
     if has_no_row {
@@ -330,7 +405,7 @@ fn expect_bad_rolls(sheets: [Sheet], errors: [Problem]) {
 
   var expected = Set<BadRoll>()
   for id, sheet in sheets {
-    for roll in sheet.rolls() {
+    for roll in all_rolls(sheets, casts, id) {
       rows = sheet.lines.count(line => line.covers(roll))
       if rows != 1 { expected.add(BadRoll { id, roll, has_no_row: rows == 0 }) }
     }
@@ -339,30 +414,34 @@ fn expect_bad_rolls(sheets: [Sheet], errors: [Problem]) {
   expect named == expected
 }
 
-// Among tables that all lead to each other, there's one error: a shortest loop through the first.
-fn expect_loops(sheets: [Sheet], errors: [Problem]) {
-  ids = List.filled_by(sheets.size, id => id)
-  firsts = ids.filter(id => {
-    ids.find_where(
-      other => distance(sheets, id, other) is not none and distance(sheets, other, id) is not none
-    ) == id
+// Among rolls that all lead to each other, there's one error: a shortest loop through the first.
+fn expect_loops(sheets: [Sheet], casts: [Cast], errors: [Problem]) {
+  firsts = casts.filter(cast => {
+    casts.first_where(
+      other => distance(sheets, cast, other) is not none
+        and distance(sheets, other, cast) is not none
+    ) == cast
   })
 
-  expect errors.map(error => error.line) == firsts.map(id => heading_line(sheets, id))
+  expect errors.map(error => error.line) == firsts.map(cast => heading_line(sheets, cast.id))
   for at, error in errors {
     lines = error.message.lines()
     expect distance(sheets, firsts[at], firsts[at]) == lines.size - 1
 
     // The reader follows the rolls that are shown.
-    var here = firsts[at], names = "\"{name_of(here)}\""
+    var here = firsts[at], names = here.in_words()
     for step in lines[1..] {
-      (line, roll, next) = (numbers_in(step)[0], numbers_in(step)[1], tables_in(step)[1])
-      expect step
-        == "  line {line}: roll {roll} on \"{name_of(here)}\" leads to \"{name_of(next)}\""
-      row = row_on_line(sheets, here, line)
-      expect sheets[here].rolls().has(roll) and row.covers(roll)
+      (line, roll) = (numbers_in(step)[0], numbers_in(step)[1])
+      next = Cast {
+        id: tables_in(step)[1],
+        bonus: numbers_in(step.cut_last('"').1 else "").first() else 0,
+      }
+
+      expect step == "  line {line}: roll {roll} on {here.in_words()} leads to {next.in_words()}"
+      row = row_on_line(sheets, here.id, line)
+      expect sheets[here.id].rolls(here.bonus).has(roll) and row.covers(roll)
       expect row.pieces.any(piece => piece.target(sheets) == next)
-      names.add(" -> \"{name_of(next)}\"")
+      names.add(" -> {next.in_words()}")
       here = next
     }
 
@@ -370,16 +449,21 @@ fn expect_loops(sheets: [Sheet], errors: [Problem]) {
   }
 }
 
-fn expect_warnings(sheets: [Sheet], warnings: [Problem]) {
+fn expect_warnings(sheets: [Sheet], casts: [Cast], warnings: [Problem]) {
   var expected = List<Problem>()
   for id, sheet in sheets {
-    rolls = sheet.rolls().sorted()
-    totals = in_words(rolls[0], rolls[rolls.size - 1])
-    message = "no roll can reach this row: table \"{name_of(id)}\" only has {totals}"
+    rolls = all_rolls(sheets, casts, id)
     for at, line in sheet.lines {
-      if not sheet.can_land_on(line) {
-        expected.push(Problem { line: heading_line(sheets, id) + 1 + at, message })
+      if rolls.any(roll => line.covers(roll)) { continue }
+      reason = if rolls.last_where(roll => roll < line.from) is some(below)
+          and rolls.first_where(roll => roll > line.to) is some(above) {
+        "skips {in_words(below + 1, above - 1)}"
+      } else {
+        "only has {in_words(rolls[0], rolls[rolls.size - 1])}"
       }
+
+      message = "no roll can reach this row: table \"{name_of(id)}\" {reason}"
+      expected.push(Problem { line: heading_line(sheets, id) + 1 + at, message })
     }
   }
 
@@ -387,21 +471,31 @@ fn expect_warnings(sheets: [Sheet], warnings: [Problem]) {
 }
 
 fn expect_agreement(sheets: [Sheet]) {
-  ids = List.filled_by(sheets.size, id => id)
-  has_bad_roll = not sheets.all(sheet => is_covered(sheet))
-  has_loop = ids.any(id => distance(sheets, id, id) is not none)
+  casts = all_casts(sheets)
+  has_bad_roll = casts.any(cast => {
+    sheets[cast.id].rolls(cast.bonus)
+      .any(roll => sheets[cast.id].lines.count(line => line.covers(roll)) != 1)
+  })
+
+  has_loop = casts.any(cast => distance(sheets, cast, cast) is not none)
   tables = syntax.parse(write(sheets))
-  expect_warnings(sheets, book.warnings(tables))
+  expect_warnings(sheets, casts, book.warnings(tables))
   checked = book.check(tables) catch e {
-    expect_bad_rolls(sheets, e.errors.filter(error => not error.message.contains("loop forever")))
-    expect_loops(sheets, e.errors.filter(error => error.message.contains("loop forever")))
+    expect_bad_rolls(
+      sheets,
+      casts,
+      e.errors.filter(error => not error.message.contains("loop forever")),
+    )
+    expect_loops(sheets, casts, e.errors.filter(error => error.message.contains("loop forever")))
     expect has_bad_roll or has_loop
     return
   }
 
   expect not has_bad_roll and not has_loop
-  short = ids.filter(id => most_rolls(sheets, id) <= roll_limit)
-  for id in short { expect_chances(sheets, checked, id) }
+  short = casts.filter(cast => most_rolls(sheets, cast) <= roll_limit)
+  for cast in short {
+    if cast.bonus == 0 { expect_chances(sheets, checked, cast.id) }
+  }
 
   expect_refusals(sheets, checked, short)
 }
@@ -433,6 +527,32 @@ test "every small web of references gets the model's verdict" {
       ],
     }))
   }
+}
+
+// Drawn files seldom have a loop that a modifier opens or closes, so this tries every way for the
+// rows of two tables to refer to them. The first has no row for 4.
+test "every small web of modifiers gets the model's verdict" {
+  choices: List<Piece> = [
+    :x,
+    :roll_on(:a),
+    :roll_at(:a, -1),
+    :roll_at(:a, 1),
+    :roll_at(:a, 2),
+    :roll_on(:b),
+    :roll_at(:b, 1),
+  ]
+  for number in 0..choices.size.pow(5) {
+    chosen = List.filled_by(5, at => choices[number / choices.size.pow(at) % choices.size])
+    expect_agreement([
+      sheet_of(2, [(0, 1, chosen[0]), (2, 2, chosen[1]), (3, 3, chosen[2])]),
+      sheet_of(1, [(1, 1, chosen[3]), (2, 2, chosen[4])]),
+    ])
+  }
+}
+
+fn sheet_of(sides: Sides, rows: [(End, End, Piece)]) -> Sheet {
+  lines = rows.map(((from, to, piece)) => Line { from, to, pieces: [:e, piece] })
+  Sheet { first: Die { sides, is_subtracted: false }, second: none, modifier: 0, lines }
 }
 
 // Drawn files seldom have a row whose texts only merge late, so this tries every row of five parts
@@ -500,17 +620,18 @@ test "every short row of parts that may be blank gets the model's counts" {
   for number in 0..choices.size.pow(4) {
     pieces = List.filled_by(4, at => choices[number / choices.size.pow(at) % choices.size])
     sheets = [or_blank(pieces)] + others
-    (all, checked) = (endings(sheets, 0), book.check(syntax.parse(write(sheets))))
+    (all, checked) = (endings(sheets, Cast { id: 0 }), book.check(syntax.parse(write(sheets))))
     for phrases in ["e", "\u{e9}", "e e", "\u{301}", "[|e|e [", "ee|e \u{301}"] {
       expect_count(all, checked, 0, phrases.split('|').map(phrase => copy phrase))
     }
   }
 }
 
-// Returns a table of d3 plus d2, d3 or d4, with three rows that share its rolls.
+// Returns a table of d3 plus d2, d3 or d4, with three rows that share its rolls, whatever
+// modifier is added.
 fn full_sheet(edit rng: random.Rng) -> Sheet {
   var lines = List<Line>()
-  for (from, to) in [(2, 2), (3, 4), (5, 7)] {
+  for (from, to) in [(-1, 2), (3, 4), (5, 10)] {
     var pieces = List<Piece>()
     for _ in 0..rng.below(6) {
       name = Name.all[rng.below(Name.all.size)]
@@ -522,6 +643,7 @@ fn full_sheet(edit rng: random.Rng) -> Sheet {
         :bracket,
         :roll_on(name),
         :spaced_roll_on(name),
+        :roll_at(name, rng.below(7) - 3),
       ]
       pieces.push(choices[rng.below(choices.size)])
     }
@@ -557,14 +679,20 @@ fn without_loops(take sheets: List<Sheet>, first_done: Int) -> List<Sheet> {
     for edit line in lines {
       var rolls = 1
       for edit piece in line.pieces {
-        (:roll_on(name) | :spaced_roll_on(name)) = piece else continue
-        to = if done.is_empty() { none } else { done[done.size - 1 - Int(name) % done.size] }
+        (:roll_on(name) | :spaced_roll_on(name) | :roll_at(name, _)) = piece else continue
+        bonus = if piece is :roll_at(_, written) { written } else { 0 }
+        to = if done.is_empty() {
+          none
+        } else {
+          Cast { id: done[done.size - 1 - Int(name) % done.size], bonus }
+        }
+
         piece = if to is some(next) and rolls + most_rolls(sheets, next) <= roll_limit {
           rolls += most_rolls(sheets, next)
-          if piece is :roll_on(_) {
-            :roll_on(Name.all[next])
-          } else {
-            :spaced_roll_on(Name.all[next])
+          match piece {
+            :roll_on(_) => :roll_on(Name.all[next.id])
+            :spaced_roll_on(_) => :spaced_roll_on(Name.all[next.id])
+            else => :roll_at(Name.all[next.id], bonus)
           }
         } else {
           :x
