@@ -131,10 +131,10 @@ pub spec fn is_sound(tables: [Table]) -> Bool {
 }
 
 // Fails with all the errors that it finds.
-pub fn check(tables: [Table]) -> Book {
+pub fn check(take tables: List<Table>) -> Book {
   // A file is only accepted if it's sound, and is only rejected if it isn't.
-  claim succeeds == is_sound(tables)
-  claim if succeeds { result.tables == tables }
+  claim succeeds == is_sound(old tables)
+  claim if succeeds { result.tables == old tables }
 
   ids = names.number(tables)
   modifiers = throws.modifiers_in(tables)
@@ -153,7 +153,10 @@ pub fn check(tables: [Table]) -> Book {
 
   if not errors.is_empty() { fail problems.rejection(errors) }
   checked = Book { tables, order, ids }
-  prove every steps: List<Step> { not is_loop(steps, tables) } by { has_no_loop(checked, steps) }
+  prove every steps: List<Step> { not is_loop(steps, checked.tables) } by {
+    has_no_loop(checked, steps)
+  }
+
   checked
 }
 

@@ -126,7 +126,9 @@ fn parse_name(text: Str) -> Text {
 }
 
 // Books and word processors write ranges with an en dash, and subtraction with a minus sign.
-fn with_plain_dashes(text: Str) -> Text { text.replace("–", "-").replace("−", "-") }
+fn with_plain_dashes(text: Str) -> Text {
+  if text.is_ascii() { text } else { text.replace("–", "-").replace("−", "-") }
+}
 
 fn parse_row(line: Int, text: Str) -> Row {
   (before, some(after)) = text.cut(':') else fail BadLine {

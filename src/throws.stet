@@ -108,7 +108,12 @@ pub fn successors(from: Throw, tables: [Table], ids: Ids) -> List<Throw> {
   claim every to: Throw { result.has(to) == leads_to(from, to, tables) }
 
   rolled = tables[from.id]
-  rolled.rows.filter(row => rolled.can_reach(row, from.modifier)).flat_map(row => targets(row, ids))
+  var found = List<Throw>()
+  for row in rolled.rows {
+    if rolled.can_reach(row, from.modifier) { found.append(targets(row, ids)) }
+  }
+
+  found
 }
 
 // Returns the throws that a row asks for, leaving out any whose table doesn't exist.

@@ -76,11 +76,21 @@ pub fn count_within(dice: [Span], modifier: Roll, spans: [Span]) -> List<Nat> {
   claim every at in 0..spans.size { result[at].value() == ways_within(dice, modifier, spans[at]) }
 
   terms = expand(dice)
+  (least, most) = (dice.sum(die => die.low), dice.sum(die => die.high))
   var endless = EndlessDice { count: dice.size, known: Map() }, counts = List<Nat>()
   for at, totals in spans {
     invariant endless.count == dice.size and counts.size == at
 
     (low, high) = (totals.low - modifier, totals.high - modifier)
+
+    // A table with many modifiers can have many more rows than one throw can reach.
+    if high < least or low > most {
+      proof ways_at_the_ends(dice, high)
+      proof ways_at_the_ends(dice, low - 1)
+      counts.push(Nat.zero())
+      continue
+    }
+
     up_to_high = add_up(terms, edit endless, high)
     below_low = add_up(terms, edit endless, low - 1)
 
