@@ -90,6 +90,15 @@ pub proof fn references_come_first(book: Book, from: Throw, row: Row) {
     book.tables[from.id].rows.has(row),
     book.tables[from.id].ways_to(row, from.modifier) > 0
   claim refers_back(book, from, row)
+
+  // A step that names the throw spares the prover a long search.
+  names.finds_the_first(book.ids, book.tables)
+  prove book.tables[from.id].can_reach(row, from.modifier)
+  prove every piece in row.parts {
+    if piece is :reference(name, modifier) and book.target(name, modifier) is some(to) {
+      asks_for(row, to, book.tables) and leads_to(from, to, book.tables)
+    }
+  }
 }
 
 pub spec fn refers_back(book: Book, from: Throw, row: Row) -> Bool {
@@ -139,6 +148,7 @@ pub fn check(take tables: List<Table>) -> Book {
   ids = names.number(tables)
   modifiers = throws.modifiers_in(tables)
   all = throws.list(modifiers)
+  proof coverage_has_two_parts(all, modifiers, tables)
   var errors = repeated_names(tables, ids)
     + unknown_references(tables, ids)
     + large_totals(all, tables, ids)
@@ -168,14 +178,33 @@ pub fn warnings(tables: [Table]) -> List<Problem> {
   modifiers = throws.modifiers_in(tables)
   var found = List<Problem>()
   for id, each in tables {
-    unreached =
-      each.rows.filter(row => not modifiers[id].any(modifier => each.can_reach(row, modifier)))
+    invariant found.map(warning => warning.line) == unreached_lines(tables, id)
+
+    unreached = unreached_rows(id, tables, modifiers)
     if unreached.is_empty() { continue }
     runs = throws.totals(each, modifiers[id])
     found.append(unreached.map(row => Problem {
       line: row.line,
       message: explain_unreached(row, each, runs),
     }))
+  }
+
+  found
+}
+
+fn unreached_rows(id: Int, tables: [Table], modifiers: Modifiers) -> List<Row> {
+  proved require 0 <= id < tables.size, are_all(modifiers, tables)
+  claim result == tables[id].rows.filter(row => not is_reached(row, id, tables))
+
+  rolled = tables[id]
+  var found = List<Row>()
+  for at, row in rolled.rows {
+    invariant found == rolled.rows[..at].filter(done => not is_reached(done, id, tables))
+
+    can_land = modifiers[id].any(modifier => rolled.can_reach(row, modifier))
+    prove every modifier in modifiers[id] { is_possible(Throw { id, modifier }, tables) }
+    prove can_land == is_reached(row, id, tables)
+    if not can_land { found.push(row) }
   }
 
   found
@@ -255,6 +284,10 @@ fn unknown_references(tables: [Table], ids: Ids) -> List<Problem> {
 
 // A reference's modifier can't take a total past 18 digits, just as a heading's can't.
 fn large_totals(all: [Throw], tables: [Table], ids: Ids) -> List<Problem> {
+  claim result.is_empty() == every throw in all {
+    tables[throw.id].dice.totals.plus(throw.modifier) is not none
+  }
+
   large = all.filter(throw => tables[throw.id].dice.totals.plus(throw.modifier) is none)
   if large.is_empty() { return [] }
   lines = throws.first_lines(all, tables, ids)
@@ -264,28 +297,65 @@ fn large_totals(all: [Throw], tables: [Table], ids: Ids) -> List<Problem> {
   })
 }
 
-// A table's totals are checked together, so a bad one is reported once, whichever throws make it.
 fn coverage_errors(tables: [Table], modifiers: Modifiers, ids: Ids) -> List<Problem> {
+  claim result.is_empty() == every id, each in tables { is_covered_with(each, modifiers[id]) }
+
   var errors = List<Problem>(), lines = Map<Throw, Int>()
   for id, each in tables {
-    for run in throws.totals(each, modifiers[id]) {
-      for fault in coverage.faults(each.rows, run) {
-        var error = explain_fault(fault, each, modifiers[id])
-        if modified_roll(fault.rolls(), each, modifiers[id]) is some((roll, modifier)) {
-          if lines.is_empty() {
-            lines = throws.first_lines(throws.list(modifiers), tables, ids)
-          }
+    invariant errors.is_empty()
+      == every done in 0..id { is_covered_with(tables[done], modifiers[done]) }
 
-          throw = Throw { id, modifier }
-          error.message.add("\n  line {lines[throw]}: {throw.describe(tables)} can roll {roll}")
-        }
-
-        errors.push(error)
-      }
+    faults = faults_with(each, modifiers[id])
+    if not faults.is_empty() and modifiers[id].size > 1 and lines.is_empty() {
+      lines = throws.first_lines(throws.list(modifiers), tables, ids)
     }
+
+    errors.append(faults.map(fault => {
+      error = explain_fault(fault, each, modifiers[id])
+      (roll, modifier) = modified_roll(fault.rolls(), each, modifiers[id]) else return error
+      throw = Throw { id, modifier }
+      cause = "line {lines[throw]}: {throw.describe(tables)} can roll {roll}"
+      Problem { ..error, message: "{error.message}\n  {cause}" }
+    }))
   }
 
   errors
+}
+
+// A table's totals are checked together, so a bad one is found once, whichever throws make it.
+fn faults_with(rolled: Table, modifiers: [Roll]) -> List<coverage.Fault> {
+  claim result.is_empty() == is_covered_with(rolled, modifiers)
+  claim every fault in result { is_real_with(fault, rolled, modifiers) }
+
+  runs = throws.totals(rolled, modifiers)
+  var found = List<coverage.Fault>()
+  for at, run in runs {
+    invariant found.is_empty() == every done in runs[..at] { has_one_row_each(rolled.rows, done) }
+    invariant every fault in found { is_real_with(fault, rolled, modifiers) }
+
+    faults = coverage.faults(rolled.rows, run)
+    prove every fault in faults { is_real_with(fault, rolled, modifiers) } by {
+      prove every roll in fault.rolls().low..=fault.rolls().high { span.has_roll(runs, roll) }
+    }
+
+    found.append(faults)
+  }
+
+  proof runs_stand_for_throws(runs, rolled, modifiers)
+  found
+}
+
+// Each of the fault's rolls can be made with one of the modifiers, and does have no row, or two.
+spec fn is_real_with(fault: coverage.Fault, rolled: Table, modifiers: [Roll]) -> Bool {
+  rolls = fault.rolls()
+  coverage.is_real(fault, rolled.rows, rolls)
+    and every roll in rolls.low..=rolls.high { throws.is_total(roll, rolled, modifiers) }
+}
+
+spec fn is_covered_with(rolled: Table, modifiers: [Roll]) -> Bool {
+  every modifier in modifiers {
+    if rolled.dice.totals.plus(modifier) is some(totals) { has_one_row_each(rolled.rows, totals) }
+  }
 }
 
 // Returns one of the rolls that takes a modifier to make, and a modifier that can make it. It's
@@ -298,10 +368,7 @@ fn modified_roll(rolls: Span, rolled: Table, modifiers: [Roll]) -> (Int, Roll)? 
 }
 
 fn explain_fault(fault: coverage.Fault, faulty: Table, modifiers: [Roll]) -> Problem {
-  proved require coverage.is_real(fault, faulty.rows, fault.rolls())
-  proved require every roll in fault.rolls().low..=fault.rolls().high {
-    any modifier in modifiers { faulty.dice.totals.has(roll - modifier) }
-  }
+  proved require is_real_with(fault, faulty, modifiers)
 
   rolls = fault.rolls().describe()
   match fault {
@@ -344,7 +411,7 @@ fn links(all: [Throw], tables: [Table], ids: Ids) -> List<Link> {
 
 // The graph library doesn't prove that what it finds is a loop, so each step is looked up here.
 fn steps_around(chain: Loop, tables: [Table], ids: Ids) -> List<Step> {
-  proved require is_numbering(ids, tables)
+  proved require is_numbering(ids, tables), is_possible(chain[0], tables)
   claim is_loop(result, tables)
 
   var steps = List<Step>()
@@ -375,6 +442,7 @@ fn find_step(from: Throw, to: Throw, tables: [Table], ids: Ids) -> Step? {
     row => rolled.can_reach(row, from.modifier) and targets(row, ids).has(to)
   )
   proof ways.totals_can_be_made(rolled.dice)
+  proof throws.targets_are_asked_for(row, tables, ids)
   Step {
     from,
     roll: max(row.rolls.low, rolled.dice.totals.low + from.modifier),

@@ -30,25 +30,74 @@ pub fn dependency_order(all: [Throw], links: [Link]) -> List<Throw> {
     every link in links { comes_before(result, link.1, link.0) }
   }
 
+  claim if fails Found(found) {
+    every chain in found.loops { all.has(chain[0]) }
+  }
+
   nodes = Set.of(all)
   edges = links.map(link => (node_of(link.0, nodes), node_of(link.1, nodes)))
   linked = Graph.from_edges(nodes.size, edges) else panic("an edge joins two of the nodes")
   order = linked.reverse_toposort() catch _ { fail Found { loops: shortest_loops(linked, nodes) } }
-  order.map(node => nodes.key_at(Int(node)))
+  ids = order.map(id => Int(id))
+  prove every edge in edges {
+    ids.find(edge.1) is some(a) and ids.find(edge.0) is some(b) and a < b
+  } by {
+    prove linked.has_edge(edge.0, u32.wrap(edge.1))
+    spec at = ids.find(edge.0) else never
+    prove linked.all_successors_in(edge.0, order, at)
+  }
+
+  prove every node in 0..nodes.size { ids.has(node) }
+  sorted = throws_at(ids, nodes)
+  prove every throw in all { sorted.has(throw) } by {
+    spec node = nodes.keys().find(throw) else never
+    prove ids.has(node) and nodes.keys()[node] == throw
+    prove sorted.find(nodes.keys()[node]) is not none
+  }
+
+  prove every at, link in links { comes_before(sorted, link.1, link.0) } by {
+    prove edges.has(edges[at])
+      and nodes.keys()[edges[at].0] == link.0
+      and nodes.keys()[edges[at].1] == link.1
+  }
+
+  sorted
+}
+
+fn throws_at(ids: [Int], nodes: Set<Throw>) -> List<Throw> {
+  claim result.size == ids.size
+  claim every throw in result { nodes.has(throw) }
+  claim every node in 0..nodes.size { result.find(nodes.keys()[node]) == ids.find(node) }
+
+  var found = List<Throw>()
+  for at, id in ids {
+    invariant found.size == at
+    invariant every done in 0..at {
+      0 <= ids[done] < nodes.size and found[done] == nodes.keys()[ids[done]]
+    }
+
+    found.push(nodes.key_at(id))
+  }
+
+  found
 }
 
 fn node_of(throw: Throw, nodes: Set<Throw>) -> Int {
+  claim 0 <= result < nodes.size and nodes.keys()[result] == throw
+
   nodes.position(throw) else panic("a link joins two of the throws")
 }
 
 // A few throws that all lead to each other can make millions of loops. So this gives one for each
 // such tangle: the shortest through its first throw.
 fn shortest_loops(linked: Graph, nodes: Set<Throw>) -> List<Loop> {
+  claim every chain in result { nodes.has(chain[0]) }
+
   var loops = List<Loop>(), reported = Set<Int>()
   for start, tangle in linked.cycles() {
     if tangle is some(id) and reported.add(id) {
       path = linked.shortest_path(start, next => next == start) else panic("it's on a cycle")
-      loops.push(path[..path.size - 1].map(node => nodes.key_at(node)))
+      loops.push(throws_at(path[..path.size - 1], nodes))
     }
   }
 

@@ -20,6 +20,11 @@ pub spec fn is_numbering(ids: Ids, tables: [Table]) -> Bool {
     and every id, each in tables { ids.get(key(each.name)) is some(first) and first <= id }
 }
 
+pub proof fn finds_the_first(ids: Ids, tables: [Table]) {
+  require is_numbering(ids, tables)
+  claim every name: Text { ids.get(key(name)) == id_of(name, tables) }
+}
+
 // If a name is used twice, it goes to the first table.
 pub fn number(tables: [Table]) -> Ids {
   claim is_numbering(result, tables)

@@ -97,13 +97,13 @@ fn catch_up(checked: Book, throw: Throw, edit work: Work, limit: Size) {
 
   waiting =
     graph.reachable([throw], from => checked.next_throws(from).filter(to => not work.known.has(to)))
-  for next in waiting.keys().sorted_by(each => work.positions[each]) {
-    add_table(checked, next, edit work, limit)
+  for position in waiting.map(each => work.positions[each]).sorted() {
+    add_table(checked, checked.order[position], edit work, limit)
   }
 }
 
 fn add_table(checked: Book, throw: Throw, edit work: Work, limit: Size) {
-  proved require are_right(work.known, checked, limit)
+  proved require checked.order.has(throw), are_right(work.known, checked, limit)
   claim if succeeds { are_right(work.known, checked, limit) }
 
   found = roll_table(checked, throw, edit work, limit)
@@ -112,8 +112,7 @@ fn add_table(checked: Book, throw: Throw, edit work: Work, limit: Size) {
 }
 
 fn roll_table(checked: Book, throw: Throw, edit work: Work, limit: Size) -> Outcomes {
-  require 0 <= throw.id < checked.tables.size
-  proved require are_right(work.known, checked, limit)
+  proved require checked.order.has(throw), are_right(work.known, checked, limit)
   claim if succeeds {
     are_right(work.known, checked, limit) and is_right(result, checked, throw, limit)
   }
@@ -144,7 +143,8 @@ fn roll_table(checked: Book, throw: Throw, edit work: Work, limit: Size) -> Outc
     )
   }
 
-  proof rows_share_all_ways(thrown, rolled.rows, rolled.dice.totals)
+  spec totals = rolled.dice.totals.plus(throw.modifier) else never
+  proof rows_share_all_ways(thrown, throw.modifier, rolled.rows, totals)
   spec mixed = mixture.routes()
   finished = mixture.finish(ways.count_all(thrown))
   proof routes.divided_by_keeps_chances(

@@ -16,6 +16,11 @@ pub fn Span.overlaps(self, other: Span) -> Bool { @low <= other.high and other.l
 
 // Returns none if a roll would be too large.
 pub fn Span.plus(self, modifier: Roll) -> Span? {
+  claim (result is none) == (@low + modifier < -max_roll or @high + modifier > max_roll)
+  claim if result is some(moved) {
+    every roll: Int { moved.has(roll) == @has(roll - modifier) }
+  }
+
   Span { low: try Roll.of(@low + modifier), high: try Roll.of(@high + modifier) }
 }
 

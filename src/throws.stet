@@ -1,9 +1,10 @@
 // A throw is a roll of a table's dice, with a modifier that's added to their total. Each throw of a
 // table has its own chances, and can reach its own rows.
-import graph
 import ./names { Ids, id_of, is_numbering, key }
 import ./span { Roll, Span }
 import ./syntax { Part, Row, Table }
+
+part proofs/throws
 
 // `id` is the table's. With no modifier, the throw is plain.
 pub data Throw { id: Int, modifier: Roll = 0 }
@@ -31,8 +32,14 @@ pub spec fn leads_to(from: Throw, to: Throw, tables: [Table]) -> Bool {
 
 // A reader can start with a plain throw of any table, and go wherever that leads.
 pub spec fn is_possible(throw: Throw, tables: [Table]) -> Bool {
-  any steps: Int { is_within(steps, throw, tables) }
+  claim if throw.modifier == 0 { result == (0 <= throw.id < tables.size) } by {
+    prove is_within(Depth { steps: 0 }.steps, throw, tables) == (0 <= throw.id < tables.size)
+  }
+
+  any depth: Depth { is_within(depth.steps, throw, tables) }
 }
+
+spec data Depth { steps: Int }
 
 spec fn is_within(steps: Int, throw: Throw, tables: [Table]) -> Bool {
   decreases max(steps, 0)
@@ -46,10 +53,13 @@ spec fn is_within(steps: Int, throw: Throw, tables: [Table]) -> Bool {
 // For each table by id, the modifiers of its possible throws.
 pub type Modifiers = List<List<Roll>>
 
+pub spec fn is_among(throw: Throw, modifiers: Modifiers) -> Bool {
+  modifiers.get(throw.id) is some(own) and own.has(throw.modifier)
+}
+
 pub spec fn are_all(modifiers: Modifiers, tables: [Table]) -> Bool {
-  modifiers.size == tables.size and every throw: Throw {
-    is_possible(throw, tables) == (modifiers.get(throw.id) is some(own) and own.has(throw.modifier))
-  }
+  modifiers.size == tables.size
+    and every throw: Throw { is_possible(throw, tables) == is_among(throw, modifiers) }
 }
 
 // Each table's start with 0, and the others follow from the lowest up.
@@ -57,15 +67,54 @@ pub fn modifiers_in(tables: [Table]) -> Modifiers {
   claim are_all(result, tables)
 
   var modifiers: Modifiers = List.filled_by(tables.size, _ => [0])
-  if not tables.any(each => each.rows.any(row => has_modifier(row))) { return modifiers }
+  modified = modified_throws(tables).sorted_by(each => each.modifier)
+  for at, next in modified {
+    invariant modifiers.size == tables.size
+    invariant every throw: Throw {
+      is_among(throw, modifiers)
+        == ((throw.modifier == 0 and 0 <= throw.id < tables.size) or modified[..at].has(throw))
+    }
 
-  ids = names.number(tables)
-  found = graph.reachable(list(modifiers), from => successors(from, tables, ids))
-  for throw in found.keys().sorted_by(each => each.modifier) {
-    if throw.modifier != 0 { modifiers[throw.id].push(throw.modifier) }
+    modifiers[next.id].push(next.modifier)
   }
 
   modifiers
+}
+
+fn modified_throws(tables: [Table]) -> List<Throw> {
+  claim every throw: Throw {
+    result.has(throw) == (throw.modifier != 0 and is_possible(throw, tables))
+  }
+
+  if not tables.any(each => each.rows.any(row => has_modifier(row))) { return [] }
+  ids = names.number(tables)
+  var found = Set.of(List.filled_by(tables.size, id => Throw { id })), done = 0
+  while done < found.size {
+    invariant 0 <= done <= found.size
+    invariant every id in 0..tables.size { found.has(Throw { id }) }
+    invariant every throw in found { is_possible(throw, tables) }
+    invariant every at in 0..done {
+      every to: Throw {
+        if leads_to(found.keys()[at], to, tables) { found.has(to) }
+      }
+    }
+
+    from = found.key_at(done)
+    next = successors(from, tables, ids)
+    prove every to in next { is_possible(to, tables) } by { leads_on(from, to, tables) }
+    spec before = found.keys()
+    for to in next {
+      invariant found.size >= before.size
+        and every at in 0..before.size { found.keys()[at] == before[at] }
+
+      found.add(to)
+    }
+
+    done += 1
+  }
+
+  proof has_all_possible(found.keys(), tables)
+  found.keys().filter(throw => throw.modifier != 0)
 }
 
 fn has_modifier(row: Row) -> Bool {
@@ -74,9 +123,15 @@ fn has_modifier(row: Row) -> Bool {
 
 // Returns the throws, in the order of their tables.
 pub fn list(modifiers: Modifiers) -> List<Throw> {
+  claim every throw: Throw { result.has(throw) == is_among(throw, modifiers) }
+
   var all = List<Throw>()
   for id, own in modifiers {
-    for modifier in own { all.push(Throw { id, modifier }) }
+    invariant every throw: Throw {
+      all.has(throw) == (throw.id < id and is_among(throw, modifiers))
+    }
+
+    all.append(own.map(modifier => Throw { id, modifier }))
   }
 
   all
@@ -85,7 +140,17 @@ pub fn list(modifiers: Modifiers) -> List<Throw> {
 // Returns the totals that a table can make with any of the modifiers, lowest first. It leaves out
 // a modifier that can make too large a total.
 pub fn totals(rolled: Table, modifiers: [Roll]) -> List<Span> {
+  claim every roll: Int {
+    span.has_roll(result, roll) == is_total(roll, rolled, modifiers)
+  }
+
   span.merged(modifiers.filter_map(modifier => rolled.dice.totals.plus(modifier)))
+}
+
+pub spec fn is_total(roll: Int, rolled: Table, modifiers: [Roll]) -> Bool {
+  any modifier in modifiers {
+    rolled.dice.totals.plus(modifier) is some(own) and own.has(roll)
+  }
 }
 
 // Returns the first line that asks for each throw, among the rows that `all` can reach.
@@ -109,7 +174,14 @@ pub fn successors(from: Throw, tables: [Table], ids: Ids) -> List<Throw> {
 
   rolled = tables[from.id]
   var found = List<Throw>()
-  for row in rolled.rows {
+  for at, row in rolled.rows {
+    invariant every to: Throw {
+      found.has(to) == any done in rolled.rows[..at] {
+        rolled.can_reach(done, from.modifier) and asks_for(done, to, tables)
+      }
+    }
+
+    proof targets_are_asked_for(row, tables, ids)
     if rolled.can_reach(row, from.modifier) { found.append(targets(row, ids)) }
   }
 
@@ -118,6 +190,10 @@ pub fn successors(from: Throw, tables: [Table], ids: Ids) -> List<Throw> {
 
 // Returns the throws that a row asks for, leaving out any whose table doesn't exist.
 pub fn targets(row: Row, ids: Ids) -> List<Throw> {
+  claim every to: Throw {
+    result.has(to) == any piece in row.parts { target(piece, ids) == to }
+  }
+
   row.parts.filter_map(piece => target(piece, ids))
 }
 

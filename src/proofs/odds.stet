@@ -2,55 +2,66 @@
 part of odds
 
 // The ways to land on these rows with a total of `limit` or less.
-spec fn shared_up_to(thrown: [Span], rows: [Row], limit: Int) -> Int {
+spec fn shared_up_to(thrown: [Span], modifier: Int, rows: [Row], limit: Int) -> Int {
   rows.sum(
-    row => ways_up_to(thrown, min(row.rolls.high, limit))
-      - ways_up_to(thrown, min(row.rolls.low - 1, limit))
+    row => ways_up_to(thrown, min(row.rolls.high, limit) - modifier)
+      - ways_up_to(thrown, min(row.rolls.low - 1, limit) - modifier)
   )
 }
 
 // The ways to make one more total are counted once for each row that has it.
-proof fn one_more_total(thrown: [Span], rows: [Row], limit: Int) {
-  claim shared_up_to(thrown, rows, limit)
-    == shared_up_to(thrown, rows, limit - 1)
-      + rows_for(rows, limit) * (ways_up_to(thrown, limit) - ways_up_to(thrown, limit - 1))
+proof fn one_more_total(thrown: [Span], modifier: Int, rows: [Row], limit: Int) {
+  claim shared_up_to(thrown, modifier, rows, limit)
+    == shared_up_to(thrown, modifier, rows, limit - 1) + rows_for(rows, limit) * (
+      ways_up_to(thrown, limit - modifier) - ways_up_to(thrown, limit - 1 - modifier)
+    )
 
-  if rows.size > 0 { one_more_total(thrown, rows[..rows.size - 1], limit) }
+  if rows.size > 0 {
+    one_more_total(thrown, modifier, rows[..rows.size - 1], limit)
+  }
 }
 
-proof fn rows_share_ways_up_to(thrown: [Span], rows: [Row], totals: Span, limit: Int) {
-  require has_one_row_each(rows, totals), totals.low == lowest(thrown), limit <= totals.high
+proof fn rows_share_ways_up_to(
+  thrown: [Span],
+  modifier: Int,
+  rows: [Row],
+  totals: Span,
+  limit: Int,
+) {
+  require has_one_row_each(rows, totals),
+    totals.low == lowest(thrown) + modifier,
+    limit <= totals.high
   decreases max(limit - totals.low + 1, 0)
-  claim shared_up_to(thrown, rows, limit) == ways_up_to(thrown, limit)
+  claim shared_up_to(thrown, modifier, rows, limit) == ways_up_to(thrown, limit - modifier)
 
   if limit >= totals.low {
-    rows_share_ways_up_to(thrown, rows, totals, limit - 1)
-    one_more_total(thrown, rows, limit)
+    rows_share_ways_up_to(thrown, modifier, rows, totals, limit - 1)
+    one_more_total(thrown, modifier, rows, limit)
   } else {
     prove every row in rows {
-      ways_up_to(thrown, min(row.rolls.high, limit)) == 0
-        and ways_up_to(thrown, min(row.rolls.low - 1, limit)) == 0
+      ways_up_to(thrown, min(row.rolls.high, limit) - modifier) == 0
+        and ways_up_to(thrown, min(row.rolls.low - 1, limit) - modifier) == 0
     } by {
-      ways.ways_at_the_ends(thrown, min(row.rolls.high, limit))
-      ways.ways_at_the_ends(thrown, min(row.rolls.low - 1, limit))
+      ways.ways_at_the_ends(thrown, min(row.rolls.high, limit) - modifier)
+      ways.ways_at_the_ends(thrown, min(row.rolls.low - 1, limit) - modifier)
     }
   }
 }
 
-proof fn rows_share_all_ways(thrown: [Span], rows: [Row], totals: Span) {
+proof fn rows_share_all_ways(thrown: [Span], modifier: Int, rows: [Row], totals: Span) {
   require has_one_row_each(rows, totals),
-    totals.low == lowest(thrown),
-    totals.high == highest(thrown)
-  claim rows.sum(row => ways_within(thrown, 0, row.rolls)) == all_ways(thrown)
+    totals.low == lowest(thrown) + modifier,
+    totals.high == highest(thrown) + modifier
+  claim rows.sum(row => ways_within(thrown, modifier, row.rolls)) == all_ways(thrown)
 
-  rows_share_ways_up_to(thrown, rows, totals, totals.high)
-  ways.ways_at_the_ends(thrown, totals.high)
+  rows_share_ways_up_to(thrown, modifier, rows, totals, totals.high)
+  ways.ways_at_the_ends(thrown, totals.high - modifier)
   prove every row in rows {
-    ways_within(thrown, 0, row.rolls)
-      == ways_up_to(thrown, min(row.rolls.high, totals.high))
-        - ways_up_to(thrown, min(row.rolls.low - 1, totals.high))
+    ways_within(thrown, modifier, row.rolls)
+      == ways_up_to(thrown, min(row.rolls.high, totals.high) - modifier)
+        - ways_up_to(thrown, min(row.rolls.low - 1, totals.high) - modifier)
   } by {
-    ways.ways_at_the_ends(thrown, row.rolls.high)
-    ways.ways_at_the_ends(thrown, row.rolls.low - 1)
+    ways.ways_at_the_ends(thrown, row.rolls.high - modifier)
+    ways.ways_at_the_ends(thrown, row.rolls.low - 1 - modifier)
   }
 }
