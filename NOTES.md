@@ -45,7 +45,7 @@
 - A modifier counts if a roll on any table can lead to it, even if the starting table never does.
 - A bad roll is reported once, however many modifiers can make it. If only modified rolls can make some
   of an error's rolls, it shows one reference that can.
-- An error for a total of more than 18 digits is on the first line that has that modifier for that table.
+- An error for a total of more than 18 digits is on the first row that can be reached and asks for it.
 - A file has to be UTF-8 and have a table. Outside comments, it can't have control characters other
   than white space, or marks that change the direction of text.
 - Lines end with LF or CR LF. Any other line break, such as a lone CR or U+2028, is an error in the

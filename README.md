@@ -83,6 +83,40 @@ warnings. It names the starting table, and comes quickly however far over that i
   have any number of them. Write `\[`, `\]` and `\\` for those characters themselves.
 - Blank lines, indentation and lines that start with `#` are ignored.
 
+## Modifiers
+`[gem: +2]` rolls gem's own dice, adds 2 to the total, and reads the row for that number. `[gem: -1]`
+takes 1 away. examples/dragon.tables is:
+
+    table dragon: d2
+      1: a [gem]
+      2: a [gem: +2]
+
+    table gem: d6
+      2 or less: quartz
+      3-5: pearl
+      6: ruby
+      7+: diamond
+
+So "dragon" gives:
+
+    1/2   50.00%  a pearl
+    1/6   16.67%  a quartz
+    1/6   16.67%  a ruby
+    1/6   16.67%  a diamond
+
+- **A modifier** is a sign and one whole number. Spaces around the colon and the sign don't matter, and
+  `+0` changes nothing. Anything else, as in `[gem: 2]`, `[gem: +d4]` or `[gem:]`, is an error.
+- **It's for that one roll,** on top of any modifier in the table's heading. References in the row that
+  it lands on have their own modifiers, or none. The starting table is rolled plain. The same goes for
+  `--count`.
+- **Every total needs exactly one row,** whether it's made plain or with a modifier. A total past the
+  last row isn't moved back to it, so write `7+` or `2 or less`. Any table can be the starting one, so
+  each needs rows for its plain rolls too.
+- **A row that only a modified roll can reach,** such as the diamond's, gets no warning. A modifier in a
+  row that no roll can reach counts for nothing.
+- **A loop** has to come back to the same table with the same modifier. So a d6 table "gem" can have the
+  row `6: a ruby and [gem: -1]`, since that roll can't make 6 again.
+
 ## Mistakes
 Errors and warnings go to standard error. `tmp/main examples/broken.tables` prints:
 
@@ -105,14 +139,18 @@ It names a table where the trouble starts: the starting table or one that it can
 the limit though no table that it can lead to is. What's counted is the lines that would be listed, and
 not the paths, so rows that no roll can reach and tables that aren't led to count for nothing. Such a
 file isn't faulty. Checking it still says `ok`, and its smaller tables can still be asked for.
+Each modifier of a table counts as a table of its own, so the error may say "1,000,000 outcomes at +2".
 
 A refusal takes about as much time and memory as a list of a million such outcomes, however far over
 the limit the table is. There's one exception. If it leads to tables that are only under the limit
 because their texts repeat, each of those is worked out first, to see whether the trouble starts there.
 
-A number or a total in the file can have up to 18 digits, and fractions can be any length. One roll
-can have up to 10,000 dice and modifiers. Checking a file doesn't work out any chances. When they are
-worked out, nothing limits the time or the memory that these take:
+A number or a total in the file can have up to 18 digits, even with a modifier, and fractions can be any
+length. A heading can have up to 10,000 dice and modifiers. Checking a file doesn't work out any chances.
+Nothing limits the time or the memory that these take:
+- **Many modifiers for one large table.** Each costs about as much as a copy of the table would. With
+  1,000 modifiers for a d1000 that has a reference in each row, a check takes half a second, and a list
+  2 seconds. Three times as many of both take ten times as long, and 600 MB.
 - **Many dice in one roll.** 1000d6 takes about 3 seconds, and 3000d6 over a minute.
 - **Many sizes of large dice in one roll.** One die's size hardly matters, but each new size can double
   the work. Twenty sizes of up to a million sides take about 3 seconds and 300 MB.
@@ -130,23 +168,26 @@ faults, before those are put into words. They say that an answer is right, and n
 These are proved:
 - **Chances.** If there's a list, every outcome that can be rolled is in it once, and nothing else is.
   Its fraction is what you'd get by following every path through the tables, one by one, and adding up
-  those that end in its text. The chances add up to exactly one, and the likeliest comes first.
-  src/routes.stet defines the paths, and the claims are on `chances` in src/report.stet.
+  those that end in its text. Each roll on a path has its own reference's modifier and no other. The
+  chances add up to exactly one, and the likeliest comes first. src/routes.stet defines the paths, and
+  the claims are on `chances` in src/report.stet.
 - **The limit.** No list is longer than the limit, and none is cut short to fit it. That a table is
   refused only if it's over the limit is tested, and not proved.
 - **A count's totals.** Each number of matches is there once, smallest first, and its chance isn't zero.
   The "exactly" chances add up to exactly one, and the "at least" chances and the average follow from
   them. See `count` in src/report.stet. That each "exactly" chance is the right one is only tested.
 - **Dice.** The number of ways to land on a row is what you'd get by going through every face of every
-  die. Dice can make every total from their lowest to their highest, and no other. No roll has more
-  than 10,000 dice and modifiers.
-- **An accepted file** has exactly one row for each possible roll, no two tables with one name, no
-  reference without a table, and no loop that a reader can follow. Each reference finds the table that
-  it names. A file with no malformed line is only rejected if one of those is false, or if it has no
-  table. See `check` in src/book.stet.
+  die, and adding the modifier. Dice can make every total from their lowest to their highest, and no
+  other. No heading has more than 10,000 dice and modifiers.
+- **An accepted file** has exactly one row for each possible roll, no total of more than 18 digits, no
+  two tables with one name, no reference without a table, and no loop that a reader can follow. Each
+  reference finds the table that it names. A file with no malformed line is only rejected if one of
+  those is false, or if it has no table. See `check` in src/book.stet.
+- **The possible rolls** that are checked are each table's plain ones, and those with just the modifiers
+  that a reader can come to from there. See `is_possible` in src/throws.stet.
 - **Rolls with no row, or two.** A roll that's found to be one is possible, and really is one. The two
   lines that are found for a clash are those of two rows that both have its rolls.
-- **Warnings** are for the lines of the rows that the dice can't land on, and for no others.
+- **Warnings** are for the lines of the rows that no possible roll can land on, and for no others.
 
 These rest on library code that has no proof, so they're checked on every call. If a check failed, the
 program would stop with a panic, and not give a wrong answer:
@@ -164,16 +205,18 @@ These are only tested too:
 - Reading the file, choosing the starting table, the wording of messages, the percentages, the layout
   of a list or a count, and the exit codes.
 - That every bad roll and every tangle of loops is reported, and that the loop shown is a shortest one.
-- Which table and line an error about a name, or about too many outcomes, points to.
+- Which table, modifier and line an error about a name, a large total or too many outcomes points to, and
+  which reference is shown for a bad roll.
 - That the limit is 1,000,000, and that a refusal comes quickly.
-- What matches a phrase, the chance of each number of matches, and that a count is refused just if some
-  outcome has more than 1,000.
+- What matches a phrase, the chance of each number of matches, with or without modifiers, and that a
+  count is refused just if some outcome has more than 1,000.
 - That fractions are in lowest terms, and the order of equal chances.
 - That the program finishes without a panic. For one thing, it drops a table's outcomes after their
   last use, and would panic if it did that too soon.
 
 src/model.tests compares the chances, their order, the warnings, and the errors about rolls and loops
-with a slow model, on files of up to six tables. It does the same for refusals, with small limits on
-both sides of each table's count. It compares counts and their refusals with a plain search of every
-path's text, and src/reader.tests does that for short texts whose accents and letters join.
-test/large.sh and test/count.sh try large files.
+with a slow model, on files of up to six tables with modifiers. It does the same for refusals, with
+small limits on both sides of each table's count. It compares counts and their refusals with a plain
+search of every path's text, and src/reader.tests does that for short texts whose accents and letters
+join.
+test/large.sh, test/count.sh and test/modifiers.sh try large files.

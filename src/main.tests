@@ -576,6 +576,7 @@ test "a table that only has too many outcomes with a modifier is named with it" 
 
 const readme: Str = embed "../README.md"
 const treasure: Str = embed "../examples/treasure.tables"
+const dragon: Str = embed "../examples/dragon.tables"
 const broken: Str = embed "../examples/broken.tables"
 
 // The README has these lines, and no more of them, as an indented block.
@@ -585,7 +586,11 @@ fn readme_shows(text: Str) -> Bool {
 }
 
 test "the examples print what the README says they do" with scenarios {
-  files = [("examples/treasure.tables", treasure.bytes), ("examples/broken.tables", broken.bytes)]
+  files = [
+    ("examples/treasure.tables", treasure.bytes),
+    ("examples/dragon.tables", dragon.bytes),
+    ("examples/broken.tables", broken.bytes),
+  ]
   scenarios.run(main, autostart: false, files: files, () => {
     rolled = run_command("examples/treasure.tables treasure")
     expect readme_shows(treasure)
@@ -593,6 +598,10 @@ test "the examples print what the README says they do" with scenarios {
 
     counted = run_command("examples/treasure.tables treasure --count ruby --count silver")
     expect counted.exit_code == 0 and readme_shows(counted.stdout) and counted.stderr.is_empty()
+
+    modified = run_command("examples/dragon.tables dragon")
+    expect readme_shows(dragon)
+    expect modified.exit_code == 0 and readme_shows(modified.stdout) and modified.stderr.is_empty()
 
     rejected = run_command("examples/broken.tables")
     expect rejected.exit_code == 1 and readme_shows(rejected.stderr) and rejected.stdout.is_empty()
