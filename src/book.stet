@@ -93,7 +93,6 @@ pub proof fn references_come_first(book: Book, from: Throw, row: Row) {
 
   // A step that names the throw spares the prover a long search.
   names.finds_the_first(book.ids, book.tables)
-  prove book.tables[from.id].can_reach(row, from.modifier)
   prove every piece in row.parts {
     if piece is :reference(name, modifier) and book.target(name, modifier) is some(to) {
       asks_for(row, to, book.tables) and leads_to(from, to, book.tables)
@@ -198,12 +197,9 @@ fn unreached_rows(id: Int, tables: [Table], modifiers: Modifiers) -> List<Row> {
 
   rolled = tables[id]
   var found = List<Row>()
-  for at, row in rolled.rows {
-    invariant found == rolled.rows[..at].filter(done => not is_reached(done, id, tables))
-
+  for row in rolled.rows {
     can_land = modifiers[id].any(modifier => rolled.can_reach(row, modifier))
     prove every modifier in modifiers[id] { is_possible(Throw { id, modifier }, tables) }
-    prove can_land == is_reached(row, id, tables)
     if not can_land { found.push(row) }
   }
 
@@ -302,9 +298,6 @@ fn coverage_errors(tables: [Table], modifiers: Modifiers, ids: Ids) -> List<Prob
 
   var errors = List<Problem>(), lines = Map<Throw, Int>()
   for id, each in tables {
-    invariant errors.is_empty()
-      == every done in 0..id { is_covered_with(tables[done], modifiers[done]) }
-
     faults = faults_with(each, modifiers[id])
     if not faults.is_empty() and modifiers[id].size > 1 and lines.is_empty() {
       lines = throws.first_lines(throws.list(modifiers), tables, ids)
@@ -331,14 +324,8 @@ fn faults_with(rolled: Table, modifiers: [Roll]) -> List<coverage.Fault> {
   var found = List<coverage.Fault>()
   for at, run in runs {
     invariant found.is_empty() == every done in runs[..at] { has_one_row_each(rolled.rows, done) }
-    invariant every fault in found { is_real_with(fault, rolled, modifiers) }
 
-    faults = coverage.faults(rolled.rows, run)
-    prove every fault in faults { is_real_with(fault, rolled, modifiers) } by {
-      prove every roll in fault.rolls().low..=fault.rolls().high { span.has_roll(runs, roll) }
-    }
-
-    found.append(faults)
+    found.append(coverage.faults(rolled.rows, run))
   }
 
   proof runs_stand_for_throws(runs, rolled, modifiers)

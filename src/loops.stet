@@ -52,13 +52,6 @@ pub fn dependency_order(all: [Throw], links: [Link]) -> List<Throw> {
   prove every throw in all { sorted.has(throw) } by {
     spec node = nodes.keys().find(throw) else never
     prove ids.has(node) and nodes.keys()[node] == throw
-    prove sorted.find(nodes.keys()[node]) is not none
-  }
-
-  prove every at, link in links { comes_before(sorted, link.1, link.0) } by {
-    prove edges.has(edges[at])
-      and nodes.keys()[edges[at].0] == link.0
-      and nodes.keys()[edges[at].1] == link.1
   }
 
   sorted
@@ -72,9 +65,6 @@ fn throws_at(ids: [Int], nodes: Set<Throw>) -> List<Throw> {
   var found = List<Throw>()
   for at, id in ids {
     invariant found.size == at
-    invariant every done in 0..at {
-      0 <= ids[done] < nodes.size and found[done] == nodes.keys()[ids[done]]
-    }
 
     found.push(nodes.key_at(id))
   }

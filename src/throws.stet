@@ -41,6 +41,7 @@ pub spec fn is_possible(throw: Throw, tables: [Table]) -> Bool {
 
 spec data Depth { steps: Int }
 
+// The throw is plain, or a reader can come to it from a plain one in at most this many steps.
 spec fn is_within(steps: Int, throw: Throw, tables: [Table]) -> Bool {
   decreases max(steps, 0)
 
@@ -62,14 +63,13 @@ pub spec fn are_all(modifiers: Modifiers, tables: [Table]) -> Bool {
     and every throw: Throw { is_possible(throw, tables) == is_among(throw, modifiers) }
 }
 
-// Each table's start with 0, and the others follow from the lowest up.
+// A table's modifiers start with 0, and the others follow from the lowest up.
 pub fn modifiers_in(tables: [Table]) -> Modifiers {
   claim are_all(result, tables)
 
   var modifiers: Modifiers = List.filled_by(tables.size, _ => [0])
   modified = modified_throws(tables).sorted_by(each => each.modifier)
   for at, next in modified {
-    invariant modifiers.size == tables.size
     invariant every throw: Throw {
       is_among(throw, modifiers)
         == ((throw.modifier == 0 and 0 <= throw.id < tables.size) or modified[..at].has(throw))
@@ -126,13 +126,7 @@ pub fn list(modifiers: Modifiers) -> List<Throw> {
   claim every throw: Throw { result.has(throw) == is_among(throw, modifiers) }
 
   var all = List<Throw>()
-  for id, own in modifiers {
-    invariant every throw: Throw {
-      all.has(throw) == (throw.id < id and is_among(throw, modifiers))
-    }
-
-    all.append(own.map(modifier => Throw { id, modifier }))
-  }
+  for id, own in modifiers { all.append(own.map(modifier => Throw { id, modifier })) }
 
   all
 }

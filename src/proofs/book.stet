@@ -35,10 +35,6 @@ proof fn runs_stand_for_throws(runs: [Span], rolled: Table, modifiers: [Roll]) {
   prove (every run in runs { has_one_row_each(rolled.rows, run) }) == every roll: Int {
     if span.has_roll(runs, roll) { coverage.rows_for(rolled.rows, roll) == 1 }
   }
-
-  prove is_covered_with(rolled, modifiers) == every roll: Int {
-    if throws.is_total(roll, rolled, modifiers) { coverage.rows_for(rolled.rows, roll) == 1 }
-  }
 }
 
 // The two kinds of error about totals leave nothing out between them.

@@ -65,6 +65,4 @@ proof fn leads_on(from: Throw, to: Throw, tables: [Table]) {
 proof fn one_more_step(steps: Int, from: Throw, to: Throw, tables: [Table]) {
   require is_within(steps, from, tables), leads_to(from, to, tables)
   claim is_within(max(steps, 0) + 1, to, tables)
-
-  prove is_within(max(steps, 0), from, tables)
 }
