@@ -163,7 +163,8 @@ Nothing limits the time or the memory that these take:
 
 ## What's proved, and what's tested
 The proofs start from the tables once they've been read, and stop at the list of chances or the
-faults, before those are put into words. They say that an answer is right, and not that one is given.
+faults, before those are put into words. They say that any answer is right. They don't say that the
+program will finish, or how soon.
 
 These are proved:
 - **Chances.** If there's a list, every outcome that can be rolled is in it once, and nothing else is.
@@ -173,9 +174,10 @@ These are proved:
   the claims are on `chances` in src/report.stet.
 - **The limit.** No list is longer than the limit, and none is cut short to fit it. That a table is
   refused only if it's over the limit is tested, and not proved.
-- **A count's totals.** Each number of matches is there once, smallest first, and its chance isn't zero.
-  The "exactly" chances add up to exactly one, and the "at least" chances and the average follow from
-  them. See `count` in src/report.stet. That each "exactly" chance is the right one is only tested.
+- **A count adds up.** Its "exactly" lines go from the smallest number up, with no number twice and no
+  chance of zero. Their chances add up to exactly one, and the "at least" chances and the average follow
+  from them. That the lines have the right numbers and the right chances is only tested. See `count` in
+  src/report.stet.
 - **Dice.** The number of ways to land on a row is what you'd get by going through every face of every
   die, and adding the modifier. Dice can make every total from their lowest to their highest, and no
   other. No heading has more than 10,000 dice and modifiers.
@@ -183,17 +185,18 @@ These are proved:
   two tables with one name, no reference without a table, and no loop that a reader can follow. Each
   reference finds the table that it names. A file with no malformed line is only rejected if one of
   those is false, or if it has no table. See `check` in src/book.stet.
-- **The possible rolls** that are checked are each table's plain ones, and those with just the modifiers
-  that a reader can come to from there. See `is_possible` in src/throws.stet.
-- **Rolls with no row, or two.** A roll that's found to be one is possible, and really is one. The two
-  lines that are found for a clash are those of two rows that both have its rolls.
+- **Possible rolls.** Every table is checked with no modifier, and with each modifier that a reader can
+  be sent to it with, starting from any table. No other modifier counts. See `is_possible` in
+  src/throws.stet.
+- **Rolls with no row, or two.** If a roll is found to have no row, or two, that's true, and the roll is
+  possible. Where it has two, both of the lines that are found have a row for it.
 - **Warnings** are for the lines of the rows that no possible roll can land on, and for no others.
 
 These rest on library code that has no proof, so they're checked on every call. If a check failed, the
 program would stop with a panic, and not give a wrong answer:
-- A file that's rejected for a loop has one, and the rolls that are found go around it. It's proved
-  that steps which pass the check are possible rolls, on rows that lead on and back to the start.
-- A common factor that's taken out of a fraction leaves no remainder.
+- A file that's rejected for a loop has one. The rolls that are found for it are possible, and take a
+  reader around the loop and back to its start.
+- Reducing a fraction doesn't change its value.
 
 The proofs take three things as given, and these are only tested:
 - which names are the same (`key`)
@@ -208,8 +211,8 @@ These are only tested too:
 - Which table, modifier and line an error about a name, a large total or too many outcomes points to, and
   which reference is shown for a bad roll.
 - That the limit is 1,000,000, and that a refusal comes quickly.
-- What matches a phrase, the chance of each number of matches, with or without modifiers, and that a
-  count is refused just if some outcome has more than 1,000.
+- What matches a phrase, which numbers of matches can happen, and the chance of each, with or without
+  modifiers. Also that a count is refused just if some outcome has more than 1,000.
 - That fractions are in lowest terms, and the order of equal chances.
 - That the program finishes without a panic. For one thing, it drops a table's outcomes after their
   last use, and would panic if it did that too soon.
