@@ -52,3 +52,63 @@ README.md or NOTES.md names each of these, or it follows from a rule there.
 - **Many dice are slow.** A list for 3000d6 with two rows takes 93 s, and a heading may have 10,000 dice.
 
 A total past 18 digits, the open question in NOTES.md, gets a clear error on the right line and does no harm.
+
+## 2027-01-06, again, at 164ec7d
+One more bug, also about time, but in a count. I found no wrong chance, no wrong verdict and no panic.
+The code hasn't changed since the review above, so its bug is still open.
+
+### What I tried
+- Counts where the dice decide how many gems there are, written in several ways, and counts of up to 1,000
+  words in Latin, Korean and Chinese letters.
+- 60,000 random files against a separate model in Python, for lists and counts. Their letters came from all
+  over Unicode, and were split from their accents across references. All agreed.
+- The ticket's "no slower": 14 large files with no modifier, against the program at 24cc0fd. The output was the
+  same, and the best of five runs took from 0.68 to 1.15 times the CPU time, and never 0.1 s more.
+- Lists near the limit, with long fractions, long texts, long chains and other scripts.
+- By hand: names that differ in case or spelling, UTF-16 and Windows-1252 files, odd command lines, closed
+  standard streams, a named pipe, and input that stops for 35 s halfway.
+
+### Bug: counting the rubies in "d1000 gems" takes four minutes
+Row n gives n gems, so row 123 is `[hundred] [ten] [ten] [gem] [gem] [gem]`:
+
+    copies() { yes "[$2]" | head -n "$1"; }
+    {
+      echo 'table hoard: d1000'
+      for n in $(seq 1000); do
+        echo "$n:" $(copies $((n / 100)) hundred) $(copies $((n / 10 % 10)) ten) $(copies $((n % 10)) gem)
+      done
+      echo 'table hundred: d1'; echo 1: $(copies 10 ten)
+      echo 'table ten: d1'; echo 1: $(copies 10 gem)
+      printf 'table gem: d100\n1: ruby\n2-100: pearl\n'
+    } > hoard.tables
+    tmp/main hoard.tables hoard --count ruby > out
+
+**The right answer** is the chances of 0 to 1,000 rubies, in seconds. It's within the limit of 1,000 matches,
+and it's none of the slow counts that README.md and NOTES.md name: there's one word to find, and no roll is
+blank or makes no difference. The same hoard written another way shows that seconds would do.
+
+**The program** gives the right chances, but prints nothing for 231 s. Smaller hoards are quick: the first
+100 rows on a d100 take 0.1 s, and the first 300 on a d300 take 3 s.
+
+| Rows of table hoard | Answer | Time |
+|-|-|-|
+| 1,000 rows, as above | the count | 231 s |
+| `n: [gems n]`, where "gems n" is `[gem] [gems n-1]` | the same, byte for byte | 6 s |
+| A d100 with 100 separate rows, each of ten `[hundred]` | the count for 1,000 gems | 96 s |
+| The same with one row, `1-100` | the same, byte for byte | 1.4 s |
+
+The third is like the bug above, but for a count. In the first, no two rows are the same.
+
+### For the owner to decide
+The first three follow from the rules as they're written, and give no warning.
+- **A count finds a number inside a larger one.** With the rows `1: 500 gp` and `2: 1,500 gp` on a d2,
+  `--count "500 gp"` says that a match is certain. "5 gp" is found in "2.5 gp" too. Should a comma or a point
+  between digits be part of the number?
+- **A comment after a row is part of its outcome.** `1: pearl # was ruby` is listed apart from "pearl", and
+  `--count ruby` finds a ruby in it. After a heading, such a comment is an error. Should a row get a warning?
+- **Names and counts ignore case differently.** `[Maße]` rolls on a table "Masse", which is another word, and a
+  file can't have both. A count keeps those apart, but it misses "ẖnmw" for "H̱nmw", which differs only in case.
+- **A long list can be slow with no repeated rows.** The million outcomes of "npc", in the first review, take 2 s.
+  Reached through 20 tables that each just refer to the next, they take 32 s. Followed in their row by 30
+  references to a table of one word, they take 36 s, or 6 s if those 30 are in a table of their own. README.md
+  says "about a second". These are worth trying when the first review's bug is mended.
