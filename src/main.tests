@@ -574,6 +574,51 @@ test "a table that only has too many outcomes with a modifier is named with it" 
   })
 }
 
+test "a number isn't found at the end of a larger one" with scenarios {
+  file = """
+    table purse: d6
+      1: 500 gp
+      2: 1,500 gp
+      3: 2.500 gp
+      4: a ruby,500 gp
+      5: 400, 500 gp
+      6: [thousands]500 gp
+    table thousands: d2
+      1:
+      2: 2,
+    """
+  expect_printed(file, "purse --count '500 gp'", [
+    "5/12   41.67%  exactly 0",
+    "7/12   58.33%  exactly 1",
+    "7/12   58.33%  at least 1",
+    "7/12     0.58  on average",
+  ])
+}
+
+test "a number isn't found at the start of a larger one, or without its commas" with scenarios {
+  file = """
+    table price: d4
+      1: worth 1.
+      2: worth 1[rest]
+      3: worth 1,[tail]
+      4: worth 1,500
+    table rest: d2
+      1: .5
+      2: , or 1
+    table tail: d2
+      1: 000
+      2: or so
+    """
+  expect_printed(file, "price --count 1 --count 1500", [
+    "1/2   50.00%  exactly 0",
+    "3/8   37.50%  exactly 1",
+    "1/8   12.50%  exactly 2",
+    "1/2   50.00%  at least 1",
+    "1/8   12.50%  at least 2",
+    "5/8     0.63  on average",
+  ])
+}
+
 const readme: Str = embed "../README.md"
 const treasure: Str = embed "../examples/treasure.tables"
 const dragon: Str = embed "../examples/dragon.tables"
