@@ -4,8 +4,16 @@ import unicode
 
 fn kind_of(char: Char) -> Str { unicode.category(char).label }
 
-fn touches(char: Char?) -> Bool {
-  kind = kind_of(char else return false)
+fn is_digit_at(text: [Char], at: Int) -> Bool { kind_of(text.get(at) else return false) == "Nd" }
+
+// A match can't be right beside the character at this position.
+fn touches(text: [Char], at: Int) -> Bool {
+  char = text.get(at) else return false
+  if char is ',' | '.' {
+    return is_digit_at(text, at - 1) and is_digit_at(text, at + 1)
+  }
+
+  kind = kind_of(char)
   kind.starts_with("L") or kind == "Nd" or kind.starts_with("M")
 }
 
@@ -18,7 +26,7 @@ fn is_same(a: Char, b: Char) -> Bool {
 
 fn is_at(text: [Char], start: Int, phrase: [Char]) -> Bool {
   end = start + phrase.size
-  if end > text.size or touches(text.get(start - 1)) or touches(text.get(end)) { return false }
+  if end > text.size or touches(text, start - 1) or touches(text, end) { return false }
   for at, char in phrase {
     if not is_same(text[start + at], char) { return false }
   }

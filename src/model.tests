@@ -11,12 +11,20 @@ import ./syntax
 // Nothing is put between a row's pieces, so different ones can spell the same text.
 type Name = a | b | c | d | e | f
 
+// Characters that have rules of their own.
+table Sign | text: Str {
+  digit    | "1"
+  comma    | ","
+  point    | "."
+}
+
 type Piece =
   | x
   | e
   | space
   | accent
   | bracket
+  | sign(Sign)
   | roll_on(Name)
   | spaced_roll_on(Name)
   | roll_at(Name, Modifier)
@@ -59,6 +67,7 @@ fn Piece.text_around(self, inner: Str) -> Text {
     :space => " "
     :accent => "\u{301}"
     :bracket => "["
+    :sign(sign) => sign.text
     :roll_on(_) | :roll_at(_, _) => inner
     :spaced_roll_on(_) => " {inner} "
   }
@@ -617,11 +626,25 @@ test "every short row of parts that may be blank gets the model's counts" {
     or_blank([:accent]),
     or_blank([:spaced_roll_on(:b), :roll_on(:c)]),
   ]
+  expect_short_rows(choices, others, ["e", "\u{e9}", "e e", "\u{301}", "[|e|e [", "ee|e \u{301}"])
+}
+
+test "every short row of numbers that run across references gets the model's counts" {
+  (digit, comma) = (Piece.sign(:digit), Piece.sign(:comma))
+  expect_short_rows(
+    [:space, digit, :sign(:point), :roll_on(:b), :roll_on(:c), :roll_on(:d)],
+    [or_blank([digit]), or_blank([comma]), or_blank([:roll_on(:b), comma, :roll_on(:b)])],
+    ["1", "11", "1,1", "1,", ",1", "1|1.1", "1 1|,"],
+  )
+}
+
+// Tries every row of four of the choices. The bars in a text of `counts` separate its phrases.
+fn expect_short_rows(choices: [Piece], others: [Sheet], counts: [Str]) {
   for number in 0..choices.size.pow(4) {
     pieces = List.filled_by(4, at => choices[number / choices.size.pow(at) % choices.size])
     sheets = [or_blank(pieces)] + others
     (all, checked) = (endings(sheets, Cast { id: 0 }), book.check(syntax.parse(write(sheets))))
-    for phrases in ["e", "\u{e9}", "e e", "\u{301}", "[|e|e [", "ee|e \u{301}"] {
+    for phrases in counts {
       expect_count(all, checked, 0, phrases.split('|').map(phrase => copy phrase))
     }
   }
@@ -641,6 +664,7 @@ fn full_sheet(edit rng: random.Rng) -> Sheet {
         :space,
         :accent,
         :bracket,
+        :sign(Sign.all[rng.below(Sign.all.size)]),
         :roll_on(name),
         :spaced_roll_on(name),
         :roll_at(name, rng.below(7) - 3),

@@ -53,14 +53,27 @@ test "every short text has the matches that are found by hand, for every two sho
   }
 }
 
+test "every short text of numbers has the matches that are found by hand, for every two phrases" {
+  short = by_hand.spellings(["1", ",", "a"], 3)
+  texts = by_hand.spellings(["1", ",", "a"], 6)
+  for at, first in short {
+    for second in short[..at + 1] {
+      for text in texts {
+        expect count(text, [first, second]) == by_hand.matches_in(text, [first, second])
+      }
+    }
+  }
+}
+
 // The phrases are cut from the text, so that many of them begin and overlap.
 test "a longer text has the matches that are found by hand" (seed: u64) {
   var rng = random.new(seed)
-  pieces = ["a ", "A ", "b ", "a", "-", "a-", "1"]
+  pieces = ["a ", "A ", "b ", "a", "-", "a-", "1", "1,", "1."]
   chosen = List.filled_by(30, _ => pieces[rng.below(pieces.size)])
   text = chosen.join("").trim()
   written = List.filled_by(1 + rng.below(6), _ => {
-    chosen[rng.below(chosen.size)..].first_items(rng.below(6)).join("") + pieces[rng.below(4)]
+    chosen[rng.below(chosen.size)..].first_items(rng.below(6)).join("")
+      + pieces[rng.below(pieces.size)]
   })
 
   expect count(text, written) == by_hand.matches_in(text, written)

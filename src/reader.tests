@@ -30,6 +30,8 @@ const groups: List<Text> = [
   "\u{1100}|\u{1161}|\u{11a8}| ",     // Korean letters join with no accent.
   "\u{995}|\u{9c7}|\u{9be}|-",        // Bengali vowels join each other.
   "\u{16d63}|\u{16d67}|\u{16d68}|-",  // So do those of Kirat Rai.
+  "1|,|.| ",                          // Signs that join digits.
+  "\u{663}|.|\u{301}|\u{b2}",
 ]
 
 test "an untidy text has the matches that are found by hand once it's tidied" {
