@@ -8,16 +8,21 @@ import ./syntax
 // One character of a phrase, and the position of the link that has the next.
 data Link { char: Char, next: Int? }
 
-// Phrases that end alike share their last links. `firsts` has the longest phrase first.
-pub type Phrases { links: Set<Link>, firsts: List<Int> }
+// Phrases that end alike share their last links. `firsts` has the longest phrase first. Unless
+// a phrase has a digit, a search needs no states for the commas and points in numbers.
+pub type Phrases { links: Set<Link>, firsts: List<Int>, has_digit: Bool }
 
 // A match that has begun. `next` is none once its phrase has been read, and then it only needs the
 // word to end. `before` is the number of matches before it that haven't been handed over yet.
 data Attempt { next: Int?, before: Int }
 
+// What a character is to a match beside it. A comma or a point that follows a digit is held,
+// unread, until the next character shows whether it's inside a number.
+type Kind = gap | word | digit | held(Char)
+
 // An attempt that succeeds overrules all those after it, since they overlap it or are shorter. If
 // none succeeds, there are `found` more matches than have been handed over.
-pub type Search { attempts: List<Attempt> = [], found: Int = 0, is_in_word: Bool = false }
+pub type Search { attempts: List<Attempt> = [], found: Int = 0, last: Kind = :gap }
 
 pub fn is_accent(char: Char) -> Bool {
   unicode.category(char) is :nonspacing_mark | :spacing_mark | :enclosing_mark
@@ -46,16 +51,37 @@ pub fn Phrases.new(written: [Text]) -> Phrases {
     firsts.push_unique(next else panic("a blank phrase is a wrong command line"))
   }
 
-  Phrases { links, firsts }
+  Phrases { links, firsts, has_digit: links.any(link => unicode.is_digit(link.char)) }
 }
 
 pub fn Search.new() -> Search { Search {} }
 
 // Hands over the matches that are now sure to count, whatever comes next.
 pub fn Search.read(edit self, char: Char, phrases: Phrases) -> Int {
-  is_word = is_word_char(char)
-  if not is_word { @end_word() }
-  if not @is_in_word {
+  kind: Kind = if phrases.has_digit and unicode.is_digit(char) {
+    :digit
+  } else if is_word_char(char) {
+    :word
+  } else {
+    :gap
+  }
+
+  match @last {
+    :held(sign) => {
+      sure = @step(sign, if kind is :digit { :digit } else { :gap }, phrases)
+      sure + @step(char, kind, phrases)
+    }
+    :digit if char is ',' | '.' => {
+      @last = :held(char)
+      0
+    }
+    else => @step(char, kind, phrases)
+  }
+}
+
+fn Search.step(edit self, char: Char, kind: Kind, phrases: Phrases) -> Int {
+  if kind is :gap { @end_word() }
+  if @last is :gap {
     for first in phrases.firsts { @attempts.push(Attempt { next: first, before: @found }) }
   }
 
@@ -65,7 +91,7 @@ pub fn Search.read(edit self, char: Char, phrases: Phrases) -> Int {
     if link.char == folded { Attempt { ..attempt, next: link.next } } else { none }
   })
 
-  @is_in_word = is_word
+  @last = kind
   sure = @attempts.first()?.before else @found
   for edit attempt in @attempts { attempt.before -= sure }
   @found -= sure
@@ -73,9 +99,10 @@ pub fn Search.read(edit self, char: Char, phrases: Phrases) -> Int {
 }
 
 // Hands over the rest of the matches, at the end of the text.
-pub fn Search.finish(take self) -> Int {
+pub fn Search.finish(take self, phrases: Phrases) -> Int {
+  sure = if @last is :held(sign) { @step(sign, :gap, phrases) } else { 0 }
   @end_word()
-  @found
+  sure + @found
 }
 
 fn Search.end_word(edit self) {

@@ -6,7 +6,7 @@ fn count(text: Str, written: [Text]) -> Int {
   var search = Search(), matches = 0
   for char in text.chars { matches += search.read(char, phrases) }
 
-  matches + search.finish()
+  matches + search.finish(phrases)
 }
 
 test "a match has no letter, digit or accent beside it, in any script" {
@@ -16,6 +16,13 @@ test "a match has no letter, digit or accent beside it, in any script" {
   expect count(each("ring\u{331}", "q\u{301}ring", "ring\u{93e}", "ring\u{20dd}"), ["ring"]) == 0
   expect count("ring,ring-ring", ["ring"]) == 3
   expect count("sword+1, sword +1, sword +12", ["+1"]) == 1
+}
+
+test "a comma or a point between two digits is a digit, and nothing else joins them" {
+  expect count(each("1,500", "2.500", "500,1", "500.5", "٣,500"), ["500"]) == 0
+  expect count(each("500, 600", "ruby,500", "worth 500.", "1 500", "1'500", "1,,500"), ["500"]) == 1
+  expect count("1,500", [each("1", "1500", "1,", ",500", ",")]) == 0
+  expect count("1,500, 1,500.25", ["1,500"]) == 1
 }
 
 test "case doesn't matter, letter for letter, and accents do" {

@@ -78,7 +78,7 @@ pub fn Reader.finish(self, place: Place) -> Int {
   var search = copy state.search, matches = 0
   for char in state.waiting.chars { matches += search.read(char, @phrases) }
 
-  matches + search.finish()
+  matches + search.finish(@phrases)
 }
 
 fn Reader.move(edit self, from: Int, char: Char) -> Step {
