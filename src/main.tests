@@ -619,6 +619,51 @@ test "a number isn't found at the start of a larger one, or without its commas" 
   ])
 }
 
+const pasted = """
+  table find: d6
+    1: a dragon’s egg
+    2: a dragon's egg
+    3: a drag\u{ad}on’s [thing]
+    4: an ear\u{ad}ring
+    5: the sword “Sting”
+    6: a ring\u{ad}
+  table thing: d2
+    1: egg
+    2: tooth
+  """
+
+test "a count sees through curly quotes and soft hyphens" with scenarios {
+  expect_printed(pasted, `find --count "dragon's egg" --count ring --count '"Sting"'`, [
+    "1/4   25.00%  exactly 0",
+    "3/4   75.00%  exactly 1",
+    "3/4   75.00%  at least 1",
+    "3/4     0.75  on average",
+  ])
+}
+
+test "a list keeps curly quotes and soft hyphens as they're written" with scenarios {
+  expect_printed(pasted, "find", [
+    " 1/6   16.67%  a dragon’s egg",
+    " 1/6   16.67%  a dragon's egg",
+    " 1/6   16.67%  an ear\u{ad}ring",
+    " 1/6   16.67%  the sword “Sting”",
+    " 1/6   16.67%  a ring\u{ad}",
+    "1/12    8.33%  a drag\u{ad}on’s egg",
+    "1/12    8.33%  a drag\u{ad}on’s tooth",
+  ])
+}
+
+test "a phrase of soft hyphens is blank" with scenarios {
+  with_file(pasted, () => {
+    for blank in ["\u{ad}", "\u{ad} \u{ad}"] {
+      expect run_command("in find --count '{blank}'") == CommandResult {
+        exit_code: 2,
+        stderr: "dicetables: --count can't be blank (see --help)\n",
+      }
+    }
+  })
+}
+
 const readme: Str = embed "../README.md"
 const treasure: Str = embed "../examples/treasure.tables"
 const dragon: Str = embed "../examples/dragon.tables"
