@@ -34,9 +34,23 @@ fn is_at(text: [Char], start: Int, phrase: [Char]) -> Bool {
   true
 }
 
+fn evened_out(text: Str) -> Text {
+  text
+    .replace("\u{ad}", "")
+    .replace("‘", "'")
+    .replace("’", "'")
+    .replace("“", "\"")
+    .replace("”", "\"")
+}
+
+pub fn is_blank(phrase: Str) -> Bool { evened_out(phrase).is_blank() }
+
 pub fn matches_in(outcome: Str, written: [Text]) -> Int {
-  text = outcome.char_list()
-  wanted = written.map(phrase => unicode.nfc(unicode.words(phrase).join(" ")).char_list())
+  text = evened_out(outcome).char_list()
+  wanted = written.map(phrase => {
+    unicode.nfc(unicode.words(evened_out(phrase)).join(" ")).char_list()
+  })
+
   var at = 0, matches = 0
   while at < text.size {
     longest = wanted.filter(phrase => is_at(text, at, phrase)).map(phrase => phrase.size).max()

@@ -12,10 +12,13 @@ import ./syntax
 type Name = a | b | c | d | e | f
 
 // Characters that have rules of their own.
-table Sign | text: Str {
-  digit    | "1"
-  comma    | ","
-  point    | "."
+table Sign    | text: Str {
+  digit       | "1"
+  comma       | ","
+  point       | "."
+  soft_hyphen | "\u{ad}"
+  quote       | "'"
+  curly_quote | "’"
 }
 
 type Piece =
@@ -327,7 +330,7 @@ fn expect_counts(sheets: [Sheet], edit rng: random.Rng) {
       cut = chars[rng.below(chars.size + 1)..].first_items(1 + rng.below(5))
         .map(char => "{char}")
         .join("")
-      phrases.push(if cut.is_blank() { "X" } else { cut })
+      phrases.push(if by_hand.is_blank(cut) { "X" } else { cut })
       expect_count(all, checked, id, phrases)
     }
   }
@@ -635,6 +638,15 @@ test "every short row of numbers that run across references gets the model's cou
     [:space, digit, :sign(:point), :roll_on(:b), :roll_on(:c), :roll_on(:d)],
     [or_blank([digit]), or_blank([comma]), or_blank([:roll_on(:b), comma, :roll_on(:b)])],
     ["1", "11", "1,1", "1,", ",1", "1|1.1", "1 1|,"],
+  )
+}
+
+test "every short row of soft hyphens gets the model's counts" {
+  hyphen = Piece.sign(:soft_hyphen)
+  expect_short_rows(
+    [:space, :e, :accent, :roll_on(:b), :spaced_roll_on(:b), :roll_on(:c)],
+    [or_blank([hyphen]), or_blank([:e, hyphen, :roll_on(:b)])],
+    ["e", "ee", "e e", "\u{e9}", "e\u{ad}\u{301}", "e \u{ad} e", "\u{301}"],
   )
 }
 

@@ -10,7 +10,7 @@ fn Reader.count(edit self, text: Str) -> Int {
 fn expect_agreement(pieces: [Text]) {
   texts = by_hand.spellings(pieces, 5).map(text => (text, syntax.tidy(text)))
   for phrase in Set.of(by_hand.spellings(pieces, 3).map(text => syntax.tidy(text))) {
-    if phrase.is_empty() { continue }
+    if by_hand.is_blank(phrase) { continue }
     var reader = Reader([phrase])
     for (text, tidy) in texts {
       expect reader.count(text) == by_hand.matches_in(tidy, [phrase])
@@ -32,6 +32,15 @@ const groups: List<Text> = [
   "\u{16d63}|\u{16d67}|\u{16d68}|-",  // So do those of Kirat Rai.
   "1|,|.| ",                          // Signs that join digits.
   "\u{663}|.|\u{301}|\u{b2}",
+  "'|‘|’|`",  // Quotes.
+  "\"|“|”|'",
+  "a|\u{ad}| |-",  // A soft hyphen parts no words, but it keeps spaces and accents apart.
+  "1|\u{ad}|,",
+  "a|\u{ad}|\u{301}|\u{323}",
+  "q|\u{ad}|\u{301}|\u{323}",
+  "=|\u{ad}|\u{338}|\u{301}",
+  "\u{995}|\u{ad}|\u{9c7}|\u{9be}",
+  "\u{1100}|\u{ad}|\u{1161}|\u{11a8}",
 ]
 
 test "an untidy text has the matches that are found by hand once it's tidied" {
@@ -39,7 +48,7 @@ test "an untidy text has the matches that are found by hand once it's tidied" {
 }
 
 test "a reference's outcome is trimmed, and a blank one leaves no trace" {
-  short = [""] + by_hand.spellings(["a", " ", "\u{301}"], 2)
+  short = [""] + by_hand.spellings(["a", " ", "\u{301}", "\u{ad}"], 2)
   for phrase in ["a", "a a", "aa", "á", "\u{301}"] {
     var reader = Reader([phrase])
     for number in 0..short.size.pow(3) {
