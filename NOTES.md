@@ -59,6 +59,8 @@
 - That goes for a phrase that starts or ends with a sign too, so "+1" isn't in "sword+1".
 - Case is ignored one printed character at a time. So "ς" matches "Σ", but "ß" doesn't match "SS", and
   "İ" doesn't match "i". An accent has no case.
+- An outcome isn't tidied again once a count has dropped its soft hyphens. One that stands between two
+  spaces leaves both, and one between a letter and its accent leaves them apart, so "é" isn't found there.
 - A phrase that's given twice is counted once.
 - Whatever follows `--count` is the phrase, even if it starts with a dash.
 - A wrong `--count` is reported before the file is read.

@@ -60,12 +60,14 @@ There's an "exactly" line for each number that can happen, and an "at least" lin
 above 0. The average's decimal is `<0.01` if it would round to 0 without being so.
 - **The phrase** is plain text, in which brackets and backslashes stand for themselves. Its white space
   and accents are tidied as an outcome's are. Case doesn't matter, letter for letter. Accents do.
+- **Pasted text** is evened out. ‘ and ’ are the same as ', and “ and ” are the same as ". A phrase
+  loses its soft hyphens (U+00AD) before it's tidied, so it may turn out blank. Lists keep all of these.
 - **A match** has no letter, digit or accent, in any script, right before or after it. So "ring" is in
   "Ring" and "ring's", but not in "earring" or "rings".
 - **A comma or a point** with a digit right on each side counts as a digit there. So "500" is in
   "500, 600", "ruby,500" and "worth 500.", but not in "1,500" or "2.500". "1500" doesn't match "1,500".
-- **What's searched** is the outcome as a list would print it, so a match can run across references.
-  `star [gem]` can give "star ruby", and `[gem]fish` gives no "ruby".
+- **What's searched** is the outcome as a list would print it, less its soft hyphens. So a match can run
+  across references. `star [gem]` can give "star ruby", and `[gem]fish` gives no "ruby".
 - **Matches never overlap.** The outcome is read from the left. Where several phrases match at one
   place, the longest is taken, and the search goes on after its end.
 

@@ -4,21 +4,30 @@
 // It's as little as can be. If the last character always waited, each would need a state of its
 // own, and a long run of accents would need one for each outcome.
 import unicode
-import ./phrases { is_accent, is_word_char, without_case }
-import ./syntax
+import ./phrases { is_accent, is_word_char, soft_hyphen, without_case }
 
 // Characters with no case, and with each accent apart from its letter.
 type Pieces = List<Char>
 
 // `compounds` has each character of the phrases that's made of several pieces, counting any accents
 // after it. `leading` has the accents that each phrase starts with, which are usually none.
+//
+// A soft hyphen can stand before any accent of a match. It's dropped later, but the accents after
+// it are sorted as if they were its own, so those make a compound too.
 pub type Accents { compounds: Set<Pieces>, leading: Set<Pieces> }
 
 pub fn Accents.new(written: [Text]) -> Accents {
   var compounds = Set<Pieces>(), leading = Set<Pieces>()
   leading.add([])
   for phrase in written {
-    var chars = syntax.tidy(phrase).char_list()
+    var chars = phrases.tidy(phrase).char_list()
+    for at, char in chars {
+      if not is_accent(char) { continue }
+      run = chars[at..]
+      end = run.find_where(next => not is_accent(next)) else run.size
+      compounds.add([soft_hyphen] + pieces_of(run[..end]))
+    }
+
     while last_base(chars) is some(base) {
       pieces = pieces_of(chars.split_off(base))
       if pieces.size > 1 { compounds.add(pieces) }

@@ -6,6 +6,7 @@
 import cli
 import io
 import ./book { Book }
+import ./phrases
 import ./problems { Problem }
 import ./report
 import ./syntax { Table }
@@ -17,7 +18,7 @@ data Options {
   count: List<cli.AnyText>,  // print the chance of each number of matches, in place of the list
 }
   where start is not none or count.is_empty(), "--count needs a table to roll on",
-    count.all(phrase => not syntax.tidy(phrase.text()).is_empty()), "--count can't be blank"
+    count.all(phrase => not phrases.tidy(phrase.text()).is_empty()), "--count can't be blank"
 
 Options is cli.Cli { file as "FILE", start as "TABLE", count as "--count PHRASE" }
 

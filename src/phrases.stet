@@ -38,12 +38,26 @@ pub fn without_case(char: Char) -> Char {
   if is_accent(char) { char } else { unicode.fold_char(char) }
 }
 
+// Gives one spelling to the characters that match each other.
+fn folded(char: Char) -> Char {
+  match char {
+    '‘' | '’' => '\''
+    '“' | '”' => '"'
+    else => without_case(char)
+  }
+}
+
+pub const soft_hyphen: Char = '\u{ad}'
+
+// A phrase loses its soft hyphens before it's tidied, so it may turn out blank.
+pub fn tidy(phrase: Str) -> Text { syntax.tidy(phrase.replace("{soft_hyphen}", "")) }
+
 pub fn Phrases.new(written: [Text]) -> Phrases {
   var links = Set<Link>(), firsts = List<Int>()
-  for phrase in written.map(text => syntax.tidy(text).char_list()).sorted_by(chars => -chars.size) {
+  for phrase in written.map(text => tidy(text).char_list()).sorted_by(chars => -chars.size) {
     var next: Int? = none
     for char in reverse phrase {
-      link = Link { char: without_case(char), next }
+      link = Link { char: folded(char), next }
       links.add(link)
       next = links.position(link)
     }
@@ -58,6 +72,7 @@ pub fn Search.new() -> Search { Search {} }
 
 // Hands over the matches that are now sure to count, whatever comes next.
 pub fn Search.read(edit self, char: Char, phrases: Phrases) -> Int {
+  if char == soft_hyphen { return 0 }
   kind: Kind = if phrases.has_digit and unicode.is_digit(char) {
     :digit
   } else if is_word_char(char) {
@@ -85,10 +100,10 @@ fn Search.step(edit self, char: Char, kind: Kind, phrases: Phrases) -> Int {
     for first in phrases.firsts { @attempts.push(Attempt { next: first, before: @found }) }
   }
 
-  folded = without_case(char)
+  wanted = folded(char)
   @attempts = @attempts.filter_map(attempt => {
     link = phrases.links.key_at(try attempt.next)
-    if link.char == folded { Attempt { ..attempt, next: link.next } } else { none }
+    if link.char == wanted { Attempt { ..attempt, next: link.next } } else { none }
   })
 
   @last = kind

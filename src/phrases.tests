@@ -34,6 +34,18 @@ test "case doesn't matter, letter for letter, and accents do" {
   expect count("x\u{345}", ["xι"]) == 0
 }
 
+test "curly quotes are straight ones, and soft hyphens aren't there" {
+  expect count("dragon's, dragon’s, dragon‘s", [each("dragon's", "dragon’s")]) == 3
+  expect count("“Sting” \"Sting\" 'Sting'", [each("\"Sting\"", "”Sting“")]) == 2
+  expect count("ear\u{ad}ring", [each("earring", "e\u{ad}arring")]) == 1
+  expect count("ear\u{ad}ring 1\u{ad},500", ["ring", "ear", "500"]) == 0
+}
+
+test "a phrase is tidied once it has lost its soft hyphens, and an outcome isn't tidied again" {
+  expect count("star rubé", ["star \u{ad} rube\u{ad}\u{301}"]) == 1
+  expect count(each("star \u{ad} rubé", "star rube\u{ad}\u{301}"), ["star rubé"]) == 0
+}
+
 test "a phrase is plain text, and is tidied" {
   expect count("a [gem] \\ b", ["[gem] \\"]) == 1
   expect count("star rubé", ["\tstar \u{a0} rube\u{301}\n"]) == 1
