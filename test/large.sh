@@ -39,6 +39,21 @@ expect_outcomes 2
 { printf 'table a: d1\n1: [b] [b] [b]\n'; hundred; } > tables
 expect_outcomes 1000000
 
+# The same million from a row for each roll, as a spreadsheet writes them, and then one more.
+npcs() {
+  echo 'table a: d100'
+  seq 99 | sed 's/$/: [npc]/'
+  printf '100: %s\ntable npc: d1\n1: [b] [b] the [b]\n' "$1"
+  hundred
+}
+
+npcs '[npc]' > tables
+timeout 30 "$PROGRAM" tables a > out
+"$PROGRAM" tables npc | cmp - out
+
+npcs nobody > tables
+expect_too_many 1 a
+
 # Far too many, from one row and from many rows.
 { printf 'table a: d1\n1: [c] [c] [c]\ntable c: d1\n1: [b] [b] [b]\n'; hundred; } > tables
 expect_too_many 1 a
