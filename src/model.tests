@@ -80,6 +80,10 @@ fn name_of(id: Int) -> Str { Name.all[id].name }
 
 fn Line.covers(self, roll: Int) -> Bool { @from <= roll <= @to }
 
+fn Line.split(self) -> List<Line> {
+  List.filled_by(@to - @from + 1, at => Line { ..self, from: @from + at, to: @from + at })
+}
+
 // Returns the total for each way that the dice can fall.
 fn Sheet.rolls(self, bonus: Int) -> List<Int> {
   var totals: List<Int> = [@modifier + bonus]
@@ -95,7 +99,8 @@ fn Sheet.dice(self) -> List<Die> {
   if @second is some(die) { [@first, die] } else { [@first] }
 }
 
-fn write(sheets: [Sheet]) -> Text {
+// With `is_split`, each roll of a range gets a row of its own.
+fn write(sheets: [Sheet], is_split: Bool = false) -> Text {
   var file = ""
   for id, sheet in sheets {
     file.add("table {name_of(id)}: {sheet.modifier}")
@@ -103,7 +108,7 @@ fn write(sheets: [Sheet]) -> Text {
       file.add("{if die.is_subtracted { "-" } else { "+" }}d{die.sides}")
     }
 
-    for line in sheet.lines {
+    for line in if is_split { sheet.lines.flat_map(line => line.split()) } else { sheet.lines } {
       file.add("\n{line.from}-{line.to}: ")
       for piece in line.pieces {
         if piece is :bracket { file.add("\\") }
@@ -278,6 +283,13 @@ fn expect_refusals(sheets: [Sheet], checked: book.Book, casts: [Cast]) {
         expect counts[start] > limit and counts[named] > limit
         expect named == start or distance(sheets, start, named) is not none
         expect casts.all(other => counts[other] <= limit or distance(sheets, named, other) is none)
+
+        // If it starts at several, the first in the book's order is named.
+        expect e.throw == checked.order.first_where(throw => {
+          cast = Cast { id: throw.id, bonus: throw.modifier }
+          (cast == start or distance(sheets, start, cast) is not none) and counts[cast] > limit
+        })
+
         continue
       }
 
@@ -613,6 +625,32 @@ test "a full file gets the model's counts" (seed: u64) {
   for _ in Name.all { sheets.push(full_sheet(edit rng)) }
 
   expect_counts(without_loops(sheets, rng.below(sheets.size)), edit rng)
+}
+
+// A row may be reached when an earlier one with its text isn't, and then it keeps its own place.
+test "rows that repeat get the model's chances, and so does a row for each roll" (seed: u64) {
+  var rng = random.new(seed), drawn = List<Sheet>()
+  for _ in Name.all { drawn.push(full_sheet(edit rng)) }
+
+  sheets = without_loops(drawn, rng.below(drawn.size)).map(sheet => {
+    var lines = [(-1, 1), (2, 3), (4, 5), (6, 10)].map(((from, to)) => {
+      Line { from, to, pieces: sheet.lines[rng.below(2)].pieces }
+    })
+
+    rng.shuffle(edit lines)
+    Sheet { ..sheet, lines }
+  })
+
+  // Moving the rows can make a path too long for the model, in about one file of sixty.
+  if all_casts(sheets).any(cast => most_rolls(sheets, cast) > roll_limit) { return }
+  expect_agreement(sheets)
+  expect_counts(sheets, edit rng)
+
+  split = book.check(syntax.parse(write(sheets, is_split: true)))
+  expect split.order == book.check(syntax.parse(write(sheets))).order
+  for id in 0..sheets.size { expect_chances(sheets, split, id) }
+
+  expect_refusals(sheets, split, all_casts(sheets))
 }
 
 test "every short row of parts that may be blank gets the model's counts" {
