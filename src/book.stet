@@ -1,9 +1,11 @@
 // Checks that a file's tables make sense, alone and together.
+import big { Nat }
 import ./coverage { has_one_row_each }
 import ./dice
 import ./loops { Link, Loop, comes_before }
 import ./names { Ids, is_called, is_numbering, key }
 import ./problems { Problem }
+import ./repeats { Originals }
 import ./syntax { Row, Table }
 import ./throws { Modifiers, Throw, are_all, asks_for, is_possible, leads_to, successors, targets }
 import ./span { Roll, Span }
@@ -12,7 +14,12 @@ import ./ways { can_make }
 part proofs/book
 
 // Tables that have passed every check. A table's id is its index.
-pub type Book { pub readonly tables: List<Table>, pub readonly order: List<Throw>, ids: Ids }
+pub type Book {
+  pub readonly tables: List<Table>,
+  pub readonly order: List<Throw>,
+  pub readonly originals: List<Originals>,
+  ids: Ids,
+}
   // Every roll that can be made has exactly one row.
   claim every throw in @order { is_covered(throw, @tables) }
   // No two tables have one name, and every reference names a table.
@@ -71,8 +78,20 @@ pub fn Book.target(self, name: Str, modifier: Roll) -> Throw? {
   Throw { id: try @find(name), modifier }
 }
 
-// Returns the throws that this one can lead to, once for each reference.
-pub fn Book.next_throws(self, from: Throw) -> List<Throw> { successors(from, @tables, @ids) }
+// Returns the positions of the rows that a throw has to read, with one for any that repeat.
+pub fn Book.rows_to_read(self, throw: Throw) -> List<Int> {
+  repeats.reached(@tables[throw.id], @originals[throw.id], throw.modifier)
+}
+
+// Returns the same positions, each with the number of ways to land on it or on a repeat of it.
+pub fn Book.ways_to_rows(self, throw: Throw) -> Map<Int, Nat> {
+  repeats.ways_to(@tables[throw.id], @originals[throw.id], throw.modifier)
+}
+
+// Returns the throws that this one can lead to, once for each reference in those rows.
+pub fn Book.next_throws(self, from: Throw) -> List<Throw> {
+  @rows_to_read(from).flat_map(at => targets(@tables[from.id].rows[at], @ids))
+}
 
 // Nobody rolls forever: a chain of references can't be longer than the number of throws.
 pub proof fn chains_end(book: Book, chain: [Throw]) {
@@ -161,7 +180,8 @@ pub fn check(take tables: List<Table>) -> Book {
   }
 
   if not errors.is_empty() { fail problems.rejection(errors) }
-  checked = Book { tables, order, ids }
+  originals = tables.map(each => repeats.originals_of(each.rows))
+  checked = Book { tables, order, originals, ids }
   prove every steps: List<Step> { not is_loop(steps, checked.tables) } by {
     has_no_loop(checked, steps)
   }

@@ -73,10 +73,9 @@ pub fn outcomes_from(checked: Book, start: Int, limit: Size) -> Outcomes {
 fn most_outcomes(checked: Book, throw: Throw, most: Map<Throw, Int>, limit: Size) -> Int? {
   rolled = checked.tables[throw.id]
   var total = 0
-  for row in rolled.rows {
-    if not rolled.can_reach(row, throw.modifier) { continue }
+  for at in checked.rows_to_read(throw) {
     var texts = 1
-    for piece in row.parts {
+    for piece in rolled.rows[at].parts {
       :reference(name, modifier) = piece else continue
       texts *= most[checked.target(name, modifier) else panic("every reference names a table")]
       if texts > limit { return none }
@@ -119,28 +118,14 @@ fn roll_table(checked: Book, throw: Throw, edit work: Work, limit: Size) -> Outc
 
   rolled = checked.tables[throw.id]
   thrown = rolled.dice.list()
-  counts = ways.count_within(thrown, throw.modifier, rolled.rows.map(row => row.rolls))
+  counts = checked.ways_to_rows(throw)
   var mixture = Mixture()
-  for at, row in rolled.rows {
-    invariant mixture.ways.value()
-      == rolled.rows[..at].sum(done => ways_within(thrown, throw.modifier, done.rolls))
-    invariant same_chances(mixture.routes(), rows_routes(checked, throw, rolled.rows[..at]))
+  for original, count in counts {
     invariant mixture.weights.size <= limit and are_right(work.known, checked, limit)
 
-    if counts[at].is_zero() { continue }
-    proof book.references_come_first(checked, throw, row)
-    found = read_row(row, checked, edit work, throw, limit)
-    spec before = mixture.routes()
-    mixture.add(counts[at], found)
+    found = read_row(rolled.rows[original], checked, edit work, throw, limit)
+    mixture.add(count, found)
     if mixture.weights.size > limit { fail TooMany { throw } }
-    proof routes.with_row_keeps_chances(
-      mixture.routes(),
-      before,
-      rows_routes(checked, throw, rolled.rows[..at]),
-      counts[at].value(),
-      found.routes(),
-      parts_routes(checked, throw, row.parts),
-    )
   }
 
   spec totals = rolled.dice.totals.plus(throw.modifier) else never

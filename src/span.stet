@@ -24,6 +24,12 @@ pub fn Span.plus(self, modifier: Roll) -> Span? {
   Span { low: try Roll.of(@low + modifier), high: try Roll.of(@high + modifier) }
 }
 
+// Returns none unless one of the two starts right after the other's end.
+pub fn Span.joined_to(self, other: Span) -> Span? {
+  if @high + 1 != other.low and other.high + 1 != @low { return none }
+  Span { low: min(@low, other.low), high: max(@high, other.high) }
+}
+
 // Returns the same rolls in as few spans as can hold them, lowest first.
 pub fn merged(spans: [Span]) -> List<Span> {
   claim every roll: Int { has_roll(result, roll) == has_roll(spans, roll) }

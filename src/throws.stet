@@ -161,7 +161,7 @@ pub fn first_lines(all: [Throw], tables: [Table], ids: Ids) -> Map<Throw, Int> {
   lines
 }
 
-// Returns the throws that this one can lead to, once for each reference.
+// Returns the throws that this one can lead to, some of them more than once.
 pub fn successors(from: Throw, tables: [Table], ids: Ids) -> List<Throw> {
   proved require is_numbering(ids, tables)
   claim every to: Throw { result.has(to) == leads_to(from, to, tables) }
@@ -176,7 +176,13 @@ pub fn successors(from: Throw, tables: [Table], ids: Ids) -> List<Throw> {
     }
 
     proof targets_are_asked_for(row, tables, ids)
-    if rolled.can_reach(row, from.modifier) { found.append(targets(row, ids)) }
+    if not rolled.can_reach(row, from.modifier) { continue }
+
+    // A range may be written as a row for each roll, and its table may have many modifiers.
+    is_repeat = rolled.rows.get(at - 1) is some(last)
+      and last.parts == row.parts
+      and rolled.can_reach(last, from.modifier)
+    if not is_repeat { found.append(targets(row, ids)) }
   }
 
   found
