@@ -664,6 +664,18 @@ test "a phrase of soft hyphens is blank" with scenarios {
   })
 }
 
+test "a thousand rows that are the same get the count of one" with scenarios {
+  rest = "table hundred: d1\n1: {"[ten] ".repeat(10)}\ntable ten: d1\n1: {"[gem] ".repeat(10)}\n"
+    + "table gem: d2\n1: ruby\n2: pearl"
+  rows = List.filled_by(1000, at => "{at + 1}: [hundred] [hundred] [hundred]\n")
+  with_file("table hoard: d1000\n{rows.join("")}{rest}", () => {
+    counted = run_command("in hoard --count ruby")
+    expect counted.stdout.ends_with(" 150/1   150.00  on average\n")
+    range = "table hoard: d1000\n1-1000: [hundred] [hundred] [hundred]\n{rest}"
+    expect counted == run_command("- hoard --count ruby", input: range)
+  })
+}
+
 const readme: Str = embed "../README.md"
 const treasure: Str = embed "../examples/treasure.tables"
 const dragon: Str = embed "../examples/dragon.tables"

@@ -1,9 +1,9 @@
 #!/bin/sh
 # Counts matches in large files with the built program, $PROGRAM.
-set -eu
+set -euf
 
 # Checks that table a has the chances of $1 tries, each of which is a match $2 times in a hundred.
-# The other arguments are the options.
+# $1 can be a range such as 1-6, for a number of tries that's rolled. The other arguments are the options.
 expect_tries() {
   tries=$1 percent=$2
   shift 2
@@ -12,15 +12,22 @@ expect_tries() {
 import sys
 from fractions import Fraction
 from itertools import accumulate
-from math import comb
 
-tries, percent = int(sys.argv[1]), int(sys.argv[2])
-ways = [comb(tries, n) * percent**n * (100 - percent)**(tries - n) for n in range(tries + 1)]
+ends, percent = sys.argv[1].split("-"), int(sys.argv[2])
+least, tries = int(ends[0]), int(ends[-1])
+ways, so_far = [0] * (tries + 1), [1] + [0] * tries
+for done in range(tries + 1):
+    if done >= least:
+        ways = [100 * fewer + now for fewer, now in zip(ways, so_far)]
+
+    so_far = [(100 - percent) * miss + percent * hit for miss, hit in zip(so_far, [0] + so_far)]
+
+total = 100**tries * (tries - least + 1)
 at_least = list(accumulate(reversed(ways)))[::-1]
 expected = [(ways[n], f"exactly {n}") for n in range(tries + 1) if ways[n]]
 expected += [(at_least[n], f"at least {n}") for n in range(1, tries + 1) if ways[n]]
-expected = [(Fraction(weight, 100**tries), text) for weight, text in expected]
-expected += [(Fraction(tries * percent, 100), "on average")]
+expected = [(Fraction(weight, total), text) for weight, text in expected]
+expected += [(Fraction((least + tries) * percent, 200), "on average")]
 lines = [line.strip().split(None, 2) for line in open("out")]
 assert [(Fraction(line[0]), line[2]) for line in lines] == expected
 PYTHON
@@ -68,6 +75,28 @@ expect_tries 1000 1 --count w1
 
 row 1001 ' ' 'f"w{n}"'
 expect_too_many w1
+
+copies() { yes "[$2]" | head -n "$1"; }
+
+gems() {
+  echo 'table hundred: d1'; echo 1: $(copies 10 ten)
+  echo 'table ten: d1'; echo 1: $(copies 10 gem)
+  printf 'table gem: d100\n1: ruby\n2-100: pearl\n'
+}
+
+# The most matches again, from a hundred rows that are all the same.
+{ echo 'table a: d100'; seq 100 | sed "s/$/: $(echo $(copies 10 hundred))/"; gems; } > tables
+expect_tries 1000 1 --count ruby
+
+# The rubies in d1000 gems. Row 123 is [hundred] [ten] [ten] [gem] [gem] [gem].
+{
+  echo 'table a: d1000'
+  for n in $(seq 1000); do
+    echo "$n:" $(copies $((n / 100)) hundred) $(copies $((n / 10 % 10)) ten) $(copies $((n % 10)) gem)
+  done
+  gems
+} > tables
+expect_tries 1-1000 1 --count ruby
 
 # A chain of 100,000 tables, and then the same chain with a match in each.
 chain() {
