@@ -94,3 +94,43 @@ many_modifiers = [
     ("gem: d2", [(1, 1, "ruby"), (2, 2, "pearl")]),
 ]
 expect_quick_rows("many modifiers", many_modifiers, [one_each, downward])
+
+# The same goes for a count.
+ruby = ["--count", "ruby"]
+expect_quick_rows("many dice, in a count", many_dice, [one_each], ruby)
+expect_quick_rows("many modifiers, in a count", many_modifiers, [one_each], ruby)
+
+
+def gems(other):
+    return [
+        ("hundred: d1", [(1, 1, "[ten] " * 10)]),
+        ("ten: d1", [(1, 1, "[gem] " * 10)]),
+        ("gem: d100", [(1, 1, "ruby"), (2, 100, other)]),
+    ]
+
+
+purses = ("a: d1000", ranges(1, 1000, ["[stranger]", "a ruby", "[stranger] and [stranger]"]))
+carriers = [("stranger: d1", [(1, 1, "[hundred] [hundred]")])] + gems("pearl")
+expect_quick_rows("many matches", [purses] + carriers, every_way, ruby)
+
+
+# A hoard of d500 gems takes no longer as a table than as a chain, in which each link adds a gem.
+def references(count):
+    return ["[hundred]"] * (count // 100) + ["[ten]"] * (count // 10 % 10) + ["[gem]"] * (count % 10)
+
+
+hoards = {
+    "largest first": lambda n: references(n),
+    "largest last": lambda n: references(n)[::-1],
+    "one by one": lambda n: ["[gem]"] * n,
+    "with a title": lambda n: [f"{n} gems:"] + references(n),
+    "with a note": lambda n: references(n)[::-1] + [f"({n} gems)"],
+}
+chain = [numbered("a", 500, lambda n: f"[gems {n}]"), ("gems 0: d1", [(1, 1, "")])]
+chain += [(f"gems {n}: d1", [(1, 1, f"[gem] [gems {n - 1}]")]) for n in range(1, 501)]
+for other, phrase in [("pearl", "ruby"), ("", "ruby"), ("pearl", "ruby pearl")]:
+    others = {
+        way: written([numbered("a", 500, lambda n: " ".join(row(n)))] + gems(other))
+        for way, row in hoards.items()
+    }
+    expect_alike(f'"{phrase}" among "{other}"', written(chain + gems(other)), others, ["--count", phrase])
