@@ -49,13 +49,14 @@ fn roll_table(
   edit search: Reader,
 ) -> Map<Int, Spread<Place>> {
   rolled = checked.tables[throw.id]
-  rows = spread.of_ways(
-    ways.count_within(rolled.dice.list(), throw.modifier, rolled.rows.map(row => row.rolls))
-  )
+  counts = checked.ways_to_rows(throw)
+  rows = spread.of_ways(counts.values())
   Map.of(visits, visit => {
     (
       visit.state,
-      rows.then(at => read_row(rolled.rows[at], visit.state, checked, known, edit search)),
+      rows.then(
+        at => read_row(rolled.rows[counts.key_at(at)], visit.state, checked, known, edit search)
+      ),
     )
   })
 }

@@ -21,14 +21,22 @@ type Reach = Map<Place, Int>
 // Where each visit's outcomes can end.
 type Done = Map<Visit, Reach>
 
-// A visit that has got as far as this part of this row. `ends` is for the rows before it.
-data Progress { visit: Visit, row: Int = 0, part: Int = 0, here: Reach, ends: Reach = Reach() }
+// A visit that has got as far as this part of this one of its `rows`. `ends` is for those before
+// it.
+data Progress {
+  visit: Visit,
+  rows: List<Int>,
+  row: Int = 0,
+  part: Int = 0,
+  here: Reach,
+  ends: Reach = Reach(),
+}
 
 // Matches are only ever added, so the work ends at the first stretch of an outcome that's over
 // `limit`. The visits wait in a list, so that a long chain of tables doesn't use up the stack.
 pub fn survey(checked: Book, start: Int, edit search: Reader, limit: Size) -> Survey {
   first = Visit { throw: Throw { id: start }, state: first_state }
-  var done = Done(), waiting: List<Progress> = [begin(first)]
+  var done = Done(), waiting: List<Progress> = [begin(first, checked)]
   while waiting.pop() is some(popped) {
     var progress = popped
     if done.has(progress.visit) { continue }
@@ -37,7 +45,7 @@ pub fn survey(checked: Book, start: Int, edit search: Reader, limit: Size) -> Su
       done[progress.visit] = progress.ends
     } else {
       waiting.push(progress)
-      waiting.append(needed.map(visit => begin(visit)))
+      waiting.append(needed.map(visit => begin(visit, checked)))
     }
   }
 
@@ -47,7 +55,9 @@ pub fn survey(checked: Book, start: Int, edit search: Reader, limit: Size) -> Su
   Survey { visits: done.keys(), most }
 }
 
-fn begin(visit: Visit) -> Progress { Progress { visit, here: before_row(visit) } }
+fn begin(visit: Visit, checked: Book) -> Progress {
+  Progress { visit, rows: checked.rows_to_read(visit.throw), here: before_row(visit) }
+}
 
 fn before_row(visit: Visit) -> Reach { Map.of_pairs([(start_of_row(visit.state), 0)]) }
 
@@ -61,16 +71,14 @@ fn Progress.advance(
   limit: Size,
 ) -> List<Visit> {
   rolled = checked.tables[@visit.throw.id]
-  while rolled.rows.get(@row) is some(row) {
-    if rolled.can_reach(row, @visit.throw.modifier) {
-      for piece in row.parts[@part..] {
-        needed = @read_part(piece, checked, done, edit search, limit)
-        if not needed.is_empty() { return needed }
-      }
+  while @rows.get(@row) is some(at) {
+    for piece in rolled.rows[at].parts[@part..] {
+      needed = @read_part(piece, checked, done, edit search, limit)
+      if not needed.is_empty() { return needed }
+    }
 
-      for place, matches in @here {
-        reach(edit @ends, 0, Step { to: place.trimmed(), matches }, limit)
-      }
+    for place, matches in @here {
+      reach(edit @ends, 0, Step { to: place.trimmed(), matches }, limit)
     }
 
     @here = before_row(@visit)
