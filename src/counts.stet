@@ -1,5 +1,7 @@
 // Works out the chance of each number of matches, without going through the outcomes.
+import big { Nat }
 import ./book { Book }
+import ./paths { Moves }
 import ./reader { Place, Reader, Step, first_state, over_reference, start_of_row }
 import ./spread { Spread, certain }
 import ./survey { Visit }
@@ -48,44 +50,87 @@ fn roll_table(
   known: Known,
   edit search: Reader,
 ) -> Map<Int, Spread<Place>> {
-  rolled = checked.tables[throw.id]
+  rows = checked.tables[throw.id].rows
   counts = checked.ways_to_rows(throw)
-  rows = spread.of_ways(counts.values())
   Map.of(visits, visit => {
-    (
-      visit.state,
-      rows.then(
-        at => read_row(rolled.rows[counts.key_at(at)], visit.state, checked, known, edit search)
-      ),
-    )
+    start = start_of_row(visit.state)
+    var all = Set<Move>(), ways = Map<Moves, Nat>()
+    for original, count in counts {
+      moves = moves_in(rows[original], start, edit all, checked, known, edit search)
+      edit so_far = ways.get_or_insert(moves, Nat.zero())
+      so_far = so_far.add(count)
+    }
+
+    ended = paths.follow(certain(start), ways, all.map(move => move.cost(known)), (from, id) => {
+      all.key_at(id).make(from, known, edit search)
+    })
+
+    (visit.state, ended.then(place => certain(place.trimmed())))
   })
 }
 
-fn read_row(
+// What a part of a row does to the search. For a text, that's the step from each place where it can
+// begin, so the moves of rows such as "12 gems: [gem]" and "13 gems: [gem]" are usually the same.
+type Move = text(List<(Place, Step)>) | roll(Throw)
+
+// Returns the positions of the row's moves in `all`, and adds those that are new.
+fn moves_in(
   row: Row,
-  state: Int,
+  start: Place,
+  edit all: Set<Move>,
   checked: Book,
   known: Known,
   edit search: Reader,
-) -> Spread<Place> {
-  var so_far = certain(start_of_row(state))
+) -> Moves {
+  var here = Set.of([start]), moves = Moves()
   for piece in row.parts {
-    so_far = match piece {
-      :text(text) => so_far.then(place => taken(search.read(place, text)))
+    var next = Set<Place>()
+    move: Move = match piece {
+      :text(text) => {
+        steps = here.map(place => (place, search.read(place, text)))
+        for (_, step) in steps { next.add(step.to) }
+
+        :text(steps)
+      }
       :reference(name, modifier) => {
-        ends = known[checked.target(name, modifier) else panic("every reference names a table")]
-        so_far.then(place => {
+        throw = checked.target(name, modifier) else panic("every reference names a table")
+        for place in here {
           resumed = search.resume(place)
-          ends[resumed.to.state].then(to => taken(over_reference(place, resumed, Step {
-            to,
-            matches: 0,
-          })))
-        })
+          for tally, _ in known[throw][resumed.to.state].weights {
+            next.add(over_reference(place, resumed, Step { to: tally.state, matches: 0 }).to)
+          }
+        }
+
+        :roll(throw)
       }
     }
+
+    all.add(move)
+    moves.push(all.position(move) else panic("it has just been added"))
+    here = next
   }
 
-  so_far.then(place => certain(place.trimmed()))
+  moves
+}
+
+fn Move.cost(self, known: Known) -> Int {
+  :roll(throw) = self else return 1
+  known[throw].value_at(0).weights.size
+}
+
+fn Move.make(self, from: Spread<Place>, known: Known, edit search: Reader) -> Spread<Place> {
+  match self {
+    :text(steps) => {
+      step_from = Map.of_pairs(steps)
+      from.then(place => taken(step_from[place]))
+    }
+    :roll(throw) => from.then(place => {
+      resumed = search.resume(place)
+      known[throw][resumed.to.state].then(to => {
+        taken(over_reference(place, resumed, Step { to, matches: 0 }))
+      })
+    })
+  }
 }
 
 fn taken(step: Step) -> Spread<Place> { certain(step.to, step.matches) }

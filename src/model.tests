@@ -653,6 +653,28 @@ test "rows that repeat get the model's chances, and so does a row for each roll"
   expect_refusals(sheets, split, all_casts(sheets))
 }
 
+test "rows that start or end alike get the model's counts" (seed: u64) {
+  var rng = random.new(seed)
+  choices: List<Piece> = [:x, :e, :space, :accent, :roll_on(:b), :spaced_roll_on(:b), :roll_on(:c)]
+  stretches = List.filled_by(3, _ => {
+    List.filled_by(1 + rng.below(2), _ => choices[rng.below(choices.size)])
+  })
+
+  lines = List.filled_by(4, at => {
+    pieces = List.filled_by(rng.below(4), _ => rng.below(3)).flat_map(drawn => stretches[drawn])
+    Line { from: at + 2, to: at + 2, pieces: pieces.first_items(5) }
+  })
+
+  first = Sheet {
+    first: Die { sides: 3, is_subtracted: false },
+    second: Die { sides: 2, is_subtracted: false },
+    modifier: 0,
+    lines,
+  }
+
+  expect_counts([first, or_blank([:e]), sheet_of(2, [(1, 1, :x), (2, 2, :accent)])], edit rng)
+}
+
 test "every short row of parts that may be blank gets the model's counts" {
   choices: List<Piece> = [
     :space,

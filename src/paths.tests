@@ -1,0 +1,51 @@
+type Id = Int where 0 <= it <= 2
+type Drawn = List<Id> where it.size <= 6
+type Ways = Int where 1 <= it <= 9
+
+// A place's state spells out the moves that led to it, so each path ends at a place of its own.
+fn after(place: Place, move: Int) -> Place { Place { ..place, state: place.state * 10 + move + 1 } }
+
+test "each path's moves are made in order, with its chance" (
+  first: (Drawn, Ways),
+  others: List<(Drawn, Ways)>,
+  costs: [u8; 3],
+) {
+  start = reader.start_of_row(0)
+  var ways = Map<Moves, Nat>()
+  for (moves, count) in [first] + others {
+    ways[moves.map(move => Int(move))] = Nat.from_u64(u64(count))
+  }
+
+  found = follow(spread.certain(start), ways, costs.map(cost => Int(cost)), (from, move) => {
+    from.then(place => spread.certain(after(place, move)))
+  })
+
+  expected = spread.of_ways(ways.values()).then(at => {
+    var place = start
+    for move in ways.key_at(at) { place = after(place, move) }
+
+    spread.certain(place)
+  })
+
+  expect found.weights == expected.weights and found.total == expected.total
+}
+
+// Returns how often each move is made, for the paths of up to nine of each, in this order.
+fn moves_made(order: [Int]) -> List<Int> {
+  var ways = Map<Moves, Nat>(), made: List<Int> = [0, 0, 0]
+  for number in 0..1000 {
+    ways[order.flat_map(move => List.filled(number / 10.pow(move) % 10, move))] = Nat.from_u64(1)
+  }
+
+  _ = follow(spread.certain(reader.start_of_row(0)), ways, [1, 20, 400], (from, move) => {
+    made[move] += 1
+    from
+  })
+
+  made
+}
+
+test "the dearest moves are shared, whichever end they're at" {
+  expect moves_made([2, 1, 0]) == [900, 90, 9]
+  expect moves_made([0, 1, 2]) == [900, 90, 9]
+}
