@@ -676,6 +676,36 @@ test "a thousand rows that are the same get the count of one" with scenarios {
   })
 }
 
+fn comment_warning(line: Int) -> Text {
+  "in:{line}: warning: this row's # is part of its outcome. A comment needs a line of its own\n"
+}
+
+test "a comment after a row gets a warning, and stays in its outcome" with scenarios {
+  file = "table gem: d4\n  1: a key to room #3\n  2: pearl # was ruby\n  3-4: pearl\n"
+  listed = [
+    "1/2   50.00%  pearl",
+    "1/4   25.00%  a key to room #3",
+    "1/4   25.00%  pearl # was ruby",
+  ]
+  expect_printed(file, "gem", listed, comment_warning(3))
+  expect_printed(file, "", ["ok: 1 table"], comment_warning(3))
+}
+
+test "a comment gets its warning whenever rows are checked for being out of reach" with scenarios {
+  with_file("table a: d2\n1: # x # y\n3: z #", () => {
+    expect run_command("in") == CommandResult {
+      exit_code: 1,
+      stderr: comment_warning(2)
+        + "in:3: warning: no roll can reach this row: table \"a\" only has rolls 1 to 2\n"
+        + comment_warning(3)
+        + "in:1: error: table \"a\" has no row for roll 2\n",
+    }
+
+    expect run_command("-", input: "table a: d2\n1: x # y\n2: [")
+      == CommandResult { exit_code: 1, stderr: "-:3: error: a [ is never closed\n" }
+  })
+}
+
 const readme: Str = embed "../README.md"
 const treasure: Str = embed "../examples/treasure.tables"
 const dragon: Str = embed "../examples/dragon.tables"
