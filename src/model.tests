@@ -19,6 +19,7 @@ table Sign    | text: Str {
   soft_hyphen | "\u{ad}"
   quote       | "'"
   curly_quote | "’"
+  hash        | "#"
 }
 
 type Piece =
@@ -473,21 +474,40 @@ fn expect_loops(sheets: [Sheet], casts: [Cast], errors: [Problem]) {
   }
 }
 
+// The row has a # with a space or nothing on each side.
+fn Line.has_comment(self) -> Bool {
+  for at, piece in @pieces {
+    sides = [at - 1, at + 1].filter_map(side => @pieces.get(side))
+    if piece is :sign(:hash) and sides.all(side => side is :space | :spaced_roll_on(_)) {
+      return true
+    }
+  }
+
+  false
+}
+
 fn expect_warnings(sheets: [Sheet], casts: [Cast], warnings: [Problem]) {
   var expected = List<Problem>()
   for id, sheet in sheets {
     rolls = all_rolls(sheets, casts, id)
     for at, line in sheet.lines {
-      if rolls.any(roll => line.covers(roll)) { continue }
-      reason = if rolls.last_where(roll => roll < line.from) is some(below)
-          and rolls.first_where(roll => roll > line.to) is some(above) {
-        "skips {in_words(below + 1, above - 1)}"
-      } else {
-        "only has {in_words(rolls[0], rolls[rolls.size - 1])}"
+      number = heading_line(sheets, id) + 1 + at
+      if not rolls.any(roll => line.covers(roll)) {
+        reason = if rolls.last_where(roll => roll < line.from) is some(below)
+            and rolls.first_where(roll => roll > line.to) is some(above) {
+          "skips {in_words(below + 1, above - 1)}"
+        } else {
+          "only has {in_words(rolls[0], rolls[rolls.size - 1])}"
+        }
+
+        message = "no roll can reach this row: table \"{name_of(id)}\" {reason}"
+        expected.push(Problem { line: number, message })
       }
 
-      message = "no roll can reach this row: table \"{name_of(id)}\" {reason}"
-      expected.push(Problem { line: heading_line(sheets, id) + 1 + at, message })
+      if line.has_comment() {
+        message = "this row's # is part of its outcome. A comment needs a line of its own"
+        expected.push(Problem { line: number, message })
+      }
     }
   }
 
@@ -587,6 +607,25 @@ test "every short row of parts that may be blank gets the model's verdict" {
   for number in 0..choices.size.pow(5) {
     pieces = List.filled_by(5, at => choices[number / choices.size.pow(at) % choices.size])
     expect_agreement([or_blank(pieces)] + others)
+  }
+}
+
+// The row is tried within reach and out of it. Its references lead to a table with a # of its own.
+test "every short row with a # in it gets the model's warnings" {
+  choices: List<Piece> = [
+    :sign(:hash),
+    :space,
+    :x,
+    :accent,
+    :bracket,
+    :roll_on(:b),
+    :spaced_roll_on(:b),
+  ]
+  for number in 0..choices.size.pow(4) {
+    pieces = List.filled_by(4, at => choices[number / choices.size.pow(at) % choices.size])
+    var sheet = or_blank(pieces)
+    sheet.lines.push(Line { from: 3, to: 3, pieces })
+    expect_agreement([sheet, or_blank([:sign(:hash)])])
   }
 }
 
