@@ -40,6 +40,8 @@
 - Every malformed line is reported. Rolls, names and loops are only checked once there are none.
 - A fault anywhere rejects the file, even if the starting table never leads to it.
 - A loop through a row that no roll can reach doesn't count. The row gets a warning.
+- Warnings come in the order of their lines. If a row has both, the one about its comment is second.
+- A `#` that touches a reference, as in `[gem]#`, doesn't stand alone, whatever the reference turns into.
 - Among rolls that all lead to each other, one loop is shown: the shortest through the first of their
   tables, rolled plain if that's among them, or else with its lowest modifier.
 - A modifier counts if a roll on any table can lead to it, even if the starting table never does.

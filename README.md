@@ -85,7 +85,7 @@ warnings. It names the starting table, and comes quickly however far over that i
   or `11+`. Write 100 as `100`, and not `00`. Rows can come in any order, and the text can be blank.
 - **A reference** such as `[gem]` is replaced by the outcome of a fresh roll on that table. A row can
   have any number of them. Write `\[`, `\]` and `\\` for those characters themselves.
-- Blank lines, indentation and lines that start with `#` are ignored.
+- Blank lines, indentation and lines that start with `#` are ignored. A `#` in a row is part of its text.
 
 ## Modifiers
 `[gem: +2]` rolls gem's own dice, adds 2 to the total, and reads the row for that number. `[gem: -1]`
@@ -132,6 +132,9 @@ Errors and warnings go to standard error. `tmp/main examples/broken.tables` prin
     examples/broken.tables:4: error: table "chest" has two rows for roll 3, on lines 3 and 4
 
 A row that no roll can reach gets a warning, and adds no outcome. The file is still accepted.
+
+A row that seems to end in a comment, such as `1: pearl # was ruby`, gets a warning and keeps its text.
+That's any `#` outside a reference with white space or an end of the text on each side, so not `room #3`.
 
 ## Size
 A list has at most 1,000,000 outcomes. That many take about a second and 300 MB. If the starting table

@@ -189,8 +189,25 @@ pub fn check(take tables: List<Table>) -> Book {
   checked
 }
 
-// A row that no roll can reach does no harm, but it's probably a slip.
+// These don't reject a file, but they're probably slips. They're in the order of their lines.
 pub fn warnings(tables: [Table]) -> List<Problem> {
+  // A row gets one warning if it can't be reached, and one if it has a comment. There are no
+  // others.
+  claim is_permutation(
+    result.map(warning => warning.line),
+    unreached_lines(tables, tables.size) + comment_lines(tables),
+  )
+
+  message = "this row's # is part of its outcome. A comment needs a line of its own"
+  comments = comment_lines(tables).map(line => Problem { line, message })
+  (unreached_warnings(tables) + comments).sorted_by(warning => warning.line)
+}
+
+fn comment_lines(tables: [Table]) -> List<Int> {
+  tables.flat_map(each => each.rows.filter(row => row.has_comment()).map(row => row.line))
+}
+
+fn unreached_warnings(tables: [Table]) -> List<Problem> {
   // There's a warning for each row that no possible throw has a way to land on, and for no other.
   claim result.map(warning => warning.line) == unreached_lines(tables, tables.size)
 

@@ -36,6 +36,13 @@ pub fn Table.can_reach(self, row: Row, modifier: Roll) -> Bool {
   is_reached
 }
 
+// The row's own text has a # with a space or an end on each side. A reference is neither of those.
+pub fn Row.has_comment(self) -> Bool {
+  if not @parts.any(piece => piece is :text(text) and text.has('#')) { return false }
+  written = @parts.map(piece => if piece is :text(text) { text[..] } else { "[]" }).join("")
+  written.split(' ').has("#")
+}
+
 // A mistake in the line that's being read.
 type BadLine { message: Text }
 

@@ -162,3 +162,12 @@ test "a page break or a spare CR at either end of a line is only white space" {
   expect tables[0].rows
     == [Row { line: 3, rolls: Span { low: 1, high: 6 }, parts: [:text("gold")] }]
 }
+
+fn has_comment(text: Str) -> Bool { parse("table a: d1\n1:{text}")[0].rows[0].has_comment() }
+
+test "a row has a comment if a # stands alone, outside a reference" {
+  expect has_comment(each("#", "# x", "x\t#\u{a0}y", "[b] # [b]", "\\[ # \\]", "#3 #"))
+  expect not has_comment(
+    each("room #3", "C# x", "## x", "[b # c]", "[#]", "[b]# x", "x #[b]", "\\\\#")
+  )
+}
