@@ -5,7 +5,7 @@ import ./dice
 import ./loops { Link, Loop, comes_before }
 import ./names { Ids, is_called, is_numbering, key }
 import ./problems { Problem }
-import ./repeats { Originals }
+import ./repeats { Originals, are_originals }
 import ./syntax { Row, Table }
 import ./throws { Modifiers, Throw, are_all, asks_for, is_possible, leads_to, successors, targets }
 import ./span { Roll, Span }
@@ -34,6 +34,9 @@ pub type Book {
       if leads_to(from, to, @tables) { comes_before(@order, to, from) }
     }
   }
+  // Each row reads the same as its original.
+  claim @originals.size == @tables.size
+    and every id, each in @tables { are_originals(@originals[id], each.rows) }
 
 // Every total that the throw can make has at most 18 digits, and exactly one row.
 pub spec fn is_covered(throw: Throw, tables: [Table]) -> Bool {

@@ -4,11 +4,12 @@ import ./book { Book, names_only_tables, refers_back }
 import ./coverage { has_one_row_each, rows_for }
 import ./dice { highest, lowest }
 import ./outcomes { Mixture, Outcomes }
-import ./routes { only, parts_routes, rows_routes, same_chances, table_routes }
+import ./routes { no_routes, only, parts_routes, rows_routes, same_chances, table_routes }
 import ./span { Span }
 import ./syntax { Row, Table }
 import ./throws { Throw }
 import ./ways { all_ways, ways_up_to, ways_within }
+import ./repeats
 
 part proofs/odds
 
@@ -120,14 +121,49 @@ fn roll_table(checked: Book, throw: Throw, edit work: Work, limit: Size) -> Outc
   thrown = rolled.dice.list()
   counts = checked.ways_to_rows(throw)
   var mixture = Mixture()
-  for original, count in counts {
+  proof none_done(checked, throw, rolled.rows)
+  for at in 0..counts.size {
+    invariant mixture.ways.value() == counts.entry_list()[..at].sum(entry => entry.value.value())
+    invariant same_chances(
+      mixture.routes(),
+      done_routes(checked, throw, rolled.rows, counts.keys()[..at]),
+    )
     invariant mixture.weights.size <= limit and are_right(work.known, checked, limit)
 
-    found = read_row(rolled.rows[original], checked, edit work, throw, limit)
+    original = counts.key_at(at)
+    count = counts.value_at(at)
+    prove count.value() == repeats.count_for(original, counts)
+    proof original_refers_back(checked, throw, original)
+    row = rolled.rows[original]
+    found = read_row(row, checked, edit work, throw, limit)
+    spec before = mixture.routes()
     mixture.add(count, found)
     if mixture.weights.size > limit { fail TooMany { throw } }
+    spec done = counts.keys()[..at]
+    spec expected = done_routes(checked, throw, rolled.rows, done)
+    spec added = parts_routes(checked, throw, row.parts)
+    proof routes.with_row_keeps_chances(
+      mixture.routes(),
+      before,
+      expected,
+      count.value(),
+      found.routes(),
+      added,
+    )
+    proof one_more_done(checked, throw, rolled.rows.size, done, original)
+    prove counts.keys()[..at + 1] == done + [original]
+    proof routes.same_chances_carry_over(
+      mixture.routes(),
+      expected.with_row(count.value(), added),
+      done_routes(checked, throw, rolled.rows, done + [original]),
+    )
   }
 
+  prove every original: Int {
+    if not counts.keys().has(original) { repeats.count_for(original, counts) == 0 }
+  }
+
+  proof all_done(checked, throw, rolled.rows.size, counts.keys())
   spec totals = rolled.dice.totals.plus(throw.modifier) else never
   proof rows_share_all_ways(thrown, throw.modifier, rolled.rows, totals)
   spec mixed = mixture.routes()

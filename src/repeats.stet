@@ -1,18 +1,47 @@
 // Finds the rows of a table that read the same, so that they can be worked out as one. A
 // spreadsheet writes a range as a row for each roll.
 import big { Nat }
+import ./dice { each_die }
 import ./names { key }
 import ./span { Roll, Span }
 import ./syntax { Part, Row, Table }
 import ./ways { ways_within }
 
+part proofs/repeats
+
 // For each row of a table, the position of its original: itself, or an earlier row that reads the
 // same.
 pub type Originals = List<Int>
 
+pub spec fn are_originals(originals: [Int], rows: [Row]) -> Bool {
+  originals.size == rows.size and every at, original in originals {
+    0 <= original <= at and read_the_same(rows[original].parts, rows[at].parts)
+  }
+}
+
+// They have the same texts, and references to the same tables with the same modifiers.
+pub spec fn read_the_same(a: [Part], b: [Part]) -> Bool {
+  a.size == b.size and every at, piece in a {
+    b[at] == piece
+      or piece is :reference(name, modifier)
+        and b[at] is :reference(other, its_modifier)
+        and key(name) returns _
+        and key(other) returns _
+        and key(name) == key(other)
+        and modifier == its_modifier
+  }
+}
+
 pub fn originals_of(rows: [Row]) -> Originals {
+  claim are_originals(result, rows)
+
   var firsts = Map<List<Part>, Int>(), found = Originals()
   for at, row in rows {
+    invariant are_originals(found, rows[..at])
+    invariant every parts, first in firsts {
+      0 <= first < at and is_by_key(parts, rows[first].parts)
+    }
+
     original = if at > 0 and rows[at - 1].parts == row.parts {
       found[at - 1]
     } else if row.parts.any(piece => piece is :reference(_, _)) {
@@ -47,8 +76,27 @@ pub fn reached(rolled: Table, originals: Originals, modifier: Roll) -> List<Int>
 data Run { original: Int, rolls: Span }
 
 fn runs_of(rolled: Table, originals: Originals, modifier: Roll) -> List<Run> {
+  claim every run in result { ways_of(run, rolled, modifier) > 0 }
+  claim every original: Int {
+    ways_in(result, rolled, modifier, original)
+      == ways_among(rolled.rows, rolled, originals, modifier, original)
+  }
+
+  claim result.sum(run => ways_of(run, rolled, modifier))
+    == rolled.rows.sum(row => rolled.ways_to(row, modifier))
+
   var runs = List<Run>()
   for at, row in rolled.rows {
+    invariant every run in runs { ways_of(run, rolled, modifier) > 0 }
+    invariant every original: Int {
+      ways_in(runs, rolled, modifier, original)
+        == ways_among(rolled.rows[..at], rolled, originals, modifier, original)
+    }
+
+    invariant runs.sum(run => ways_of(run, rolled, modifier))
+      == rolled.rows[..at].sum(done => rolled.ways_to(done, modifier))
+
+    proof ways.overlaps_can_be_made(rolled.dice, modifier, row.rolls)
     if not rolled.can_reach(row, modifier) { continue }
     if runs.last() is some(last)
         and last.original == originals[at]
@@ -62,12 +110,45 @@ fn runs_of(rolled: Table, originals: Originals, modifier: Roll) -> List<Run> {
   runs
 }
 
+// The ways to land on any of the table's first rows that has this original.
+pub spec fn ways_among(
+  rows: [Row],
+  rolled: Table,
+  originals: [Int],
+  modifier: Int,
+  original: Int,
+) -> Int {
+  row = rows.last() else return 0
+  ways_among(rows[..rows.size - 1], rolled, originals, modifier, original)
+    + if originals.get(rows.size - 1) == original { rolled.ways_to(row, modifier) } else { 0 }
+}
+
+pub spec fn count_for(original: Int, counts: Map<Int, Nat>) -> Int {
+  if counts.get(original) is some(count) { count.value() } else { 0 }
+}
+
 // Returns the same originals as `reached`, each with the ways to land on any of its rows.
 pub fn ways_to(rolled: Table, originals: Originals, modifier: Roll) -> Map<Int, Nat> {
+  claim every _, count in result { count.value() > 0 }
+  claim every original: Int {
+    count_for(original, result) == ways_among(rolled.rows, rolled, originals, modifier, original)
+  }
+
+  claim result.entry_list().sum(entry => entry.value.value())
+    == rolled.rows.sum(row => rolled.ways_to(row, modifier))
+
   runs = runs_of(rolled, originals, modifier)
   counts = ways.count_within(rolled.dice.list(), modifier, runs.map(run => run.rolls))
   var found = Map<Int, Nat>()
   for at, run in runs {
+    invariant every _, count in found { count.value() > 0 }
+    invariant every original: Int {
+      count_for(original, found) == ways_in(runs[..at], rolled, modifier, original)
+    }
+
+    invariant found.entry_list().sum(entry => entry.value.value())
+      == runs[..at].sum(done => ways_of(done, rolled, modifier))
+
     found[run.original] = if found.get(run.original) is some(so_far) {
       so_far.add(counts[at])
     } else {

@@ -1,4 +1,5 @@
-// Why a table with one row for each roll shares out all the ways that its dice can fall.
+// Why a table with one row for each roll shares out all the ways that its dice can fall, and why
+// the rows that repeat can be added together.
 part of odds
 
 // The ways to land on these rows with a total of `limit` or less.
@@ -63,5 +64,145 @@ proof fn rows_share_all_ways(thrown: [Span], modifier: Int, rows: [Row], totals:
   } by {
     ways.ways_at_the_ends(thrown, row.rolls.high - modifier)
     ways.ways_at_the_ends(thrown, row.rolls.low - 1 - modifier)
+  }
+}
+
+// The routes of the table's first rows, but only of those whose originals are done.
+spec fn done_routes(checked: Book, throw: Throw, rows: [Row], done: [Int]) -> routes.Routes {
+  require 0 <= throw.id < checked.tables.size
+  claim result.total > 0
+
+  row = rows.last() else return no_routes()
+  before = done_routes(checked, throw, rows[..rows.size - 1], done)
+  count = checked.tables[throw.id].ways_to(row, throw.modifier)
+  if count > 0
+      and checked.originals[throw.id].get(rows.size - 1) is some(original)
+      and done.has(original) {
+    before.with_row(count, parts_routes(checked, throw, row.parts))
+  } else {
+    before
+  }
+}
+
+spec fn ways_like(checked: Book, throw: Throw, rows: [Row], original: Int) -> Int {
+  require 0 <= throw.id < checked.tables.size
+
+  repeats.ways_among(
+    rows,
+    checked.tables[throw.id],
+    checked.originals[throw.id],
+    throw.modifier,
+    original,
+  )
+}
+
+proof fn none_done(checked: Book, throw: Throw, rows: [Row]) {
+  require 0 <= throw.id < checked.tables.size
+  claim done_routes(checked, throw, rows, []) == no_routes()
+
+  if rows.size > 0 { none_done(checked, throw, rows[..rows.size - 1]) }
+}
+
+proof fn one_more_done(checked: Book, throw: Throw, count: Int, done: [Int], original: Int) {
+  require 0 <= throw.id < checked.tables.size
+
+  rolled = checked.tables[throw.id]
+
+  require 0 <= count <= rolled.rows.size, 0 <= original < rolled.rows.size, not done.has(original)
+
+  rows = rolled.rows[..count]
+  added = parts_routes(checked, throw, rolled.rows[original].parts)
+  claim same_chances(
+    done_routes(checked, throw, rows, done + [original]),
+    done_routes(checked, throw, rows, done)
+      .with_row(ways_like(checked, throw, rows, original), added),
+  )
+
+  if count == 0 {
+    routes.no_ways_add_nothing(no_routes(), added)
+  } else {
+    one_more_done(checked, throw, count - 1, done, original)
+    (earlier, row) = (rolled.rows[..count - 1], rolled.rows[count - 1])
+    prove rows[..count - 1] == earlier
+    made = done_routes(checked, throw, earlier, done + [original])
+    before = done_routes(checked, throw, earlier, done)
+    (so_far, more) =
+      (ways_like(checked, throw, earlier, original), rolled.ways_to(row, throw.modifier))
+    ways.overlaps_can_be_made(rolled.dice, throw.modifier, row.rolls)
+    if checked.originals[throw.id][count - 1] == original {
+      routes.repeats_have_the_same_routes(checked, throw, rolled.rows[original].parts, row.parts)
+      routes.ways_add_up(made, before, so_far, more, added)
+    } else {
+      routes.rows_can_swap(
+        made,
+        before,
+        so_far,
+        added,
+        more,
+        parts_routes(checked, throw, row.parts),
+      )
+    }
+  }
+}
+
+proof fn all_done(checked: Book, throw: Throw, count: Int, done: [Int]) {
+  require 0 <= throw.id < checked.tables.size
+
+  rolled = checked.tables[throw.id]
+
+  require 0 <= count <= rolled.rows.size
+
+  rows = rolled.rows[..count]
+
+  require every original: Int {
+    if not done.has(original) { ways_like(checked, throw, rolled.rows, original) == 0 }
+  }
+
+  claim done_routes(checked, throw, rows, done) == rows_routes(checked, throw, rows)
+
+  if count > 0 {
+    all_done(checked, throw, count - 1, done)
+    prove rows[..count - 1] == rolled.rows[..count - 1]
+    originals = checked.originals[throw.id]
+    repeats.has_ways_if_reached(
+      rolled.rows,
+      rolled,
+      originals,
+      throw.modifier,
+      originals[count - 1],
+    )
+  }
+}
+
+// An original may be out of reach itself, but it has the references of a row that isn't.
+proof fn original_refers_back(checked: Book, throw: Throw, original: Int) {
+  require checked.order.has(throw), 0 <= throw.id < checked.tables.size
+
+  rolled = checked.tables[throw.id]
+
+  require ways_like(checked, throw, rolled.rows, original) > 0
+
+  claim 0 <= original < rolled.rows.size and refers_back(checked, throw, rolled.rows[original])
+
+  at = repeats.last_reached(
+    rolled.rows,
+    rolled,
+    checked.originals[throw.id],
+    throw.modifier,
+    original,
+  )
+  book.references_come_first(checked, throw, rolled.rows[at])
+  repeat_refers_back(checked, throw, rolled.rows[original], rolled.rows[at])
+}
+
+proof fn repeat_refers_back(checked: Book, throw: Throw, original: Row, repeat: Row) {
+  require repeats.read_the_same(original.parts, repeat.parts), refers_back(checked, throw, repeat)
+  claim refers_back(checked, throw, original)
+
+  prove every at, piece in original.parts {
+    if piece is :reference(name, modifier) {
+      repeat.parts[at] is :reference(other, its_modifier)
+        and checked.target(name, modifier) == checked.target(other, its_modifier)
+    }
   }
 }

@@ -1,6 +1,8 @@
 // Why routes can be merged, and their fractions reduced, at any stage without changing a chance.
 part of routes
 
+import ../repeats
+
 // The sum of each route's weight times a number that only depends on its text.
 spec fn weighed(list: [Route], score: fn([u8]) -> Int) -> Int {
   list.sum(route => route.weight * score(route.text))
@@ -169,4 +171,68 @@ pub proof fn has_weight_if_listed(list: [Route], text: [u8]) {
   claim (weight_of(list, text) > 0) == any route in list { route.text == text }
 
   if list.size > 0 { has_weight_if_listed(list[..list.size - 1], text) }
+}
+
+// The next three lemmas let rows be added in any order, and those that are the same all at once.
+pub proof fn no_ways_add_nothing(a: Routes, row: Routes) {
+  require a.total > 0, row.total > 0
+  claim same_chances(a, a.with_row(0, row))
+
+  prove every route: Route {
+    weight_of(a.with_row(0, row).list, route.text) == weight_of(a.list, route.text) * row.total
+  } by {
+    with_row_weight(a, 0, row, route.text)
+  }
+}
+
+pub proof fn ways_add_up(made: Routes, a: Routes, ways: Int, more: Int, row: Routes) {
+  require same_chances(made, a.with_row(ways, row)), a.total > 0, row.total > 0
+  claim same_chances(made.with_row(more, row), a.with_row(ways + more, row))
+
+  prove every route: Route {
+    weight_of(made.with_row(more, row).list, route.text) * (a.total * row.total)
+      == weight_of(a.with_row(ways + more, row).list, route.text) * (made.total * row.total)
+  } by {
+    with_row_weight(a, ways, row, route.text)
+    with_row_weight(made, more, row, route.text)
+    with_row_weight(a, ways + more, row, route.text)
+  }
+}
+
+pub proof fn rows_can_swap(
+  made: Routes,
+  a: Routes,
+  ways: Int,
+  row: Routes,
+  more: Int,
+  next: Routes,
+) {
+  require same_chances(made, a.with_row(ways, row)), a.total > 0, row.total > 0, next.total > 0
+
+  swapped = a.with_row(more, next).with_row(ways, row)
+  claim same_chances(made.with_row(more, next), swapped)
+
+  prove every route: Route {
+    weight_of(made.with_row(more, next).list, route.text) * (a.total * next.total * row.total)
+      == weight_of(swapped.list, route.text) * (made.total * next.total)
+  } by {
+    with_row_weight(a, ways, row, route.text)
+    with_row_weight(made, more, next, route.text)
+    with_row_weight(a, more, next, route.text)
+    with_row_weight(a.with_row(more, next), ways, row, route.text)
+  }
+}
+
+pub proof fn same_chances_carry_over(a: Routes, b: Routes, c: Routes) {
+  require same_chances(a, b), same_chances(c, b)
+  claim same_chances(a, c)
+}
+
+pub proof fn repeats_have_the_same_routes(checked: Book, throw: Throw, a: [Part], b: [Part]) {
+  require repeats.read_the_same(a, b)
+  claim parts_routes(checked, throw, a) == parts_routes(checked, throw, b)
+
+  if a.size > 0 {
+    repeats_have_the_same_routes(checked, throw, a[..a.size - 1], b[..b.size - 1])
+  }
 }
