@@ -124,11 +124,13 @@ fn roll_table(checked: Book, throw: Throw, edit work: Work, limit: Size) -> Outc
   proof none_done(checked, throw, rolled.rows)
   for at in 0..counts.size {
     invariant mixture.ways.value() == counts.entry_list()[..at].sum(entry => entry.value.value())
+    invariant mixture.weights.size <= limit and are_right(work.known, checked, limit)
+
+    // The mixture has the chances of all the rows whose originals have been added.
     invariant same_chances(
       mixture.routes(),
       done_routes(checked, throw, rolled.rows, counts.keys()[..at]),
     )
-    invariant mixture.weights.size <= limit and are_right(work.known, checked, limit)
 
     original = counts.key_at(at)
     count = counts.value_at(at)
@@ -151,16 +153,11 @@ fn roll_table(checked: Book, throw: Throw, edit work: Work, limit: Size) -> Outc
       added,
     )
     proof one_more_done(checked, throw, rolled.rows.size, done, original)
-    prove counts.keys()[..at + 1] == done + [original]
     proof routes.same_chances_carry_over(
       mixture.routes(),
       expected.with_row(count.value(), added),
       done_routes(checked, throw, rolled.rows, done + [original]),
     )
-  }
-
-  prove every original: Int {
-    if not counts.keys().has(original) { repeats.count_for(original, counts) == 0 }
   }
 
   proof all_done(checked, throw, rolled.rows.size, counts.keys())

@@ -87,7 +87,6 @@ fn runs_of(rolled: Table, originals: Originals, modifier: Roll) -> List<Run> {
 
   var runs = List<Run>()
   for at, row in rolled.rows {
-    invariant every run in runs { ways_of(run, rolled, modifier) > 0 }
     invariant every original: Int {
       ways_in(runs, rolled, modifier, original)
         == ways_among(rolled.rows[..at], rolled, originals, modifier, original)

@@ -123,7 +123,6 @@ proof fn one_more_done(checked: Book, throw: Throw, count: Int, done: [Int], ori
   } else {
     one_more_done(checked, throw, count - 1, done, original)
     (earlier, row) = (rolled.rows[..count - 1], rolled.rows[count - 1])
-    prove rows[..count - 1] == earlier
     made = done_routes(checked, throw, earlier, done + [original])
     before = done_routes(checked, throw, earlier, done)
     (so_far, more) =
@@ -162,7 +161,6 @@ proof fn all_done(checked: Book, throw: Throw, count: Int, done: [Int]) {
 
   if count > 0 {
     all_done(checked, throw, count - 1, done)
-    prove rows[..count - 1] == rolled.rows[..count - 1]
     originals = checked.originals[throw.id]
     repeats.has_ways_if_reached(
       rolled.rows,
@@ -192,17 +190,4 @@ proof fn original_refers_back(checked: Book, throw: Throw, original: Int) {
     original,
   )
   book.references_come_first(checked, throw, rolled.rows[at])
-  repeat_refers_back(checked, throw, rolled.rows[original], rolled.rows[at])
-}
-
-proof fn repeat_refers_back(checked: Book, throw: Throw, original: Row, repeat: Row) {
-  require repeats.read_the_same(original.parts, repeat.parts), refers_back(checked, throw, repeat)
-  claim refers_back(checked, throw, original)
-
-  prove every at, piece in original.parts {
-    if piece is :reference(name, modifier) {
-      repeat.parts[at] is :reference(other, its_modifier)
-        and checked.target(name, modifier) == checked.target(other, its_modifier)
-    }
-  }
 }
