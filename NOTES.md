@@ -1,8 +1,7 @@
 # Notes
 
 ## Open questions about the spec
-- **May a modifier take a total past 18 digits?** The ticket doesn't say. A heading's modifier can't, so
-  a reference's can't either: the file is rejected, even if a row such as `7+` would have the total.
+None.
 
 ## Rules that must always hold
 1. I get the whole list or none of it. In a list, every outcome that I can roll is there with its
@@ -21,7 +20,10 @@
 11. A count is refused just if some outcome of the starting table has more than 1,000 matches.
 12. The work of a count doesn't grow with the number of outcomes.
 13. A modifier changes only the roll that it's written on, and the chances stay exact.
-14. A file with no modifier gets the same answers as it did before there were modifiers, and no slower.
+14. A file with no modifier gets the same answers as it would if there were no modifiers, and no slower.
+15. Working out rows together changes no list, nor its order, nor the table that a refusal names.
+16. Writing a range as one row for each roll changes no chance, and adds little more time than it takes
+    to read those rows.
 
 ## Other rules
 - Two outcomes are the same if their texts are, once runs of white space have become one space, the
@@ -47,6 +49,7 @@
 - A modifier counts if a roll on any table can lead to it, even if the starting table never does.
 - A bad roll is reported once, however many modifiers can make it. If only modified rolls can make some
   of an error's rolls, it shows one reference that can.
+- A modifier can't take a total past 18 digits, even if a row such as `7+` would have that total.
 - An error for a total of more than 18 digits is on the first row that can be reached and asks for it.
 - A file has to be UTF-8 and have a table. Outside comments, it can't have control characters other
   than white space, or marks that change the direction of text.
@@ -59,6 +62,7 @@
 - Beside a match, a letter is any of Unicode's letters, a digit is a decimal digit, so not ² or ½, and an
   accent is any combining mark, such as a Hindi vowel sign or an emoji's variation selector.
 - That goes for a phrase that starts or ends with a sign too, so "+1" isn't in "sword+1".
+- A comma or a point joins the digits of any script, and does so even with a soft hyphen beside it.
 - Case is ignored one printed character at a time. So "ς" matches "Σ", but "ß" doesn't match "SS", and
   "İ" doesn't match "i". An accent has no case.
 - An outcome isn't tidied again once a count has dropped its soft hyphens. One that stands between two

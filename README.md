@@ -71,6 +71,12 @@ above 0. The average's decimal is `<0.01` if it would round to 0 without being s
 - **Matches never overlap.** The outcome is read from the left. Where several phrases match at one
   place, the longest is taken, and the search goes on after its end.
 
+A count has these limits, and gives no warning of them:
+- **Other invisible characters** are searched like any sign. A zero-width space in "ruby" hides it, and
+  one after "ear" makes "earring" a match for "ring".
+- **Numbers grouped by spaces** are separate numbers, so "500" is found in "1 500".
+- **Scripts without spaces** have no word breaks to go by. "红宝石" (ruby) isn't found in "红宝石戒指".
+
 A count doesn't go through the outcomes, so there can be any number of them. But if one has more than
 1,000 matches, nothing goes to standard output, the exit code is 4, and there's one error, after any
 warnings. It names the starting table, and comes quickly however far over that is:
@@ -137,7 +143,7 @@ A row that seems to end in a comment, such as `1: pearl # was ruby`, gets a warn
 That's any `#` outside a reference with white space or an end of the text on each side, so not `room #3`.
 
 ## Size
-A list has at most 1,000,000 outcomes. That many take about a second and 300 MB. If the starting table
+A list has at most 1,000,000 outcomes. That many take 2 or 3 seconds and 330 MB. If the starting table
 has more, nothing goes to standard output, the exit code is 4, and there's one error, after any warnings:
 
     names.tables:1: error: table "name" has more than 1,000,000 outcomes, too many to list
@@ -152,13 +158,26 @@ A refusal takes about as much time and memory as a list of a million such outcom
 the limit the table is. There's one exception. If it leads to tables that are only under the limit
 because their texts repeat, each of those is worked out first, to see whether the trouble starts there.
 
+A range can be written as a row for each roll, as a spreadsheet does, and takes little longer. Rows that
+have the same text and the same references are worked out once. In a count, rows that start or end alike
+share that work too. So a d1000 whose row 123 is `[hundred] [ten] [ten] [gem] [gem] [gem]`, and so on up
+to 1,000 gems, has its rubies counted in 4 seconds.
+
 A number or a total in the file can have up to 18 digits, even with a modifier, and fractions can be any
 length. A heading can have up to 10,000 dice and modifiers. Checking a file doesn't work out any chances.
 Nothing limits the time or the memory that these take:
+- **A long list that's built many times over.** Each table that it passes through, each part that follows
+  it in a row, and each different row that leads to it costs a second or two for a million outcomes. They
+  take 25 seconds through a chain of 20 tables, 30 with 30 more references in their row, and 45 from 20
+  rows that reach them by different tables or modifiers. A refusal can take as long.
+- **Many rows with hundreds of matches, that have little in common at their ends,** in a count. Each can
+  cost up to a second. The d1000 gems take a minute if every row starts with a different reference, and 3
+  minutes if each row's references are shuffled.
 - **Many modifiers for one large table.** Each costs about as much as a copy of the table would. With
-  1,000 modifiers for a d1000 that has a reference in each row, a check takes half a second, and a list
-  2 seconds. Three times as many of both take ten times as long, and 600 MB.
-- **Many dice in one roll.** 1000d6 takes about 3 seconds, and 3000d6 over a minute.
+  1,000 modifiers for a d1000 whose rows all differ and have a reference, a check takes half a second,
+  and a list 3 seconds. Three times as many of both take ten times as long, and 600 MB.
+- **Many dice in one roll.** 1000d6 takes up to 4 seconds, if each total has its own text or the rows are
+  in no order. 3000d6 takes a minute and a half, even with two rows.
 - **Many sizes of large dice in one roll.** One die's size hardly matters, but each new size can double
   the work. Twenty sizes of up to a million sides take about 3 seconds and 300 MB.
 - **The length of an outcome,** in a list. It can double with each table that refers twice to the next.
@@ -166,7 +185,7 @@ Nothing limits the time or the memory that these take:
   if they may be blank. A million of those in one outcome, from twenty tables that each refer twice to
   the next, take up to 8 seconds even if the answer is short. Each further table can quadruple that.
 - **Many phrases of several words,** in a count. A row of 100 references to a d100 takes a hundredth of a
-  second for one phrase or fifty words, and 3 seconds for a hundred phrases that run across references.
+  second for one phrase or fifty words, and 7 seconds for a hundred phrases that run across references.
 
 ## What's proved, and what's tested
 The proofs start from the tables once they've been read, and stop at the list of chances or the
@@ -197,7 +216,8 @@ These are proved:
   src/throws.stet.
 - **Rolls with no row, or two.** If a roll is found to have no row, or two, that's true, and the roll is
   possible. Where it has two, both of the lines that are found have a row for it.
-- **Warnings** are for the lines of the rows that no possible roll can land on, and for no others.
+- **Warnings.** There's one on the line of each row that no possible roll can land on, one for each row
+  that's found to have a comment, and no other. Finding the comments is only tested.
 
 These rest on library code that has no proof, so they're checked on every call. If a check failed, the
 program would stop with a panic, and not give a wrong answer:
@@ -217,7 +237,7 @@ These are only tested too:
 - That every bad roll and every tangle of loops is reported, and that the loop shown is a shortest one.
 - Which table, modifier and line an error about a name, a large total or too many outcomes points to, and
   which reference is shown for a bad roll.
-- That the limit is 1,000,000, and that a refusal comes quickly.
+- That the limit is 1,000,000, that a refusal comes quickly, and that rows which repeat add little time.
 - What matches a phrase, which numbers of matches can happen, and the chance of each, with or without
   modifiers. Also that a count is refused just if some outcome has more than 1,000.
 - That fractions are in lowest terms, and the order of equal chances.
@@ -228,5 +248,6 @@ src/model.tests compares the chances, their order, the warnings, and the errors 
 with a slow model, on files of up to six tables with modifiers. It does the same for refusals, with
 small limits on both sides of each table's count. It compares counts and their refusals with a plain
 search of every path's text, and src/reader.tests does that for short texts whose accents and letters
-join.
-test/large.sh, test/count.sh and test/modifiers.sh try large files.
+join, or that have numbers, quotes and soft hyphens.
+test/large.sh, test/count.sh and test/modifiers.sh try large files. test/same_time.py writes the same
+tables in several ways, and compares their answers and their times.
