@@ -23,6 +23,11 @@ test "names are matched whatever their case and spacing" {
   expect book.find(" épée   rack") == 1 and book.find("epee rack") is none
 }
 
+test "ß and ss are the same in a name" {
+  expect errors("table Maße: d1\n1: x\ntable Masse: d1\n1: x")
+    == [`3: table "Masse" is already defined on line 1`]
+}
+
 // The proofs take `key` as given, and it decides which table a reference leads to.
 table Spelling | written: Str            | reads_as: Str {
   small_e      | "e"                     | "e"

@@ -706,6 +706,93 @@ test "a comment gets its warning whenever rows are checked for being out of reac
   })
 }
 
+test "a loop rejects the file, though the starting table never leads to it" with scenarios {
+  file = """
+    table coin: d2
+      1: heads
+      2: tails
+    table chest: d6
+      1-5: gold
+      6: a [bag]
+    table bag: 2d6
+      2-11: dust
+      12: a [chest]
+    """
+  with_file(file, () => {
+    expect run_command("in coin") == CommandResult {
+      exit_code: 1,
+      stderr: "in:4: error: references can loop forever: \"chest\" -> \"bag\" -> \"chest\"\n"
+        + "  line 6: roll 6 on \"chest\" leads to \"bag\"\n"
+        + "  line 9: roll 12 on \"bag\" leads to \"chest\"\n",
+    }
+  })
+}
+
+test "two rows for one roll reject the file, even if they read the same" with scenarios {
+  with_file("table gem: d6\n  1-4: pearl\n  4-6: pearl\n", () => {
+    expect run_command("in") == CommandResult {
+      exit_code: 1,
+      stderr: "in:3: error: table \"gem\" has two rows for roll 4, on lines 2 and 3\n",
+    }
+  })
+}
+
+test "a modified roll needs a row, though the starting table never leads to it" with scenarios {
+  file =
+    "table dragon: d2\n  1: a [gem]\n  2: a [gem: +2]\ntable gem: d6\n  1-5: pearl\n  6: ruby\n"
+  with_file(file, () => {
+    expect run_command("in gem") == CommandResult {
+      exit_code: 1,
+      stderr: "in:4: error: table \"gem\" has no row for rolls 7 to 8\n"
+        + "  line 3: \"gem\" at +2 can roll 7\n",
+    }
+  })
+}
+
+test "a table can lead to itself with a modifier that ends the rolling" with scenarios {
+  file = "table gem: d6\n  2 or less: quartz\n  3-5: pearl\n  6: a ruby and [gem: -1]\n"
+  expect_printed(file, "gem", [
+    " 1/2   50.00%  pearl",
+    " 1/3   33.33%  quartz",
+    "1/12    8.33%  a ruby and quartz",
+    "1/12    8.33%  a ruby and pearl",
+  ])
+}
+
+test "equal chances come in the order of the first rows that can be reached" with scenarios {
+  file = """
+    table find: d4
+      0: a [gem]
+      1: a [coin]
+      2: a [GEM]
+      3: a [coin: +0]
+      4: a [ gem ]
+    table gem: d2
+      1: pearl
+      2: ruby
+    table coin: d2
+      1: penny
+      2: crown
+    """
+  listed = [
+    "1/4   25.00%  a penny",
+    "1/4   25.00%  a crown",
+    "1/4   25.00%  a pearl",
+    "1/4   25.00%  a ruby",
+  ]
+  warning = "in:2: warning: no roll can reach this row: table \"find\" only has rolls 1 to 4\n"
+  expect_printed(file, "find", listed, warning)
+}
+
+test "a file from a word processor is read as it looks" with scenarios {
+  input = "\u{feff}# Luck\r\ntable luck: d4 \u{2212} d4\r\n  -3\u{2013}-1: \\[cursed\\]\r\n"
+    + "  0:\r\n  1: cafe\u{301}\r\n  2+: caf\u{e9}\r\n"
+  with_file("", () => {
+    expect run_command("- LUCK", input: input)
+      == CommandResult { stdout: "3/8   37.50%  [cursed]\n3/8   37.50%  caf\u{e9}\n1/4   25.00%\n" }
+  })
+}
+
 const readme: Str = embed "../README.md"
 const treasure: Str = embed "../examples/treasure.tables"
 const dragon: Str = embed "../examples/dragon.tables"
