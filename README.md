@@ -247,7 +247,7 @@ These are only tested too:
 src/model.tests compares the chances, their order, the warnings, and the errors about rolls and loops
 with a slow model, on files of up to six tables with modifiers. It does the same for refusals, with
 small limits on both sides of each table's count. It compares counts and their refusals with a plain
-search of every path's text, and src/reader.tests does that for short texts whose accents and letters
+search of every path's text, and src/count/reader.tests does that for short texts whose accents and letters
 join, or that have numbers, quotes and soft hyphens.
 test/large.sh, test/count.sh and test/modifiers.sh try large files. test/same_time.py writes the same
 tables in several ways, and compares their answers and their times.

@@ -6,7 +6,7 @@
 import cli
 import io
 import ./book { Book }
-import ./phrases
+import ./count/phrases
 import ./problems { Problem }
 import ./report
 import ./syntax { Table }

@@ -1,12 +1,12 @@
 // Lays out the chances for a reader.
 import big { Nat }
 import ./book { Book }
-import ./counts { Finished }
+import ./count/counts { Finished }
 import ./fraction { Fraction }
 import ./odds
 import ./outcomes { Outcomes, as_routes, total_weight }
 import ./routes { Routes, are_possible, same_chances, table_routes, weight_of }
-import ./spread { Spread, Tally, sum_of }
+import ./count/spread { Spread, Tally, sum_of }
 import ./throws { Throw }
 
 part proofs/report

@@ -1,5 +1,5 @@
-import ./by_hand
-import ./syntax
+import ../by_hand
+import ../syntax
 
 fn Reader.count(edit self, text: Str) -> Int {
   step = @read(start_of_row(first_state), text)

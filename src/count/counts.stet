@@ -1,13 +1,27 @@
 // Works out the chance of each number of matches, without going through the outcomes.
+//
+// A search only remembers what it's still waiting for, so any number of outcomes leave it in one of
+// a few states. A count follows those states through the tables, in place of the texts.
+//
+// Three of this folder's files search text:
+// - phrases.stet finds the matches in a tidy text, one character at a time.
+// - accents.stet says which characters have to wait, since an accent may yet change them.
+// - reader.stet uses both to read a row part by part, from one `Place` to the next.
+//
+// The other four take a reader through the tables, in two passes:
+// - survey.stet is the first. It finds the places that can be reached, or refuses the count.
+// - This file is the second. It works out their chances, from the innermost tables outward.
+// - spread.stet holds those chances, and does their arithmetic.
+// - paths.stet shares the work of the rows that start or end alike.
 import big { Nat }
-import ./book { Book }
+import ../book { Book }
 import ./paths { Moves }
 import ./reader { Place, Reader, Step, first_state, over_reference, start_of_row }
 import ./spread { Spread, certain }
 import ./survey { Visit }
-import ./syntax { Row }
-import ./throws { Throw }
-import ./ways
+import ../syntax { Row }
+import ../throws { Throw }
+import ../ways
 
 // The one state that's left once an outcome has been read.
 pub data Finished {}

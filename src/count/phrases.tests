@@ -1,5 +1,5 @@
 import random
-import ./by_hand
+import ../by_hand
 
 fn count(text: Str, written: [Text]) -> Int {
   phrases = Phrases(written)

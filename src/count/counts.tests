@@ -1,5 +1,5 @@
-import ./book
-import ./syntax
+import ../book
+import ../syntax
 
 // Starts from the file's first table.
 fn chances(file: Str, phrase: Str) -> Text {

@@ -1,6 +1,6 @@
 // The chances of each state and number of matches, part of the way through an outcome.
 import big { Nat }
-import ./fraction { divide_exactly }
+import ../fraction { divide_exactly }
 
 pub data Tally<S: Key + Plain> { state: S, matches: Int }
 

@@ -3,7 +3,7 @@
 // A search never looks back at the text. It only keeps what it's still waiting for, so any number
 // of different texts leave it in one of a few states.
 import unicode
-import ./syntax
+import ../syntax
 
 // One character of a phrase, and the position of the link that has the next.
 data Link { char: Char, next: Int? }

@@ -1,5 +1,5 @@
-import ./book
-import ./syntax
+import ../book
+import ../syntax
 
 // Starts from the file's first table.
 fn most(file: Str, written: [Text], limit: Size = 1000) -> Int {

@@ -1,10 +1,10 @@
 // Finds the states in which a search can come to each table, and refuses a count that would have
 // too many matches. It works out no chances, so a refusal never waits for long fractions or many
 // dice.
-import ./book { Book }
+import ../book { Book }
 import ./reader { Place, Reader, Step, first_state, over_reference, start_of_row }
-import ./syntax { Part }
-import ./throws { Throw }
+import ../syntax { Part }
+import ../throws { Throw }
 
 // Some outcome of the starting table has more matches than the limit.
 pub data TooManyMatches {}
