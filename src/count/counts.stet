@@ -15,7 +15,7 @@
 // - paths.stet shares the work of the rows that start or end alike.
 import big { Nat }
 import ../book { Book }
-import ./paths { Moves }
+import ./paths { MoveIds }
 import ./reader { Place, Reader, Step, first_state, over_reference, start_of_row }
 import ./spread { Spread, certain }
 import ./survey { Visit }
@@ -33,8 +33,8 @@ type Known = Map<Throw, Map<Int, Spread<Place>>>
 pub fn matches_from(checked: Book, start: Int, phrases: [Text], limit: Size) -> Spread<Finished> {
   require 0 <= start < checked.tables.size
 
-  var search = Reader(phrases)
-  found = survey.survey(checked, start, edit search, limit)
+  var reader = Reader(phrases)
+  found = survey.survey(checked, start, edit reader, limit)
   if found.most == 0 { return certain(Finished {}) }
 
   visits = found.visits.group_by(visit => visit.throw)
@@ -44,7 +44,7 @@ pub fn matches_from(checked: Book, start: Int, phrases: [Text], limit: Size) -> 
   }
 
   for throw in checked.order {
-    rolled = roll_table(checked, throw, visits.get(throw) else continue, known, edit search)
+    rolled = roll_table(checked, throw, visits.get(throw) else continue, known, edit reader)
     known[throw] = rolled
 
     // The weights can be long, so a throw's are dropped after their last use.
@@ -54,7 +54,7 @@ pub fn matches_from(checked: Book, start: Int, phrases: [Text], limit: Size) -> 
     }
   }
 
-  known[Throw { id: start }][first_state].then(place => certain(Finished {}, search.finish(place)))
+  known[Throw { id: start }][first_state].then(place => certain(Finished {}, reader.finish(place)))
 }
 
 fn roll_table(
@@ -62,21 +62,21 @@ fn roll_table(
   throw: Throw,
   visits: [Visit],
   known: Known,
-  edit search: Reader,
+  edit reader: Reader,
 ) -> Map<Int, Spread<Place>> {
   rows = checked.tables[throw.id].rows
   counts = checked.ways_to_rows(throw)
   Map.of(visits, visit => {
     start = start_of_row(visit.state)
-    var all = Set<Move>(), ways = Map<Moves, Nat>()
+    var all = Set<Move>(), ways = Map<MoveIds, Nat>()
     for original, count in counts {
-      moves = moves_in(rows[original], start, edit all, checked, known, edit search)
-      edit so_far = ways.get_or_insert(moves, Nat.zero())
+      ids = moves_in(rows[original], start, edit all, checked, known, edit reader)
+      edit so_far = ways.get_or_insert(ids, Nat.zero())
       so_far = so_far.add(count)
     }
 
     ended = paths.follow(certain(start), ways, all.map(move => move.cost(known)), (from, id) => {
-      all.key_at(id).make(from, known, edit search)
+      all.key_at(id).make(from, known, edit reader)
     })
 
     (visit.state, ended.then(place => certain(place.trimmed())))
@@ -87,21 +87,22 @@ fn roll_table(
 // begin, so the moves of rows such as "12 gems: [gem]" and "13 gems: [gem]" are usually the same.
 type Move = text(List<(Place, Step)>) | roll(Throw)
 
-// Returns the positions of the row's moves in `all`, and adds those that are new.
+// Returns the ids of the row's moves, which are their positions in `all`. It adds those that are
+// new.
 fn moves_in(
   row: Row,
   start: Place,
   edit all: Set<Move>,
   checked: Book,
   known: Known,
-  edit search: Reader,
-) -> Moves {
-  var here = Set.of([start]), moves = Moves()
+  edit reader: Reader,
+) -> MoveIds {
+  var here = Set.of([start]), ids = MoveIds()
   for piece in row.parts {
     var next = Set<Place>()
     move: Move = match piece {
       :text(text) => {
-        steps = here.map(place => (place, search.read(place, text)))
+        steps = here.map(place => (place, reader.read(place, text)))
         for (_, step) in steps { next.add(step.to) }
 
         :text(steps)
@@ -109,7 +110,7 @@ fn moves_in(
       :reference(name, modifier) => {
         throw = checked.target(name, modifier) else panic("every reference names a table")
         for place in here {
-          resumed = search.resume(place)
+          resumed = reader.resume(place)
           for tally, _ in known[throw][resumed.to.state].weights {
             next.add(over_reference(place, resumed, Step { to: tally.state, matches: 0 }).to)
           }
@@ -120,11 +121,11 @@ fn moves_in(
     }
 
     all.add(move)
-    moves.push(all.position(move) else panic("it has just been added"))
+    ids.push(all.position(move) else panic("it has just been added"))
     here = next
   }
 
-  moves
+  ids
 }
 
 fn Move.cost(self, known: Known) -> Int {
@@ -132,14 +133,14 @@ fn Move.cost(self, known: Known) -> Int {
   known[throw].value_at(0).weights.size
 }
 
-fn Move.make(self, from: Spread<Place>, known: Known, edit search: Reader) -> Spread<Place> {
+fn Move.make(self, from: Spread<Place>, known: Known, edit reader: Reader) -> Spread<Place> {
   match self {
     :text(steps) => {
       step_from = Map.of_pairs(steps)
       from.then(place => taken(step_from[place]))
     }
     :roll(throw) => from.then(place => {
-      resumed = search.resume(place)
+      resumed = reader.resume(place)
       known[throw][resumed.to.state].then(to => {
         taken(over_reference(place, resumed, Step { to, matches: 0 }))
       })

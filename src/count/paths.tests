@@ -3,7 +3,7 @@ type Drawn = List<Id> where it.size <= 6
 type Ways = Int where 1 <= it <= 9
 
 // A place's state spells out the moves that led to it, so each path ends at a place of its own.
-fn after(place: Place, move: Int) -> Place { Place { ..place, state: place.state * 10 + move + 1 } }
+fn after(place: Place, id: Int) -> Place { Place { ..place, state: place.state * 10 + id + 1 } }
 
 test "each path's moves are made in order, with its chance" (
   first: (Drawn, Ways),
@@ -11,18 +11,18 @@ test "each path's moves are made in order, with its chance" (
   costs: [u8; 3],
 ) {
   start = reader.start_of_row(0)
-  var ways = Map<Moves, Nat>()
-  for (moves, count) in [first] + others {
-    ways[moves.map(move => Int(move))] = Nat.from_u64(u64(count))
+  var ways = Map<MoveIds, Nat>()
+  for (ids, path_ways) in [first] + others {
+    ways[ids.map(id => Int(id))] = Nat.from_u64(u64(path_ways))
   }
 
-  found = follow(spread.certain(start), ways, costs.map(cost => Int(cost)), (from, move) => {
-    from.then(place => spread.certain(after(place, move)))
+  found = follow(spread.certain(start), ways, costs.map(cost => Int(cost)), (from, id) => {
+    from.then(place => spread.certain(after(place, id)))
   })
 
   expected = spread.of_ways(ways.values()).then(at => {
     var place = start
-    for move in ways.key_at(at) { place = after(place, move) }
+    for id in ways.key_at(at) { place = after(place, id) }
 
     spread.certain(place)
   })
@@ -32,13 +32,13 @@ test "each path's moves are made in order, with its chance" (
 
 // Returns how often each move is made, for the paths of up to nine of each, in this order.
 fn moves_made(order: [Int]) -> List<Int> {
-  var ways = Map<Moves, Nat>(), made: List<Int> = [0, 0, 0]
+  var ways = Map<MoveIds, Nat>(), made: List<Int> = [0, 0, 0]
   for number in 0..1000 {
-    ways[order.flat_map(move => List.filled(number / 10.pow(move) % 10, move))] = Nat.from_u64(1)
+    ways[order.flat_map(id => List.filled(number / 10.pow(id) % 10, id))] = Nat.from_u64(1)
   }
 
-  _ = follow(spread.certain(reader.start_of_row(0)), ways, [1, 20, 400], (from, move) => {
-    made[move] += 1
+  _ = follow(spread.certain(reader.start_of_row(0)), ways, [1, 20, 400], (from, id) => {
+    made[id] += 1
     from
   })
 

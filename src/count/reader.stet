@@ -17,12 +17,12 @@ pub data Place { state: Int, ending: Ending }
 // Where some text leads, and the matches that it adds.
 pub data Step { to: Place, matches: Int }
 
-// Each state is numbered when it's first met, and each move between two is worked out once.
+// Each state is numbered when it's first met, and each character's step from it is worked out once.
 pub type Reader {
   phrases: Phrases,
   accents: Accents,
   states: Set<State>,
-  moves: Map<(Int, Char), Step> = Map(),
+  steps: Map<(Int, Char), Step> = Map(),
 }
 
 // The state in which an outcome begins.
@@ -49,7 +49,7 @@ pub fn Reader.read(edit self, from: Place, text: Str) -> Step {
   for char in text.chars {
     if char != ' ' {
       spaced = @resume(place)
-      step = @move(spaced.to.state, char)
+      step = @read_char(spaced.to.state, char)
       place = step.to
       matches += spaced.matches + step.matches
     } else if place.ending is not :blank {
@@ -62,7 +62,7 @@ pub fn Reader.read(edit self, from: Place, text: Str) -> Step {
 
 // Reads the space that's owed, if there is one, as more text is about to follow.
 pub fn Reader.resume(edit self, from: Place) -> Step {
-  if from.ending is :space { @move(from.state, ' ') } else { Step { to: from, matches: 0 } }
+  if from.ending is :space { @read_char(from.state, ' ') } else { Step { to: from, matches: 0 } }
 }
 
 // The step over a reference. `inner` is over one of its table's outcomes, whose row was started in
@@ -81,8 +81,8 @@ pub fn Reader.finish(self, place: Place) -> Int {
   matches + search.finish(@phrases)
 }
 
-fn Reader.move(edit self, from: Int, char: Char) -> Step {
-  if @moves.get((from, char)) is some(known) { return known }
+fn Reader.read_char(edit self, from: Int, char: Char) -> Step {
+  if @steps.get((from, char)) is some(known) { return known }
 
   text = unicode.nfc("{@states.key_at(from).waiting}{char}").char_list()
   settled = @accents.settled(text)
@@ -93,6 +93,6 @@ fn Reader.move(edit self, from: Int, char: Char) -> Step {
   @states.add(next)
   state = @states.position(next) else panic("it has just been added")
   step = Step { to: Place { state, ending: :other }, matches }
-  @moves[(from, char)] = step
+  @steps[(from, char)] = step
   step
 }

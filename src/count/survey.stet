@@ -34,13 +34,13 @@ data Progress {
 
 // Matches are only ever added, so the work ends at the first stretch of an outcome that's over
 // `limit`. The visits wait in a list, so that a long chain of tables doesn't use up the stack.
-pub fn survey(checked: Book, start: Int, edit search: Reader, limit: Size) -> Survey {
+pub fn survey(checked: Book, start: Int, edit reader: Reader, limit: Size) -> Survey {
   first = Visit { throw: Throw { id: start }, state: first_state }
   var done = Done(), waiting: List<Progress> = [begin(first, checked)]
   while waiting.pop() is some(popped) {
     var progress = popped
     if done.has(progress.visit) { continue }
-    needed = progress.advance(checked, done, edit search, limit)
+    needed = progress.advance(checked, done, edit reader, limit)
     if needed.is_empty() {
       done[progress.visit] = progress.ends
     } else {
@@ -49,7 +49,7 @@ pub fn survey(checked: Book, start: Int, edit search: Reader, limit: Size) -> Su
     }
   }
 
-  most = done[first].map((place, matches) => matches + search.finish(place)).max()
+  most = done[first].map((place, matches) => matches + reader.finish(place)).max()
     else panic("a roll has at least one outcome")
   if most > limit { fail TooManyMatches {} }
   Survey { visits: done.keys(), most }
@@ -67,13 +67,13 @@ fn Progress.advance(
   edit self,
   checked: Book,
   done: Done,
-  edit search: Reader,
+  edit reader: Reader,
   limit: Size,
 ) -> List<Visit> {
   rolled = checked.tables[@visit.throw.id]
   while @rows.get(@row) is some(at) {
     for piece in rolled.rows[at].parts[@part..] {
-      needed = @read_part(piece, checked, done, edit search, limit)
+      needed = @read_part(piece, checked, done, edit reader, limit)
       if not needed.is_empty() { return needed }
     }
 
@@ -95,18 +95,18 @@ fn Progress.read_part(
   piece: Part,
   checked: Book,
   done: Done,
-  edit search: Reader,
+  edit reader: Reader,
   limit: Size,
 ) -> List<Visit> {
   var next = Reach(), needed = List<Visit>()
   match piece {
     :text(text) => for place, before in @here {
-      reach(edit next, before, search.read(place, text), limit)
+      reach(edit next, before, reader.read(place, text), limit)
     }
     :reference(name, modifier) => {
       throw = checked.target(name, modifier) else panic("every reference names a table")
       for place, before in @here {
-        resumed = search.resume(place)
+        resumed = reader.resume(place)
         visit = Visit { throw, state: resumed.to.state }
         ends = done.get(visit) else {
           needed.push(visit)

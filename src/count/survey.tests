@@ -3,8 +3,8 @@ import ../syntax
 
 // Starts from the file's first table.
 fn most(file: Str, written: [Text], limit: Size = 1000) -> Int {
-  var search = Reader(written)
-  survey(book.check(syntax.parse(file)), 0, edit search, limit).most
+  var reader = Reader(written)
+  survey(book.check(syntax.parse(file)), 0, edit reader, limit).most
 }
 
 const gems = "table gem: d2\n1: pearl\n2: ruby"
