@@ -16,12 +16,11 @@
 import big { Nat }
 import ../book { Book }
 import ./paths { MoveIds }
-import ./reader { Place, Reader, Step, first_state, over_reference, start_of_row }
+import ./reader { Place, Reader, Step, first_state, start_of_row }
 import ./spread { Spread, certain }
-import ./survey { Visit }
+import ./survey { Survey, Visit, steps_over }
 import ../syntax { Row }
 import ../throws { Throw }
-import ../ways
 
 // The one state that's left once an outcome has been read.
 pub data Finished {}
@@ -34,17 +33,18 @@ pub fn matches_from(checked: Book, start: Int, phrases: [Text], limit: Size) -> 
   require 0 <= start < checked.tables.size
 
   var reader = Reader(phrases)
-  found = survey.survey(checked, start, edit reader, limit)
-  if found.most == 0 { return certain(Finished {}) }
+  surveyed = survey.survey(checked, start, edit reader, limit)
+  if surveyed.most == 0 { return certain(Finished {}) }
 
-  visits = found.visits.group_by(visit => visit.throw)
+  visits = surveyed.done.keys().group_by(visit => visit.throw)
   var known = Known(), references_left = Map<Throw, Int>()
   for throw, _ in visits {
     for next in checked.next_throws(throw) { references_left.increment(next) }
   }
 
   for throw in checked.order {
-    rolled = roll_table(checked, throw, visits.get(throw) else continue, known, edit reader)
+    rolled =
+      roll_table(checked, throw, visits.get(throw) else continue, surveyed, known, edit reader)
     known[throw] = rolled
 
     // The weights can be long, so a throw's are dropped after their last use.
@@ -61,6 +61,7 @@ fn roll_table(
   checked: Book,
   throw: Throw,
   visits: [Visit],
+  surveyed: Survey,
   known: Known,
   edit reader: Reader,
 ) -> Map<Int, Spread<Place>> {
@@ -70,7 +71,7 @@ fn roll_table(
     start = start_of_row(visit.state)
     var all = Set<Move>(), ways = Map<MoveIds, Nat>()
     for original, count in counts {
-      ids = moves_in(rows[original], start, edit all, checked, known, edit reader)
+      ids = moves_in(rows[original], start, edit all, checked, surveyed, edit reader)
       edit so_far = ways.get_or_insert(ids, Nat.zero())
       so_far = so_far.add(count)
     }
@@ -94,7 +95,7 @@ fn moves_in(
   start: Place,
   edit all: Set<Move>,
   checked: Book,
-  known: Known,
+  surveyed: Survey,
   edit reader: Reader,
 ) -> MoveIds {
   var here = Set.of([start]), ids = MoveIds()
@@ -110,10 +111,9 @@ fn moves_in(
       :reference(name, modifier) => {
         throw = checked.target(name, modifier) else panic("every reference names a table")
         for place in here {
-          resumed = reader.resume(place)
-          for tally, _ in known[throw][resumed.to.state].weights {
-            next.add(over_reference(place, resumed, Step { to: tally.state, matches: 0 }).to)
-          }
+          :steps(steps) = steps_over(throw, place, surveyed.done, edit reader)
+            else panic("the survey has done every visit")
+          for step in steps { next.add(step.to) }
         }
 
         :roll(throw)
@@ -140,10 +140,8 @@ fn Move.make(self, from: Spread<Place>, known: Known, edit reader: Reader) -> Sp
       from.then(place => taken(step_from[place]))
     }
     :roll(throw) => from.then(place => {
-      resumed = reader.resume(place)
-      known[throw][resumed.to.state].then(to => {
-        taken(over_reference(place, resumed, Step { to, matches: 0 }))
-      })
+      crossing = reader.cross(place)
+      known[throw][crossing.state()].then(end => taken(crossing.step(end)))
     })
   }
 }

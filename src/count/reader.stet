@@ -61,15 +61,25 @@ pub fn Reader.read(edit self, from: Place, text: Str) -> Step {
 }
 
 // Reads the space that's owed, if there is one, as more text is about to follow.
-pub fn Reader.resume(edit self, from: Place) -> Step {
+fn Reader.resume(edit self, from: Place) -> Step {
   if from.ending is :space { @read_char(from.state, ' ') } else { Step { to: from, matches: 0 } }
 }
 
-// The step over a reference. `inner` is over one of its table's outcomes, whose row was started in
-// the state that `resumed` leads to. If that's blank, nothing has followed the space after all.
-pub fn over_reference(from: Place, resumed: Step, inner: Step) -> Step {
-  if inner.to.ending is :blank { return Step { to: from, matches: 0 } }
-  Step { to: inner.to, matches: resumed.matches + inner.matches }
+// A reference that's about to be read from a place. `resumed` is the step over any space before it.
+pub type Crossing { from: Place, resumed: Step }
+
+pub fn Reader.cross(edit self, from: Place) -> Crossing {
+  Crossing { from, resumed: @resume(from) }
+}
+
+// The state in which the outcome that takes the reference's place begins.
+pub fn Crossing.state(self) -> Int { @resumed.to.state }
+
+// Returns the step over the reference, for an outcome that ends at `end` and has this many matches.
+// If that outcome is blank, nothing has followed the space after all.
+pub fn Crossing.step(self, end: Place, matches: Int = 0) -> Step {
+  if end.ending is :blank { return Step { to: @from, matches: 0 } }
+  Step { to: end, matches: @resumed.matches + matches }
 }
 
 // Returns the matches that are left to add, if the whole outcome ends here.

@@ -55,9 +55,9 @@ test "a reference's outcome is trimmed, and a blank one leaves no trace" {
       parts = List.filled_by(3, at => short[number / short.size.pow(at) % short.size])
       (before, inner, after) = (parts[0], parts[1], parts[2])
       first = reader.read(start_of_row(first_state), before)
-      resumed = reader.resume(first.to)
-      row = reader.read(start_of_row(resumed.to.state), inner)
-      second = over_reference(first.to, resumed, Step { ..row, to: row.to.trimmed() })
+      crossing = reader.cross(first.to)
+      row = reader.read(start_of_row(crossing.state()), inner)
+      second = crossing.step(row.to.trimmed(), row.matches)
       third = reader.read(second.to, after)
       expect first.matches + second.matches + third.matches + reader.finish(third.to)
         == by_hand.matches_in(syntax.tidy("{before}{inner.trim()}{after}"), [phrase])

@@ -2,7 +2,7 @@
 // too many matches. It works out no chances, so a refusal never waits for long fractions or many
 // dice.
 import ../book { Book }
-import ./reader { Place, Reader, Step, first_state, over_reference, start_of_row }
+import ./reader { Place, Reader, Step, first_state, start_of_row }
 import ../syntax { Part }
 import ../throws { Throw }
 
@@ -13,13 +13,13 @@ pub data TooManyMatches {}
 pub data Visit { throw: Throw, state: Int }
 
 // `most` is the most matches in any outcome of the starting table.
-pub data Survey { visits: List<Visit>, most: Int }
+pub data Survey { done: Done, most: Int }
 
 // The places that can be reached, each with the most matches on the way there.
-type Reach = Map<Place, Int>
+pub type Reach = Map<Place, Int>
 
 // Where each visit's outcomes can end.
-type Done = Map<Visit, Reach>
+pub type Done = Map<Visit, Reach>
 
 // A visit that has got as far as this part of this one of its `rows`. `ends` is for those before
 // it.
@@ -52,7 +52,7 @@ pub fn survey(checked: Book, start: Int, edit reader: Reader, limit: Size) -> Su
   most = done[first].map((place, matches) => matches + reader.finish(place)).max()
     else panic("a roll has at least one outcome")
   if most > limit { fail TooManyMatches {} }
-  Survey { visits: done.keys(), most }
+  Survey { done, most }
 }
 
 fn begin(visit: Visit, checked: Book) -> Progress {
@@ -106,15 +106,9 @@ fn Progress.read_part(
     :reference(name, modifier) => {
       throw = checked.target(name, modifier) else panic("every reference names a table")
       for place, before in @here {
-        resumed = reader.resume(place)
-        visit = Visit { throw, state: resumed.to.state }
-        ends = done.get(visit) else {
-          needed.push(visit)
-          continue
-        }
-
-        for to, matches in ends {
-          reach(edit next, before, over_reference(place, resumed, Step { to, matches }), limit)
+        match steps_over(throw, place, done, edit reader) {
+          :steps(steps) => for step in steps { reach(edit next, before, step, limit) }
+          :needs(visit) => needed.push(visit)
         }
       }
     }
@@ -126,6 +120,17 @@ fn Progress.read_part(
   }
 
   needed
+}
+
+pub type StepsOver = steps(List<Step>) | needs(Visit)
+
+// Returns a step to each place that a reference to `throw` can lead to, with the most matches on
+// the way, or else the visit that has to be done first.
+pub fn steps_over(throw: Throw, from: Place, done: Done, edit reader: Reader) -> StepsOver {
+  crossing = reader.cross(from)
+  visit = Visit { throw, state: crossing.state() }
+  ends = done.get(visit) else return :needs(visit)
+  :steps(ends.map((end, matches) => crossing.step(end, matches)))
 }
 
 fn reach(edit reached: Reach, before: Int, step: Step, limit: Size) {
