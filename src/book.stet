@@ -6,10 +6,16 @@ import ./loops { Link, Loop, comes_before }
 import ./names { Ids, is_called, is_numbering, key }
 import ./problems { Problem }
 import ./repeats { Originals, are_originals }
+import ./soundness {
+  can_take, has_distinct_names, has_known_references, is_covered, is_loop, is_sound,
+  names_only_tables,
+}
 import ./syntax { Row, Table }
-import ./throws { Modifiers, Throw, are_all, asks_for, is_possible, leads_to, successors, targets }
+import ./throws {
+  Hop, Modifiers, Throw, are_all, asks_for, is_possible, leads_to, successors, targets,
+}
 import ./span { Roll, Span }
-import ./ways { can_make }
+import ./ways
 
 part proofs/book
 
@@ -37,34 +43,6 @@ pub type Book {
   // Each row reads the same as its original.
   claim @originals.size == @tables.size
     and every id, each in @tables { are_originals(@originals[id], each.rows) }
-
-// Every total that the throw can make has at most 18 digits, and exactly one row.
-pub spec fn is_covered(throw: Throw, tables: [Table]) -> Bool {
-  tables.get(throw.id) is some(rolled)
-    and rolled.dice.totals.plus(throw.modifier) is some(totals)
-    and has_one_row_each(rolled.rows, totals)
-}
-
-pub spec fn has_distinct_names(tables: [Table]) -> Bool {
-  every id, each in tables {
-    every earlier in 0..id { not is_called(tables[earlier], each.name) }
-  }
-}
-
-// This counts the rows that no roll can reach, too.
-pub spec fn has_known_references(tables: [Table]) -> Bool {
-  every each in tables {
-    every row in each.rows { names_only_tables(row, tables) }
-  }
-}
-
-pub spec fn names_only_tables(row: Row, tables: [Table]) -> Bool {
-  every piece in row.parts {
-    if piece is :reference(name, _) {
-      any named in tables { is_called(named, name) }
-    }
-  }
-}
 
 pub fn Book.find(self, name: Str) -> Int? {
   claim if result is some(id) { 0 <= id < @tables.size and is_called(@tables[id], name) }
@@ -130,36 +108,6 @@ pub spec fn refers_back(book: Book, from: Throw, row: Row) -> Bool {
   }
 }
 
-// The throw `from` can make this roll, which lands on the row at this line, which asks for `to`.
-pub data Step { from: Throw, roll: Int, line: Int, to: Throw }
-
-pub spec fn can_take(step: Step, tables: [Table]) -> Bool {
-  tables.get(step.from.id) is some(from)
-    and can_make(from.dice, step.roll - step.from.modifier)
-    and any row in from.rows {
-      row.line == step.line and row.rolls.has(step.roll) and asks_for(row, step.to, tables)
-    }
-}
-
-// A reader can take these steps one after another, and end up at the throw where they began.
-pub spec fn is_loop(steps: [Step], tables: [Table]) -> Bool {
-  steps.size > 0
-    and is_possible(steps[0].from, tables)
-    and (every step in steps { can_take(step, tables) })
-    and (every at in 1..steps.size { steps[at - 1].to == steps[at].from })
-    and steps[steps.size - 1].to == steps[0].from
-}
-
-// All that a file of tables has to be. It's in terms of names and rolls, and not of ids or links.
-pub spec fn is_sound(tables: [Table]) -> Bool {
-  has_distinct_names(tables)
-    and has_known_references(tables)
-    and (every throw: Throw {
-      if is_possible(throw, tables) { is_covered(throw, tables) }
-    })
-    and every steps: List<Step> { not is_loop(steps, tables) }
-}
-
 // Fails with all the errors that it finds.
 pub fn check(take tables: List<Table>) -> Book {
   // A file is only accepted if it's sound, and is only rejected if it isn't.
@@ -176,7 +124,7 @@ pub fn check(take tables: List<Table>) -> Book {
     + coverage_errors(tables, modifiers, ids)
   order = loops.dependency_order(all, links(all, tables, ids)) catch found {
     for chain in found.loops {
-      errors.push(explain_loop(steps_around(chain, tables, ids), tables))
+      errors.push(explain_loop(hops_around(chain, tables, ids), tables))
     }
 
     fail problems.rejection(errors)
@@ -185,8 +133,8 @@ pub fn check(take tables: List<Table>) -> Book {
   if not errors.is_empty() { fail problems.rejection(errors) }
   originals = tables.map(each => repeats.originals_of(each.rows))
   checked = Book { tables, order, originals, ids }
-  prove every steps: List<Step> { not is_loop(steps, checked.tables) } by {
-    has_no_loop(checked, steps)
+  prove every hops: List<Hop> { not is_loop(hops, checked.tables) } by {
+    has_no_loop(checked, hops)
   }
 
   checked
@@ -436,33 +384,31 @@ fn links(all: [Throw], tables: [Table], ids: Ids) -> List<Link> {
   found
 }
 
-// The graph library doesn't prove that what it finds is a loop, so each step is looked up here.
-fn steps_around(chain: Loop, tables: [Table], ids: Ids) -> List<Step> {
+// The graph library doesn't prove that what it finds is a loop, so each hop is looked up here.
+fn hops_around(chain: Loop, tables: [Table], ids: Ids) -> List<Hop> {
   proved require is_numbering(ids, tables), is_possible(chain[0], tables)
   claim is_loop(result, tables)
 
-  var steps = List<Step>()
+  var hops = List<Hop>()
   for at, from in chain {
-    invariant steps.size == at
-    invariant every done, step in steps {
-      can_take(step, tables)
-        and step.from == chain[done]
-        and step.to == chain[if done + 1 < chain.size { done + 1 } else { 0 }]
+    invariant hops.size == at
+    invariant every done, hop in hops {
+      can_take(hop, tables)
+        and hop.from == chain[done]
+        and hop.to == chain[if done + 1 < chain.size { done + 1 } else { 0 }]
     }
 
     to = chain.get(at + 1) else chain[0]
-    steps.push(find_step(from, to, tables, ids) else panic("each step of a loop is a link"))
+    hops.push(find_hop(from, to, tables, ids) else panic("each hop of a loop is a link"))
   }
 
-  steps
+  hops
 }
 
 // Chooses the first row that leads there, and the lowest roll that lands on it.
-fn find_step(from: Throw, to: Throw, tables: [Table], ids: Ids) -> Step? {
+fn find_hop(from: Throw, to: Throw, tables: [Table], ids: Ids) -> Hop? {
   proved require is_numbering(ids, tables)
-  claim if result is some(step) {
-    step.from == from and step.to == to and can_take(step, tables)
-  }
+  claim if result is some(hop) { hop.from == from and hop.to == to and can_take(hop, tables) }
 
   rolled = tables[from.id]
   row = try rolled.rows.first_where(
@@ -470,24 +416,19 @@ fn find_step(from: Throw, to: Throw, tables: [Table], ids: Ids) -> Step? {
   )
   proof ways.totals_can_be_made(rolled.dice)
   proof throws.targets_are_asked_for(row, tables, ids)
-  Step {
-    from,
-    roll: max(row.rolls.low, rolled.dice.totals.low + from.modifier),
-    line: row.line,
-    to,
-  }
+  Hop { from, roll: max(row.rolls.low, rolled.dice.totals.low + from.modifier), line: row.line, to }
 }
 
 // Shows the loop, and then the rolls that would take a reader around it.
-fn explain_loop(steps: [Step], tables: [Table]) -> Problem {
-  proved require is_loop(steps, tables)
+fn explain_loop(hops: [Hop], tables: [Table]) -> Problem {
+  proved require is_loop(hops, tables)
 
-  first = steps[0].from
+  first = hops[0].from
   var names = "", rolls = ""
-  for step in steps {
-    (from, to) = (step.from.describe(tables), step.to.describe(tables))
+  for hop in hops {
+    (from, to) = (hop.from.describe(tables), hop.to.describe(tables))
     names.add("{from} -> ")
-    rolls.add("\n  line {step.line}: roll {step.roll} on {from} leads to {to}")
+    rolls.add("\n  line {hop.line}: roll {hop.roll} on {from} leads to {to}")
   }
 
   Problem {

@@ -1,10 +1,11 @@
 // Works out where a roll on a table ends up, once every reference has been followed.
 import graph
-import ./book { Book, names_only_tables, refers_back }
+import ./book { Book, refers_back }
 import ./coverage { has_one_row_each, rows_for }
 import ./dice { highest, lowest }
 import ./outcomes { Mixture, Outcomes }
 import ./routes { no_routes, only, parts_routes, rows_routes, same_chances, table_routes }
+import ./soundness { names_only_tables }
 import ./span { Span }
 import ./syntax { Row, Table }
 import ./throws { Throw }

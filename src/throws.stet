@@ -17,6 +17,9 @@ pub fn Throw.at_modifier(self) -> Text {
   if @modifier == 0 { "" } else if @modifier > 0 { " at +{@modifier}" } else { " at {@modifier}" }
 }
 
+// The throw `from` can make this roll, which lands on the row at this line, which asks for `to`.
+pub data Hop { from: Throw, roll: Int, line: Int, to: Throw }
+
 pub spec fn asks_for(row: Row, to: Throw, tables: [Table]) -> Bool {
   any piece in row.parts {
     piece is :reference(name, modifier) and id_of(name, tables) == to.id and modifier == to.modifier

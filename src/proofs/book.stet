@@ -1,27 +1,27 @@
 // Why a book's order leaves no room for a loop.
 part of book
 
-proof fn step_goes_back(book: Book, step: Step) {
-  require book.order.has(step.from), can_take(step, book.tables)
-  claim comes_before(book.order, step.to, step.from)
+proof fn hop_goes_back(book: Book, hop: Hop) {
+  require book.order.has(hop.from), can_take(hop, book.tables)
+  claim comes_before(book.order, hop.to, hop.from)
 
-  ways.totals_can_be_made(book.tables[step.from.id].dice)
+  ways.totals_can_be_made(book.tables[hop.from.id].dice)
 }
 
-proof fn steps_go_back(book: Book, steps: [Step], last: Int) {
-  require 0 <= last < steps.size, book.order.has(steps[0].from)
-  require every step in steps { can_take(step, book.tables) }
-  require every at in 1..steps.size { steps[at - 1].to == steps[at].from }
-  claim comes_before(book.order, steps[last].to, steps[0].from)
+proof fn hops_go_back(book: Book, hops: [Hop], last: Int) {
+  require 0 <= last < hops.size, book.order.has(hops[0].from)
+  require every hop in hops { can_take(hop, book.tables) }
+  require every at in 1..hops.size { hops[at - 1].to == hops[at].from }
+  claim comes_before(book.order, hops[last].to, hops[0].from)
 
-  if last > 0 { steps_go_back(book, steps, last - 1) }
-  step_goes_back(book, steps[last])
+  if last > 0 { hops_go_back(book, hops, last - 1) }
+  hop_goes_back(book, hops[last])
 }
 
-proof fn has_no_loop(book: Book, steps: [Step]) {
-  claim not is_loop(steps, book.tables)
+proof fn has_no_loop(book: Book, hops: [Hop]) {
+  claim not is_loop(hops, book.tables)
 
-  if is_loop(steps, book.tables) { steps_go_back(book, steps, steps.size - 1) }
+  if is_loop(hops, book.tables) { hops_go_back(book, hops, hops.size - 1) }
 }
 
 proof fn runs_stand_for_throws(runs: [Span], rolled: Table, modifiers: [Roll]) {
