@@ -1,4 +1,5 @@
 import ./names
+import ./warnings
 
 fn errors(file: Str) -> List<Text> {
   _ = check(syntax.parse(file)) catch e {
@@ -72,7 +73,7 @@ test "every error is listed, in the order of the file" {
 test "a row that can't be reached is only a warning, and one that's partly reached isn't even that" {
   file = "table a: 2d6\n1: never\n0-20: always"
   expect errors(file).is_empty()
-  expect warnings(syntax.parse(file)) == [
+  expect warnings.find(syntax.parse(file)) == [
     Problem { line: 2, message: `no roll can reach this row: table "a" only has rolls 2 to 12` },
   ]
 }
@@ -136,7 +137,7 @@ test "totals between those of two modifiers need no row, and can have two" {
 test "a modifier in a row that can't be reached counts for nothing, even if it would reach itself" {
   file = "table a: d2\n1-2: x\n3: [a: +1] [a: +{span.max_roll}]"
   expect errors(file).is_empty()
-  expect warnings(syntax.parse(file)).map(warning => warning.line) == [3]
+  expect warnings.find(syntax.parse(file)).map(warning => warning.line) == [3]
 }
 
 test "a table can lead to itself, if a modifier keeps it from doing so forever" {
@@ -184,7 +185,7 @@ test "a loop that takes a modifier is shown with it" {
 
 test "a warning gives the totals that modifiers add, or the gap that they leave" {
   file = "table a: d1\n1: [b: +10]\ntable b: d6\n1-7: x\n8: y\n11-16: z\n17+: w"
-  expect warnings(syntax.parse(file)) == [
+  expect warnings.find(syntax.parse(file)) == [
     Problem { line: 5, message: `no roll can reach this row: table "b" skips rolls 7 to 10` },
     Problem { line: 7, message: `no roll can reach this row: table "b" only has rolls 1 to 16` },
   ]

@@ -10,6 +10,7 @@ import ./count/phrases
 import ./problems { Problem }
 import ./report
 import ./syntax { Table }
+import ./warnings
 
 // Checks a file of linked dice tables, and prints the exact chance of every outcome of one of them.
 data Options {
@@ -30,7 +31,7 @@ fn print_problems(file: cli.FileOrDash, severity: Str, found: [Problem]) {
 
 fn load(file: cli.FileOrDash) -> Book {
   tables = syntax.parse(io.reader_or_stdin(file.path()).read_all())
-  print_problems(file, "warning", book.warnings(tables))
+  print_problems(file, "warning", warnings.find(tables))
   book.check(tables)
 }
 

@@ -6,6 +6,7 @@ import ./by_hand
 import ./problems { Problem }
 import ./report
 import ./syntax
+import ./warnings
 
 // Everything is drawn from a few values, so that rows clash, references loop and outcomes repeat.
 // Nothing is put between a row's pieces, so different ones can spell the same text.
@@ -486,7 +487,7 @@ fn Line.has_comment(self) -> Bool {
   false
 }
 
-fn expect_warnings(sheets: [Sheet], casts: [Cast], warnings: [Problem]) {
+fn expect_warnings(sheets: [Sheet], casts: [Cast], found: [Problem]) {
   var expected = List<Problem>()
   for id, sheet in sheets {
     rolls = all_rolls(sheets, casts, id)
@@ -511,7 +512,7 @@ fn expect_warnings(sheets: [Sheet], casts: [Cast], warnings: [Problem]) {
     }
   }
 
-  expect warnings == expected
+  expect found == expected
 }
 
 fn expect_agreement(sheets: [Sheet]) {
@@ -523,7 +524,7 @@ fn expect_agreement(sheets: [Sheet]) {
 
   has_loop = casts.any(cast => distance(sheets, cast, cast) is not none)
   tables = syntax.parse(write(sheets))
-  expect_warnings(sheets, casts, book.warnings(tables))
+  expect_warnings(sheets, casts, warnings.find(tables))
   checked = book.check(tables) catch e {
     expect_bad_rolls(
       sheets,
