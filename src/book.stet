@@ -1,6 +1,6 @@
 // Checks that a file's tables make sense, alone and together.
 import big { Nat }
-import ./coverage { has_one_row_each }
+import ./coverage { faults_with, is_covered_with, is_real_with }
 import ./dice
 import ./loops { Link, Loop, comes_before }
 import ./names { Ids, is_called, is_numbering, key }
@@ -122,9 +122,9 @@ pub fn check(take tables: List<Table>) -> Book {
     + unknown_references(tables, ids)
     + large_totals(all, tables, ids)
     + coverage_errors(tables, modifiers, ids)
-  order = loops.dependency_order(all, links(all, tables, ids)) catch found {
+  order = loops.dependency_order(all, loops.links_from(all, tables, ids)) catch found {
     for chain in found.loops {
-      errors.push(explain_loop(hops_around(chain, tables, ids), tables))
+      errors.push(explain_loop(loops.hops_around(chain, tables, ids), tables))
     }
 
     fail problems.rejection(errors)
@@ -219,36 +219,6 @@ fn coverage_errors(tables: [Table], modifiers: Modifiers, ids: Ids) -> List<Prob
   errors
 }
 
-// A table's totals are checked together, so a bad one is found once, whichever throws make it.
-fn faults_with(rolled: Table, modifiers: [Roll]) -> List<coverage.Fault> {
-  claim result.is_empty() == is_covered_with(rolled, modifiers)
-  claim every fault in result { is_real_with(fault, rolled, modifiers) }
-
-  runs = throws.totals(rolled, modifiers)
-  var found = List<coverage.Fault>()
-  for at, run in runs {
-    invariant found.is_empty() == every done in runs[..at] { has_one_row_each(rolled.rows, done) }
-
-    found.append(coverage.faults(rolled.rows, run))
-  }
-
-  proof runs_stand_for_throws(runs, rolled, modifiers)
-  found
-}
-
-// Each of the fault's rolls can be made with one of the modifiers, and does have no row, or two.
-spec fn is_real_with(fault: coverage.Fault, rolled: Table, modifiers: [Roll]) -> Bool {
-  rolls = fault.rolls()
-  coverage.is_real(fault, rolled.rows, rolls)
-    and every roll in rolls.low..=rolls.high { throws.is_total(roll, rolled, modifiers) }
-}
-
-spec fn is_covered_with(rolled: Table, modifiers: [Roll]) -> Bool {
-  every modifier in modifiers {
-    if rolled.dice.totals.plus(modifier) is some(totals) { has_one_row_each(rolled.rows, totals) }
-  }
-}
-
 // Returns one of the rolls that takes a modifier to make, and a modifier that can make it. It's
 // none if a plain throw can make them all.
 fn modified_roll(rolls: Span, rolled: Table, modifiers: [Roll]) -> (Int, Roll)? {
@@ -276,63 +246,6 @@ fn explain_fault(fault: coverage.Fault, faulty: Table, modifiers: [Roll]) -> Pro
       }
     }
   }
-}
-
-fn links(all: [Throw], tables: [Table], ids: Ids) -> List<Link> {
-  proved require is_numbering(ids, tables)
-  claim every from in all {
-    every to: Throw {
-      if leads_to(from, to, tables) { result.has((from, to)) }
-    }
-  }
-
-  var found = List<Link>()
-  for at, from in all {
-    invariant every done in all[..at] {
-      every to: Throw {
-        if leads_to(done, to, tables) { found.has((done, to)) }
-      }
-    }
-
-    found.append(successors(from, tables, ids).map(to => (from, to)))
-  }
-
-  found
-}
-
-// The graph library doesn't prove that what it finds is a loop, so each hop is looked up here.
-fn hops_around(chain: Loop, tables: [Table], ids: Ids) -> List<Hop> {
-  proved require is_numbering(ids, tables), is_possible(chain[0], tables)
-  claim is_loop(result, tables)
-
-  var hops = List<Hop>()
-  for at, from in chain {
-    invariant hops.size == at
-    invariant every done, hop in hops {
-      can_take(hop, tables)
-        and hop.from == chain[done]
-        and hop.to == chain[if done + 1 < chain.size { done + 1 } else { 0 }]
-    }
-
-    to = chain.get(at + 1) else chain[0]
-    hops.push(find_hop(from, to, tables, ids) else panic("each hop of a loop is a link"))
-  }
-
-  hops
-}
-
-// Chooses the first row that leads there, and the lowest roll that lands on it.
-fn find_hop(from: Throw, to: Throw, tables: [Table], ids: Ids) -> Hop? {
-  proved require is_numbering(ids, tables)
-  claim if result is some(hop) { hop.from == from and hop.to == to and can_take(hop, tables) }
-
-  rolled = tables[from.id]
-  row = try rolled.rows.first_where(
-    row => rolled.can_reach(row, from.modifier) and targets(row, ids).has(to)
-  )
-  proof ways.totals_can_be_made(rolled.dice)
-  proof throws.targets_are_asked_for(row, tables, ids)
-  Hop { from, roll: max(row.rolls.low, rolled.dice.totals.low + from.modifier), line: row.line, to }
 }
 
 // Shows the loop, and then the rolls that would take a reader around it.

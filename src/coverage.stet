@@ -1,6 +1,9 @@
 // Finds the rolls that have no row, or more than one.
-import ./span { Span }
-import ./syntax { Row }
+import ./span { Roll, Span }
+import ./syntax { Row, Table }
+import ./throws
+
+part proofs/coverage
 
 pub type Fault = no_row(Span) | two_rows(Clash)
 pub data Clash { rolls: Span, lines: (Int, Int) }
@@ -77,5 +80,35 @@ pub fn faults(rows: [Row], totals: Span) -> List<Fault> {
 
   if next <= totals.high { found.push(:no_row(Span { low: next, high: totals.high })) }
   prove if found.first() is some(fault) { rows_for(rows, fault.rolls().low) != 1 }
+  found
+}
+
+pub spec fn is_covered_with(rolled: Table, modifiers: [Roll]) -> Bool {
+  every modifier in modifiers {
+    if rolled.dice.totals.plus(modifier) is some(totals) { has_one_row_each(rolled.rows, totals) }
+  }
+}
+
+// Each of the fault's rolls can be made with one of the modifiers, and does have no row, or two.
+pub spec fn is_real_with(fault: Fault, rolled: Table, modifiers: [Roll]) -> Bool {
+  rolls = fault.rolls()
+  is_real(fault, rolled.rows, rolls)
+    and every roll in rolls.low..=rolls.high { throws.is_total(roll, rolled, modifiers) }
+}
+
+// A table's totals are checked together, so a bad one is found once, whichever throws make it.
+pub fn faults_with(rolled: Table, modifiers: [Roll]) -> List<Fault> {
+  claim result.is_empty() == is_covered_with(rolled, modifiers)
+  claim every fault in result { is_real_with(fault, rolled, modifiers) }
+
+  runs = throws.totals(rolled, modifiers)
+  var found = List<Fault>()
+  for at, run in runs {
+    invariant found.is_empty() == every done in runs[..at] { has_one_row_each(rolled.rows, done) }
+
+    found.append(faults(rolled.rows, run))
+  }
+
+  proof runs_stand_for_throws(runs, rolled, modifiers)
   found
 }

@@ -1,6 +1,10 @@
 // Puts linked throws in order, or finds the loops that prevent it.
 import graph { Graph }
-import ./throws { Throw }
+import ./names { Ids, is_numbering }
+import ./soundness { can_take, is_loop }
+import ./syntax { Table }
+import ./throws { Hop, Throw, is_possible, leads_to, successors, targets }
+import ./ways
 
 // A link is a pair of a throw and one that it can lead to.
 pub type Link = (Throw, Throw)
@@ -18,6 +22,28 @@ pub proof fn chains_end(order: [Throw], chain: [Throw]) {
   claim chain.size <= 1 or (order.find(chain[0]) is some(position) and chain.size <= position + 1)
 
   if chain.size > 2 { chains_end(order, chain[1..]) }
+}
+
+pub fn links_from(all: [Throw], tables: [Table], ids: Ids) -> List<Link> {
+  proved require is_numbering(ids, tables)
+  claim every from in all {
+    every to: Throw {
+      if leads_to(from, to, tables) { result.has((from, to)) }
+    }
+  }
+
+  var found = List<Link>()
+  for at, from in all {
+    invariant every done in all[..at] {
+      every to: Throw {
+        if leads_to(done, to, tables) { found.has((done, to)) }
+      }
+    }
+
+    found.append(successors(from, tables, ids).map(to => (from, to)))
+  }
+
+  found
 }
 
 // Returns all the throws, each after those that it leads to.
@@ -92,4 +118,39 @@ fn shortest_loops(linked: Graph, nodes: Set<Throw>) -> List<Loop> {
   }
 
   loops
+}
+
+// The graph library doesn't prove that what it finds is a loop, so each hop is looked up here.
+pub fn hops_around(chain: Loop, tables: [Table], ids: Ids) -> List<Hop> {
+  proved require is_numbering(ids, tables), is_possible(chain[0], tables)
+  claim is_loop(result, tables)
+
+  var hops = List<Hop>()
+  for at, from in chain {
+    invariant hops.size == at
+    invariant every done, hop in hops {
+      can_take(hop, tables)
+        and hop.from == chain[done]
+        and hop.to == chain[if done + 1 < chain.size { done + 1 } else { 0 }]
+    }
+
+    to = chain.get(at + 1) else chain[0]
+    hops.push(find_hop(from, to, tables, ids) else panic("each hop of a loop is a link"))
+  }
+
+  hops
+}
+
+// Chooses the first row that leads there, and the lowest roll that lands on it.
+fn find_hop(from: Throw, to: Throw, tables: [Table], ids: Ids) -> Hop? {
+  proved require is_numbering(ids, tables)
+  claim if result is some(hop) { hop.from == from and hop.to == to and can_take(hop, tables) }
+
+  rolled = tables[from.id]
+  row = try rolled.rows.first_where(
+    row => rolled.can_reach(row, from.modifier) and targets(row, ids).has(to)
+  )
+  proof ways.totals_can_be_made(rolled.dice)
+  proof throws.targets_are_asked_for(row, tables, ids)
+  Hop { from, roll: max(row.rolls.low, rolled.dice.totals.low + from.modifier), line: row.line, to }
 }

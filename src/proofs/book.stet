@@ -24,19 +24,6 @@ proof fn has_no_loop(book: Book, hops: [Hop]) {
   if is_loop(hops, book.tables) { hops_go_back(book, hops, hops.size - 1) }
 }
 
-proof fn runs_stand_for_throws(runs: [Span], rolled: Table, modifiers: [Roll]) {
-  require every roll: Int {
-    span.has_roll(runs, roll) == throws.is_total(roll, rolled, modifiers)
-  }
-
-  claim is_covered_with(rolled, modifiers)
-    == every run in runs { has_one_row_each(rolled.rows, run) }
-
-  prove (every run in runs { has_one_row_each(rolled.rows, run) }) == every roll: Int {
-    if span.has_roll(runs, roll) { coverage.rows_for(rolled.rows, roll) == 1 }
-  }
-}
-
 // The two kinds of error about totals leave nothing out between them.
 proof fn coverage_has_two_parts(all: [Throw], modifiers: Modifiers, tables: [Table]) {
   require are_all(modifiers, tables)
