@@ -1,20 +1,18 @@
 // Checks that a file's tables make sense, alone and together.
 import big { Nat }
-import ./coverage { faults_with, is_covered_with, is_real_with }
-import ./dice
-import ./loops { Link, Loop, comes_before }
+import ./coverage { is_covered_with }
+import ./errors
+import ./loops { comes_before }
+import ./messages
 import ./names { Ids, is_called, is_numbering, key }
-import ./problems { Problem }
+import ./problems
 import ./repeats { Originals, are_originals }
 import ./soundness {
   can_take, has_distinct_names, has_known_references, is_covered, is_loop, is_sound,
-  names_only_tables,
 }
+import ./span { Roll }
 import ./syntax { Row, Table }
-import ./throws {
-  Hop, Modifiers, Throw, are_all, asks_for, is_possible, leads_to, successors, targets,
-}
-import ./span { Roll, Span }
+import ./throws { Hop, Modifiers, Throw, are_all, asks_for, is_possible, leads_to, targets }
 import ./ways
 
 part proofs/book
@@ -118,19 +116,19 @@ pub fn check(take tables: List<Table>) -> Book {
   modifiers = throws.modifiers_in(tables)
   all = throws.list(modifiers)
   proof coverage_has_two_parts(all, modifiers, tables)
-  var errors = repeated_names(tables, ids)
-    + unknown_references(tables, ids)
-    + large_totals(all, tables, ids)
-    + coverage_errors(tables, modifiers, ids)
-  order = loops.dependency_order(all, loops.links_from(all, tables, ids)) catch found {
-    for chain in found.loops {
-      errors.push(explain_loop(loops.hops_around(chain, tables, ids), tables))
+  var found = errors.repeated_names(tables, ids)
+    + errors.unknown_references(tables, ids)
+    + errors.large_totals(all, tables, ids)
+    + errors.bad_rolls(tables, modifiers, ids)
+  order = loops.dependency_order(all, loops.links_from(all, tables, ids)) catch e {
+    for chain in e.loops {
+      found.push(messages.endless_loop(loops.hops_around(chain, tables, ids), tables))
     }
 
-    fail problems.rejection(errors)
+    fail problems.rejection(found)
   }
 
-  if not errors.is_empty() { fail problems.rejection(errors) }
+  if not found.is_empty() { fail problems.rejection(found) }
   originals = tables.map(each => repeats.originals_of(each.rows))
   checked = Book { tables, order, originals, ids }
   prove every hops: List<Hop> { not is_loop(hops, checked.tables) } by {
@@ -138,130 +136,4 @@ pub fn check(take tables: List<Table>) -> Book {
   }
 
   checked
-}
-
-fn repeated_names(tables: [Table], ids: Ids) -> List<Problem> {
-  proved require is_numbering(ids, tables)
-  claim result.is_empty() == has_distinct_names(tables)
-
-  var errors = List<Problem>()
-  for id, each in tables {
-    first = ids[key(each.name)]
-    if first == id { continue }
-    message = "table \"{each.name}\" is already defined on line {tables[first].line}"
-    errors.push(Problem { line: each.line, message })
-  }
-
-  errors
-}
-
-fn unknown_references(tables: [Table], ids: Ids) -> List<Problem> {
-  proved require is_numbering(ids, tables)
-  claim result.is_empty() == has_known_references(tables)
-
-  var errors = List<Problem>()
-  for id, each in tables {
-    invariant errors.is_empty() == every done in tables[..id] {
-      every row in done.rows { names_only_tables(row, tables) }
-    }
-
-    spec before_table = errors.size
-    for at, row in each.rows {
-      invariant (errors.size == before_table)
-        == every done in each.rows[..at] { names_only_tables(done, tables) }
-
-      for piece in row.parts {
-        if piece is :reference(name, _) and not ids.has(key(name)) {
-          message = "table \"{each.name}\" refers to \"{name}\", but there's no such table"
-          errors.push(Problem { line: row.line, message })
-        }
-      }
-    }
-  }
-
-  errors
-}
-
-// A reference's modifier can't take a total past 18 digits, just as a heading's can't.
-fn large_totals(all: [Throw], tables: [Table], ids: Ids) -> List<Problem> {
-  claim result.is_empty() == every throw in all {
-    tables[throw.id].dice.totals.plus(throw.modifier) is not none
-  }
-
-  large = all.filter(throw => tables[throw.id].dice.totals.plus(throw.modifier) is none)
-  if large.is_empty() { return [] }
-  lines = throws.first_lines(all, tables, ids)
-  large.map(throw => Problem {
-    line: lines[throw],
-    message: "table {throw.describe(tables)}: {dice.Error.too_large.message}",
-  })
-}
-
-fn coverage_errors(tables: [Table], modifiers: Modifiers, ids: Ids) -> List<Problem> {
-  claim result.is_empty() == every id, each in tables { is_covered_with(each, modifiers[id]) }
-
-  var errors = List<Problem>(), lines = Map<Throw, Int>()
-  for id, each in tables {
-    faults = faults_with(each, modifiers[id])
-    if not faults.is_empty() and modifiers[id].size > 1 and lines.is_empty() {
-      lines = throws.first_lines(throws.list(modifiers), tables, ids)
-    }
-
-    errors.append(faults.map(fault => {
-      error = explain_fault(fault, each, modifiers[id])
-      (roll, modifier) = modified_roll(fault.rolls(), each, modifiers[id]) else return error
-      throw = Throw { id, modifier }
-      cause = "line {lines[throw]}: {throw.describe(tables)} can roll {roll}"
-      Problem { ..error, message: "{error.message}\n  {cause}" }
-    }))
-  }
-
-  errors
-}
-
-// Returns one of the rolls that takes a modifier to make, and a modifier that can make it. It's
-// none if a plain throw can make them all.
-fn modified_roll(rolls: Span, rolled: Table, modifiers: [Roll]) -> (Int, Roll)? {
-  plain = rolled.dice.totals
-  roll = if plain.low <= rolls.low <= plain.high { plain.high + 1 } else { rolls.low }
-  if roll > rolls.high { return none }
-  (roll, try modifiers.first_where(modifier => plain.low <= roll - modifier <= plain.high))
-}
-
-fn explain_fault(fault: coverage.Fault, faulty: Table, modifiers: [Roll]) -> Problem {
-  proved require is_real_with(fault, faulty, modifiers)
-
-  rolls = fault.rolls().describe()
-  match fault {
-    :no_row(_) => Problem {
-      line: faulty.line,
-      message: "table \"{faulty.name}\" has no row for {rolls}",
-    }
-    :two_rows(clash) => {
-      (a, b) = clash.lines
-      lines = "lines {min(a, b)} and {max(a, b)}"
-      Problem {
-        line: max(a, b),
-        message: "table \"{faulty.name}\" has two rows for {rolls}, on {lines}",
-      }
-    }
-  }
-}
-
-// Shows the loop, and then the rolls that would take a reader around it.
-fn explain_loop(hops: [Hop], tables: [Table]) -> Problem {
-  proved require is_loop(hops, tables)
-
-  first = hops[0].from
-  var names = "", rolls = ""
-  for hop in hops {
-    (from, to) = (hop.from.describe(tables), hop.to.describe(tables))
-    names.add("{from} -> ")
-    rolls.add("\n  line {hop.line}: roll {hop.roll} on {from} leads to {to}")
-  }
-
-  Problem {
-    line: tables[first.id].line,
-    message: "references can loop forever: {names}{first.describe(tables)}{rolls}",
-  }
 }

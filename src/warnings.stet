@@ -1,6 +1,6 @@
 // Finds what doesn't reject a file, but is probably a slip.
+import ./messages
 import ./problems { Problem }
-import ./span { Span }
 import ./syntax { Row, Table }
 import ./throws { Modifiers, Throw, are_all, is_possible }
 
@@ -13,8 +13,7 @@ pub fn find(tables: [Table]) -> List<Problem> {
     unreached_lines(tables, tables.size) + comment_lines(tables),
   )
 
-  message = "this row's # is part of its outcome. A comment needs a line of its own"
-  comments = comment_lines(tables).map(line => Problem { line, message })
+  comments = comment_lines(tables).map(line => messages.comment(line))
   (unreached_warnings(tables) + comments).sorted_by(warning => warning.line)
 }
 
@@ -34,10 +33,7 @@ fn unreached_warnings(tables: [Table]) -> List<Problem> {
     unreached = unreached_rows(id, tables, modifiers)
     if unreached.is_empty() { continue }
     runs = throws.totals(each, modifiers[id])
-    found.append(unreached.map(row => Problem {
-      line: row.line,
-      message: explain_unreached(row, each, runs),
-    }))
+    found.append(unreached.map(row => messages.unreached_row(row, each, runs)))
   }
 
   found
@@ -56,18 +52,6 @@ fn unreached_rows(id: Int, tables: [Table], modifiers: Modifiers) -> List<Row> {
   }
 
   found
-}
-
-// Modifiers can leave gaps between the table's runs of totals, and the row may be in one.
-fn explain_unreached(row: Row, rolled: Table, runs: [Span]) -> Text {
-  below = runs.partition_point(run => run.high < row.rolls.low)
-  reason = if 0 < below < runs.size {
-    "skips {Span { low: runs[below - 1].high + 1, high: runs[below].low - 1 }.describe()}"
-  } else {
-    "only has {Span { low: runs[0].low, high: runs[runs.size - 1].high }.describe()}"
-  }
-
-  "no roll can reach this row: table \"{rolled.name}\" {reason}"
 }
 
 // The lines of the rows that can't be reached, in the first `count` tables.
