@@ -119,7 +119,7 @@ pub fn check(take tables: List<Table>) -> Book {
   var found = errors.repeated_names(tables, ids)
     + errors.unknown_references(tables, ids)
     + errors.large_totals(all, tables, ids)
-    + errors.bad_rolls(tables, modifiers, ids)
+    + errors.bad_rolls(all, modifiers, tables, ids)
   order = loops.dependency_order(all, loops.links_from(all, tables, ids)) catch e {
     for chain in e.loops {
       found.push(messages.endless_loop(loops.hops_around(chain, tables, ids), tables))

@@ -1,4 +1,5 @@
 import ./names
+import ./problems { Problem }
 import ./warnings
 
 fn errors(file: Str) -> List<Text> {
@@ -74,10 +75,7 @@ test "a row that can't be reached is only a warning, and one that's partly reach
   file = "table a: 2d6\n1: never\n0-20: always"
   expect errors(file).is_empty()
   expect warnings.find(syntax.parse(file)) == [
-    problems.Problem {
-      line: 2,
-      message: `no roll can reach this row: table "a" only has rolls 2 to 12`,
-    },
+    Problem { line: 2, message: `no roll can reach this row: table "a" only has rolls 2 to 12` },
   ]
 }
 
@@ -189,13 +187,7 @@ test "a loop that takes a modifier is shown with it" {
 test "a warning gives the totals that modifiers add, or the gap that they leave" {
   file = "table a: d1\n1: [b: +10]\ntable b: d6\n1-7: x\n8: y\n11-16: z\n17+: w"
   expect warnings.find(syntax.parse(file)) == [
-    problems.Problem {
-      line: 5,
-      message: `no roll can reach this row: table "b" skips rolls 7 to 10`,
-    },
-    problems.Problem {
-      line: 7,
-      message: `no roll can reach this row: table "b" only has rolls 1 to 16`,
-    },
+    Problem { line: 5, message: `no roll can reach this row: table "b" skips rolls 7 to 10` },
+    Problem { line: 7, message: `no roll can reach this row: table "b" only has rolls 1 to 16` },
   ]
 }

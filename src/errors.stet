@@ -1,6 +1,6 @@
 // Finds the errors in a file's names and rolls. Its loops are found by loops.stet.
 import ./coverage { faults_with, is_covered_with }
-import ./messages
+import ./messages { BadRolls, Cause }
 import ./names { Ids, is_numbering, key }
 import ./problems { Problem }
 import ./soundness { has_distinct_names, has_known_references, names_only_tables }
@@ -60,33 +60,32 @@ pub fn large_totals(all: [Throw], tables: [Table], ids: Ids) -> List<Problem> {
   large.map(throw => messages.large_total(throw, lines[throw], tables))
 }
 
-pub fn bad_rolls(tables: [Table], modifiers: Modifiers, ids: Ids) -> List<Problem> {
+pub fn bad_rolls(all: [Throw], modifiers: Modifiers, tables: [Table], ids: Ids) -> List<Problem> {
   claim result.is_empty() == every id, each in tables { is_covered_with(each, modifiers[id]) }
 
-  var errors = List<Problem>(), lines = Map<Throw, Int>()
+  var found = List<BadRolls>()
   for id, each in tables {
-    faults = faults_with(each, modifiers[id])
-    if not faults.is_empty() and modifiers[id].size > 1 and lines.is_empty() {
-      lines = throws.first_lines(throws.list(modifiers), tables, ids)
-    }
+    invariant found.is_empty()
+      == every done in 0..id { is_covered_with(tables[done], modifiers[done]) }
 
-    errors.append(faults.map(fault => {
-      error = messages.bad_rolls(fault, each, modifiers[id])
-      (roll, modifier) = modified_roll(fault.rolls(), each, modifiers[id]) else return error
-      throw = Throw { id, modifier }
-      cause = "line {lines[throw]}: {throw.describe(tables)} can roll {roll}"
-      Problem { ..error, message: "{error.message}\n  {cause}" }
+    found.append(faults_with(each, modifiers[id]).map(fault => {
+      BadRolls { id, fault, cause: cause_of(fault.rolls(), each, modifiers[id]) }
     }))
   }
 
-  errors
+  // Finding the lines goes through the rows of every throw, and only a cause is shown with one.
+  has_cause = found.any(bad => bad.cause is not none)
+  lines = if has_cause { throws.first_lines(all, tables, ids) } else { Map<Throw, Int>() }
+  found.map(bad => messages.bad_rolls(bad, lines, tables, modifiers))
 }
 
-// Returns one of the rolls that takes a modifier to make, and a modifier that can make it. It's
-// none if a plain throw can make them all.
-fn modified_roll(rolls: Span, rolled: Table, modifiers: [Roll]) -> (Int, Roll)? {
+// Returns none if a plain throw can make all the rolls.
+fn cause_of(rolls: Span, rolled: Table, modifiers: [Roll]) -> Cause? {
   plain = rolled.dice.totals
   roll = if plain.low <= rolls.low <= plain.high { plain.high + 1 } else { rolls.low }
   if roll > rolls.high { return none }
-  (roll, try modifiers.first_where(modifier => plain.low <= roll - modifier <= plain.high))
+  Cause {
+    roll,
+    modifier: try modifiers.first_where(each => plain.low <= roll - each <= plain.high),
+  }
 }

@@ -5,7 +5,7 @@ import ./problems { Problem }
 import ./soundness { is_loop }
 import ./span { Roll, Span }
 import ./syntax { Row, Table }
-import ./throws { Hop, Throw }
+import ./throws { Hop, Modifiers, Throw }
 
 pub fn comment(line: Int) -> Problem {
   message = "this row's # is part of its outcome. A comment needs a line of its own"
@@ -39,21 +39,42 @@ pub fn large_total(throw: Throw, line: Int, tables: [Table]) -> Problem {
   Problem { line, message: "table {throw.describe(tables)}: {dice.Error.too_large.message}" }
 }
 
-pub fn bad_rolls(fault: Fault, faulty: Table, modifiers: [Roll]) -> Problem {
-  proved require is_real_with(fault, faulty, modifiers)
+// A fault in the table `id`.
+pub data BadRolls { id: Int, fault: Fault, cause: Cause? }
 
-  rolls = fault.rolls().describe()
-  match fault {
+// One of a fault's rolls that takes a modifier to make, and a modifier that can make it.
+pub data Cause { roll: Int, modifier: Roll }
+
+// `lines` has the first line that asks for the cause's throw.
+pub fn bad_rolls(
+  bad: BadRolls,
+  lines: Map<Throw, Int>,
+  tables: [Table],
+  modifiers: Modifiers,
+) -> Problem {
+  proved require 0 <= bad.id < tables.size, bad.id < modifiers.size
+  proved require is_real_with(bad.fault, tables[bad.id], modifiers[bad.id])
+
+  faulty = tables[bad.id]
+  rolls = bad.fault.rolls().describe()
+  why = if bad.cause is some(cause) {
+    throw = Throw { id: bad.id, modifier: cause.modifier }
+    "\n  line {lines[throw]}: {throw.describe(tables)} can roll {cause.roll}"
+  } else {
+    ""
+  }
+
+  match bad.fault {
     :no_row(_) => Problem {
       line: faulty.line,
-      message: "table \"{faulty.name}\" has no row for {rolls}",
+      message: "table \"{faulty.name}\" has no row for {rolls}{why}",
     }
     :two_rows(clash) => {
       (a, b) = clash.lines
-      lines = "lines {min(a, b)} and {max(a, b)}"
+      both = "lines {min(a, b)} and {max(a, b)}"
       Problem {
         line: max(a, b),
-        message: "table \"{faulty.name}\" has two rows for {rolls}, on {lines}",
+        message: "table \"{faulty.name}\" has two rows for {rolls}, on {both}{why}",
       }
     }
   }
