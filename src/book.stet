@@ -8,7 +8,7 @@ import ./names { Ids, is_called, is_numbering, key }
 import ./problems
 import ./repeats { Originals, are_originals }
 import ./soundness {
-  can_take, has_distinct_names, has_known_references, is_covered, is_loop, is_sound,
+  can_take, has_distinct_names, has_known_references, has_table, is_covered, is_loop, is_sound,
 }
 import ./span { Roll }
 import ./syntax { Row, Table }
@@ -52,9 +52,13 @@ pub fn Book.find(self, name: Str) -> Int? {
   @ids.get(key(name))
 }
 
-// Returns the throw that a reference asks for.
-pub fn Book.target(self, name: Str, modifier: Roll) -> Throw? {
-  Throw { id: try @find(name), modifier }
+// Returns the throw that one of the book's references asks for.
+pub fn Book.target(self, name: Str, modifier: Roll) -> Throw {
+  proved require has_table(name, @tables)
+
+  found = throws.target(name, modifier, @ids)
+  prove found is not none  // So the `never` can't be reached.
+  found else never
 }
 
 // Returns the positions of the rows that a throw has to read, with one for any that repeat.
@@ -92,7 +96,8 @@ pub proof fn references_come_first(book: Book, from: Throw, row: Row) {
   // A step that names the throw spares the prover a long search.
   names.finds_the_first(book.ids, book.tables)
   prove every piece in row.parts {
-    if piece is :reference(name, modifier) and book.target(name, modifier) is some(to) {
+    if piece is :reference(name, modifier) and book.find(name) is some(id) {
+      to = Throw { id, modifier }
       asks_for(row, to, book.tables) and leads_to(from, to, book.tables)
     }
   }
@@ -100,8 +105,8 @@ pub proof fn references_come_first(book: Book, from: Throw, row: Row) {
 
 pub spec fn refers_back(book: Book, from: Throw, row: Row) -> Bool {
   every piece in row.parts {
-    if piece is :reference(name, modifier) and book.target(name, modifier) is some(to) {
-      comes_before(book.order, to, from)
+    if piece is :reference(name, modifier) and book.find(name) is some(id) {
+      comes_before(book.order, Throw { id, modifier }, from)
     }
   }
 }

@@ -79,7 +79,7 @@ fn most_outcomes(checked: Book, throw: Throw, most: Map<Throw, Int>, limit: Size
     var texts = 1
     for piece in rolled.rows[at].parts {
       :reference(name, modifier) = piece else continue
-      texts *= most[checked.target(name, modifier) else panic("every reference names a table")]
+      texts *= most[checked.target(name, modifier)]
       if texts > limit { return none }
     }
 
@@ -206,9 +206,7 @@ fn read_row(row: Row, checked: Book, edit work: Work, throw: Throw, limit: Size)
         )
       }
       :reference(name, modifier) => {
-        found = checked.target(name, modifier)
-        prove found is not none  // The book's claims rule out a reference that names no table.
-        to = found else never
+        to = checked.target(name, modifier)
         if not work.known.has(to) { catch_up(checked, to, edit work, limit) }
         so_far = so_far.followed_by(work.known[to], limit) else fail TooMany { throw }
         proof routes.followed_by_keeps_chances(

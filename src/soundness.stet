@@ -30,10 +30,12 @@ pub spec fn has_known_references(tables: [Table]) -> Bool {
 
 pub spec fn names_only_tables(row: Row, tables: [Table]) -> Bool {
   every piece in row.parts {
-    if piece is :reference(name, _) {
-      any named in tables { is_called(named, name) }
-    }
+    if piece is :reference(name, _) { has_table(name, tables) }
   }
+}
+
+pub spec fn has_table(name: Str, tables: [Table]) -> Bool {
+  any named in tables { is_called(named, name) }
 }
 
 // Every total that the throw can make has at most 18 digits, and exactly one row.

@@ -2,7 +2,7 @@
 // table has its own chances, and can reach its own rows.
 import ./names { Ids, id_of, is_numbering, key }
 import ./span { Roll, Span }
-import ./syntax { Part, Row, Table }
+import ./syntax { Row, Table }
 
 part proofs/throws
 
@@ -194,13 +194,18 @@ pub fn successors(from: Throw, tables: [Table], ids: Ids) -> List<Throw> {
 // Returns the throws that a row asks for, leaving out any whose table doesn't exist.
 pub fn targets(row: Row, ids: Ids) -> List<Throw> {
   claim every to: Throw {
-    result.has(to) == any piece in row.parts { target(piece, ids) == to }
+    result.has(to) == any piece in row.parts {
+      piece is :reference(name, modifier) and target(name, modifier, ids) == to
+    }
   }
 
-  row.parts.filter_map(piece => target(piece, ids))
+  row.parts.filter_map(piece => {
+    :reference(name, modifier) = piece else return none
+    target(name, modifier, ids)
+  })
 }
 
-fn target(piece: Part, ids: Ids) -> Throw? {
-  :reference(name, modifier) = piece else return none
+// Returns the throw that a reference asks for, if its table exists.
+pub fn target(name: Str, modifier: Roll, ids: Ids) -> Throw? {
   Throw { id: try ids.get(key(name)), modifier }
 }

@@ -19,6 +19,7 @@ import ./paths { MoveIds }
 import ./reader { Place, Reader, Step, first_state, start_of_row }
 import ./spread { Spread, certain }
 import ./survey { Survey, Visit, steps_over }
+import ../soundness { names_only_tables }
 import ../syntax { Row }
 import ../throws { Throw }
 
@@ -98,6 +99,8 @@ fn moves_in(
   surveyed: Survey,
   edit reader: Reader,
 ) -> MoveIds {
+  proved require names_only_tables(row, checked.tables)
+
   var here = Set.of([start]), ids = MoveIds()
   for piece in row.parts {
     var next = Set<Place>()
@@ -109,7 +112,7 @@ fn moves_in(
         :text(steps)
       }
       :reference(name, modifier) => {
-        throw = checked.target(name, modifier) else panic("every reference names a table")
+        throw = checked.target(name, modifier)
         for place in here {
           :steps(steps) = steps_over(throw, place, surveyed.done, edit reader)
             else panic("the survey has done every visit")

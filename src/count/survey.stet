@@ -3,6 +3,7 @@
 // dice.
 import ../book { Book }
 import ./reader { Place, Reader, Step, first_state, start_of_row }
+import ../soundness { has_table }
 import ../syntax { Part }
 import ../throws { Throw }
 
@@ -98,13 +99,15 @@ fn Progress.read_part(
   edit reader: Reader,
   limit: Size,
 ) -> List<Visit> {
+  proved require if piece is :reference(name, _) { has_table(name, checked.tables) }
+
   var next = Reach(), needed = List<Visit>()
   match piece {
     :text(text) => for place, before in @here {
       reach(edit next, before, reader.read(place, text), limit)
     }
     :reference(name, modifier) => {
-      throw = checked.target(name, modifier) else panic("every reference names a table")
+      throw = checked.target(name, modifier)
       for place, before in @here {
         match steps_over(throw, place, done, edit reader) {
           :steps(steps) => for step in steps { reach(edit next, before, step, limit) }
