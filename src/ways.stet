@@ -76,21 +76,11 @@ pub fn count_within(dice: [Span], modifier: Roll, spans: [Span]) -> List<Nat> {
   claim every at in 0..spans.size { result[at].value() == ways_within(dice, modifier, spans[at]) }
 
   terms = expand(dice)
-  (least, most) = (dice.sum(die => die.low), dice.sum(die => die.high))
-  var endless = EndlessDice { count: dice.size, known: Map() }, counts = List<Nat>()
+  var endless = EndlessDice { count: dice.size, known: Map() }, found = List<Nat>()
   for at, totals in spans {
-    invariant endless.count == dice.size and counts.size == at
+    invariant endless.count == dice.size and found.size == at
 
     (low, high) = (totals.low - modifier, totals.high - modifier)
-
-    // A table with many modifiers can have many more rows than one throw can reach.
-    if high < least or low > most {
-      proof ways_at_the_ends(dice, high)
-      proof ways_at_the_ends(dice, low - 1)
-      counts.push(Nat.zero())
-      continue
-    }
-
     up_to_high = add_up(terms, edit endless, high)
     below_low = add_up(terms, edit endless, low - 1)
 
@@ -98,10 +88,10 @@ pub fn count_within(dice: [Span], modifier: Roll, spans: [Span]) -> List<Nat> {
     proof expansion_counts(dice, high)
     proof expansion_counts(dice, low - 1)
     proof ways_grow(dice, low - 1, high)
-    counts.push(up_to_high.sub(below_low).magnitude)
+    found.push(up_to_high.sub(below_low).magnitude)
   }
 
-  counts
+  found
 }
 
 // For each offset, how many times to count the rolls of the endless dice plus that offset. A
