@@ -1,12 +1,11 @@
 // Checks that a file's tables make sense, alone and together.
-import big { Nat }
 import ./coverage { is_covered_with }
 import ./errors
 import ./loops { comes_before }
 import ./messages
 import ./names { Ids, is_called, is_numbering, key }
 import ./problems
-import ./repeats { Originals, are_originals }
+import ./repeats { Originals, RowWays, are_originals }
 import ./soundness {
   can_take, has_distinct_names, has_known_references, has_table, is_covered, is_loop, is_sound,
 }
@@ -67,8 +66,8 @@ pub fn Book.rows_to_read(self, throw: Throw) -> List<Int> {
 }
 
 // Returns the same positions, each with the number of ways to land on it or on a repeat of it.
-pub fn Book.ways_to_rows(self, throw: Throw) -> Map<Int, Nat> {
-  repeats.ways_to(@tables[throw.id], @originals[throw.id], throw.modifier)
+pub fn Book.ways_by_row(self, throw: Throw) -> RowWays {
+  repeats.ways_by_row(@tables[throw.id], @originals[throw.id], throw.modifier)
 }
 
 // Returns the throws that this one can lead to, once for each reference in those rows.

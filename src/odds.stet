@@ -120,48 +120,48 @@ fn roll_table(checked: Book, throw: Throw, edit work: Work, limit: Size) -> Outc
 
   rolled = checked.tables[throw.id]
   thrown = rolled.dice.list()
-  counts = checked.ways_to_rows(throw)
+  row_ways = checked.ways_by_row(throw)
   var mixture = Mixture()
   proof none_done(checked, throw, rolled.rows)
-  for at in 0..counts.size {
-    invariant mixture.ways.value() == counts.entry_list()[..at].sum(entry => entry.value.value())
+  for at in 0..row_ways.size {
+    invariant mixture.ways.value() == row_ways.entry_list()[..at].sum(entry => entry.value.value())
     invariant mixture.weights.size <= limit and are_right(work.known, checked, limit)
 
     // The mixture has the chances of all the rows whose originals have been added.
     invariant same_chances(
       mixture.routes(),
-      done_routes(checked, throw, rolled.rows, counts.keys()[..at]),
+      done_routes(checked, throw, rolled.rows, row_ways.keys()[..at]),
     )
 
-    original = counts.key_at(at)
-    count = counts.value_at(at)
-    prove count.value() == repeats.count_for(original, counts)
+    original = row_ways.key_at(at)
+    its_ways = row_ways.value_at(at)
+    prove its_ways.value() == repeats.ways_for(original, row_ways)
     proof original_refers_back(checked, throw, original)
     row = rolled.rows[original]
     found = read_row(row, checked, edit work, throw, limit)
     spec before = mixture.routes()
-    mixture.add(count, found)
+    mixture.add(its_ways, found)
     if mixture.weights.size > limit { fail TooMany { throw } }
-    spec done = counts.keys()[..at]
+    spec done = row_ways.keys()[..at]
     spec expected = done_routes(checked, throw, rolled.rows, done)
     spec added = parts_routes(checked, throw, row.parts)
     proof routes.with_row_keeps_chances(
       mixture.routes(),
       before,
       expected,
-      count.value(),
+      its_ways.value(),
       found.routes(),
       added,
     )
     proof one_more_done(checked, throw, rolled.rows.size, done, original)
     proof routes.same_chances_carry_over(
       mixture.routes(),
-      expected.with_row(count.value(), added),
+      expected.with_row(its_ways.value(), added),
       done_routes(checked, throw, rolled.rows, done + [original]),
     )
   }
 
-  proof all_done(checked, throw, rolled.rows.size, counts.keys())
+  proof all_done(checked, throw, rolled.rows.size, row_ways.keys())
   spec totals = rolled.dice.totals.plus(throw.modifier) else never
   proof rows_share_all_ways(thrown, throw.modifier, rolled.rows, totals)
   spec mixed = mixture.routes()

@@ -122,36 +122,39 @@ pub spec fn ways_among(
     + if originals.get(rows.size - 1) == original { rolled.ways_to(row, modifier) } else { 0 }
 }
 
-pub spec fn count_for(original: Int, counts: Map<Int, Nat>) -> Int {
-  if counts.get(original) is some(count) { count.value() } else { 0 }
+// For each original that a throw can reach, the number of ways to land on it or on a repeat of it.
+pub type RowWays = Map<Int, Nat>
+
+pub spec fn ways_for(original: Int, row_ways: RowWays) -> Int {
+  if row_ways.get(original) is some(found) { found.value() } else { 0 }
 }
 
 // Returns the same originals as `reached`, each with the ways to land on any of its rows.
-pub fn ways_to(rolled: Table, originals: Originals, modifier: Roll) -> Map<Int, Nat> {
-  claim every _, count in result { count.value() > 0 }
+pub fn ways_by_row(rolled: Table, originals: Originals, modifier: Roll) -> RowWays {
+  claim every _, each in result { each.value() > 0 }
   claim every original: Int {
-    count_for(original, result) == ways_among(rolled.rows, rolled, originals, modifier, original)
+    ways_for(original, result) == ways_among(rolled.rows, rolled, originals, modifier, original)
   }
 
   claim result.entry_list().sum(entry => entry.value.value())
     == rolled.rows.sum(row => rolled.ways_to(row, modifier))
 
   runs = runs_of(rolled, originals, modifier)
-  counts = ways.count_within(rolled.dice.list(), modifier, runs.map(run => run.rolls))
-  var found = Map<Int, Nat>()
+  run_ways = ways.count_within(rolled.dice.list(), modifier, runs.map(run => run.rolls))
+  var found = RowWays()
   for at, run in runs {
-    invariant every _, count in found { count.value() > 0 }
+    invariant every _, each in found { each.value() > 0 }
     invariant every original: Int {
-      count_for(original, found) == ways_in(runs[..at], rolled, modifier, original)
+      ways_for(original, found) == ways_in(runs[..at], rolled, modifier, original)
     }
 
     invariant found.entry_list().sum(entry => entry.value.value())
       == runs[..at].sum(done => ways_of(done, rolled, modifier))
 
     found[run.original] = if found.get(run.original) is some(so_far) {
-      so_far.add(counts[at])
+      so_far.add(run_ways[at])
     } else {
-      counts[at]
+      run_ways[at]
     }
   }
 

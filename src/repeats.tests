@@ -15,5 +15,6 @@ test "an original takes the place of its first row that can be reached, and the 
   rolled = syntax.parse("table a: 2d3\n1: [x]\n2: [y]\n4: [x]\n3: [x]\n5: [y]\n6-7: [x]")[0]
   found = originals_of(rolled.rows)
   expect reached(rolled, found, 0) == [1, 0] and reached(rolled, found, -1) == [0, 1]
-  expect ways_to(rolled, found, 0).map((original, count) => "{original}={count}") == ["1=3", "0=6"]
+  expect ways_by_row(rolled, found, 0).map((original, each) => "{original}={each}")
+    == ["1=3", "0=6"]
 }

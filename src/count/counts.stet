@@ -67,19 +67,22 @@ fn roll_table(
   edit reader: Reader,
 ) -> Map<Int, Spread<Place>> {
   rows = checked.tables[throw.id].rows
-  counts = checked.ways_to_rows(throw)
+  row_ways = checked.ways_by_row(throw)
   Map.of(visits, visit => {
     start = start_of_row(visit.state)
-    var all = Set<Move>(), ways = Map<MoveIds, Nat>()
-    for original, count in counts {
+    var all = Set<Move>(), path_ways = Map<MoveIds, Nat>()
+    for original, ways in row_ways {
       ids = moves_in(rows[original], start, edit all, checked, surveyed, edit reader)
-      edit so_far = ways.get_or_insert(ids, Nat.zero())
-      so_far = so_far.add(count)
+      edit so_far = path_ways.get_or_insert(ids, Nat.zero())
+      so_far = so_far.add(ways)
     }
 
-    ended = paths.follow(certain(start), ways, all.map(move => move.cost(known)), (from, id) => {
-      all.key_at(id).make(from, known, edit reader)
-    })
+    ended = paths.follow(
+      certain(start),
+      path_ways,
+      all.map(move => move.cost(known)),
+      (from, id) => { all.key_at(id).make(from, known, edit reader) },
+    )
 
     (visit.state, ended.then(place => certain(place.trimmed())))
   })

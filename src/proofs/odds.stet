@@ -74,11 +74,11 @@ spec fn done_routes(checked: Book, throw: Throw, rows: [Row], done: [Int]) -> ro
 
   row = rows.last() else return no_routes()
   before = done_routes(checked, throw, rows[..rows.size - 1], done)
-  count = checked.tables[throw.id].ways_to(row, throw.modifier)
-  if count > 0
+  its_ways = checked.tables[throw.id].ways_to(row, throw.modifier)
+  if its_ways > 0
       and checked.originals[throw.id].get(rows.size - 1) is some(original)
       and done.has(original) {
-    before.with_row(count, parts_routes(checked, throw, row.parts))
+    before.with_row(its_ways, parts_routes(checked, throw, row.parts))
   } else {
     before
   }
@@ -103,14 +103,14 @@ proof fn none_done(checked: Book, throw: Throw, rows: [Row]) {
   if rows.size > 0 { none_done(checked, throw, rows[..rows.size - 1]) }
 }
 
-proof fn one_more_done(checked: Book, throw: Throw, count: Int, done: [Int], original: Int) {
+proof fn one_more_done(checked: Book, throw: Throw, end: Int, done: [Int], original: Int) {
   require 0 <= throw.id < checked.tables.size
 
   rolled = checked.tables[throw.id]
 
-  require 0 <= count <= rolled.rows.size, 0 <= original < rolled.rows.size, not done.has(original)
+  require 0 <= end <= rolled.rows.size, 0 <= original < rolled.rows.size, not done.has(original)
 
-  rows = rolled.rows[..count]
+  rows = rolled.rows[..end]
   added = parts_routes(checked, throw, rolled.rows[original].parts)
   claim same_chances(
     done_routes(checked, throw, rows, done + [original]),
@@ -118,17 +118,17 @@ proof fn one_more_done(checked: Book, throw: Throw, count: Int, done: [Int], ori
       .with_row(ways_like(checked, throw, rows, original), added),
   )
 
-  if count == 0 {
+  if end == 0 {
     routes.no_ways_add_nothing(no_routes(), added)
   } else {
-    one_more_done(checked, throw, count - 1, done, original)
-    (earlier, row) = (rolled.rows[..count - 1], rolled.rows[count - 1])
+    one_more_done(checked, throw, end - 1, done, original)
+    (earlier, row) = (rolled.rows[..end - 1], rolled.rows[end - 1])
     made = done_routes(checked, throw, earlier, done + [original])
     before = done_routes(checked, throw, earlier, done)
     (so_far, more) =
       (ways_like(checked, throw, earlier, original), rolled.ways_to(row, throw.modifier))
     ways.overlaps_can_be_made(rolled.dice, throw.modifier, row.rolls)
-    if checked.originals[throw.id][count - 1] == original {
+    if checked.originals[throw.id][end - 1] == original {
       routes.repeats_have_the_same_routes(checked, throw, rolled.rows[original].parts, row.parts)
       routes.ways_add_up(made, before, so_far, more, added)
     } else {
@@ -144,14 +144,14 @@ proof fn one_more_done(checked: Book, throw: Throw, count: Int, done: [Int], ori
   }
 }
 
-proof fn all_done(checked: Book, throw: Throw, count: Int, done: [Int]) {
+proof fn all_done(checked: Book, throw: Throw, end: Int, done: [Int]) {
   require 0 <= throw.id < checked.tables.size
 
   rolled = checked.tables[throw.id]
 
-  require 0 <= count <= rolled.rows.size
+  require 0 <= end <= rolled.rows.size
 
-  rows = rolled.rows[..count]
+  rows = rolled.rows[..end]
 
   require every original: Int {
     if not done.has(original) { ways_like(checked, throw, rolled.rows, original) == 0 }
@@ -159,16 +159,10 @@ proof fn all_done(checked: Book, throw: Throw, count: Int, done: [Int]) {
 
   claim done_routes(checked, throw, rows, done) == rows_routes(checked, throw, rows)
 
-  if count > 0 {
-    all_done(checked, throw, count - 1, done)
+  if end > 0 {
+    all_done(checked, throw, end - 1, done)
     originals = checked.originals[throw.id]
-    repeats.has_ways_if_reached(
-      rolled.rows,
-      rolled,
-      originals,
-      throw.modifier,
-      originals[count - 1],
-    )
+    repeats.has_ways_if_reached(rolled.rows, rolled, originals, throw.modifier, originals[end - 1])
   }
 }
 

@@ -31,9 +31,9 @@ pub proof fn has_ways_if_reached(
 ) {
   require rows.size <= originals.size
 
-  count = ways_among(rows, rolled, originals, modifier, original)
-  claim count >= 0
-  claim (count > 0) == any at, row in rows {
+  its_ways = ways_among(rows, rolled, originals, modifier, original)
+  claim its_ways >= 0
+  claim (its_ways > 0) == any at, row in rows {
     originals[at] == original and rolled.ways_to(row, modifier) > 0
   }
 
