@@ -60,21 +60,10 @@ fn by_key(piece: Part) -> Part {
   if piece is :reference(name, modifier) { :reference(key(name), modifier) } else { piece }
 }
 
-// Returns the originals of the rows that a throw can reach, in the order of those rows.
-pub fn reached(rolled: Table, originals: Originals, modifier: Roll) -> List<Int> {
-  var found = List<Int>(), is_found = List.filled(rolled.rows.size, false)
-  for at, original in originals {
-    if is_found[original] or not rolled.can_reach(rolled.rows[at], modifier) { continue }
-    is_found[original] = true
-    found.push(original)
-  }
-
-  found
-}
-
 // Rows that read the same and whose rolls meet, as the range that they could have been written as.
 data Run { original: Int, rolls: Span }
 
+// This alone decides which rows a throw reads, and in what order.
 fn runs_of(rolled: Table, originals: Originals, modifier: Roll) -> List<Run> {
   claim every run in result { ways_of(run, rolled, modifier) > 0 }
   claim every original: Int {
@@ -109,6 +98,31 @@ fn runs_of(rolled: Table, originals: Originals, modifier: Roll) -> List<Run> {
   runs
 }
 
+// Each original once, in the order of its first run.
+spec fn originals_in(runs: [Run]) -> [Int] {
+  run = runs.last() else return []
+  before = originals_in(runs[..runs.size - 1])
+  if before.has(run.original) { before } else { before + [run.original] }
+}
+
+// Returns the originals of the rows that a throw can reach, in the order of those rows.
+pub fn reached(rolled: Table, originals: Originals, modifier: Roll) -> List<Int> {
+  claim result == originals_in(runs_of(rolled, originals, modifier))
+
+  runs = runs_of(rolled, originals, modifier)
+  var found = List<Int>(), is_found = List.filled(rolled.rows.size, false)
+  for at, run in runs {
+    invariant found == originals_in(runs[..at])
+    invariant every original in 0..is_found.size { is_found[original] == found.has(original) }
+
+    if is_found[run.original] { continue }
+    is_found[run.original] = true
+    found.push(run.original)
+  }
+
+  found
+}
+
 // The ways to land on any of the table's first rows that has this original.
 pub spec fn ways_among(
   rows: [Row],
@@ -129,8 +143,9 @@ pub spec fn ways_for(original: Int, row_ways: RowWays) -> Int {
   if row_ways.get(original) is some(found) { found.value() } else { 0 }
 }
 
-// Returns the same originals as `reached`, each with the ways to land on any of its rows.
 pub fn ways_by_row(rolled: Table, originals: Originals, modifier: Roll) -> RowWays {
+  // These are the rows of `reached`. Dropping outcomes after their last use depends on that.
+  claim result.keys() == originals_in(runs_of(rolled, originals, modifier))
   claim every _, each in result { each.value() > 0 }
   claim every original: Int {
     ways_for(original, result) == ways_among(rolled.rows, rolled, originals, modifier, original)
@@ -143,6 +158,7 @@ pub fn ways_by_row(rolled: Table, originals: Originals, modifier: Roll) -> RowWa
   run_ways = ways.count_within(rolled.dice.list(), modifier, runs.map(run => run.rolls))
   var found = RowWays()
   for at, run in runs {
+    invariant found.keys() == originals_in(runs[..at])
     invariant every _, each in found { each.value() > 0 }
     invariant every original: Int {
       ways_for(original, found) == ways_in(runs[..at], rolled, modifier, original)
