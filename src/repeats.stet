@@ -42,7 +42,7 @@ pub fn originals_of(rows: [Row]) -> Originals {
       0 <= first < at and is_by_key(parts, rows[first].parts)
     }
 
-    original = if at > 0 and rows[at - 1].parts == row.parts {
+    original = if copies_row_above(rows, at) {
       found[at - 1]
     } else if row.parts.any(piece => piece is :reference(_, _)) {
       firsts.get_or_insert(row.parts.map(piece => by_key(piece)), at)
@@ -54,6 +54,13 @@ pub fn originals_of(rows: [Row]) -> Originals {
   }
 
   found
+}
+
+// This is the commonest kind of repeat, and the only one that's found without looking up a name.
+pub fn copies_row_above(rows: [Row], at: Int) -> Bool {
+  claim if result { at > 0 and read_the_same(rows[at - 1].parts, rows[at].parts) }
+
+  at > 0 and rows[at - 1].parts == rows[at].parts
 }
 
 fn by_key(piece: Part) -> Part {

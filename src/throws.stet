@@ -1,6 +1,7 @@
 // A throw is a roll of a table's dice, with a modifier that's added to their total. Each throw of a
 // table has its own chances, and can reach its own rows.
 import ./names { Ids, id_of, is_numbering, key }
+import ./repeats
 import ./span { Roll, Span }
 import ./syntax { Row, Table }
 
@@ -181,11 +182,10 @@ pub fn successors(from: Throw, tables: [Table], ids: Ids) -> List<Throw> {
     proof targets_are_asked_for(row, tables, ids)
     if not rolled.can_reach(row, from.modifier) { continue }
 
-    // A range may be written as a row for each roll, and its table may have many modifiers.
-    is_repeat = rolled.rows.get(at - 1) is some(last)
-      and last.parts == row.parts
-      and rolled.can_reach(last, from.modifier)
-    if not is_repeat { found.append(targets(row, ids)) }
+    // A copy leads nowhere new. Other repeats are only looked for once the file has been accepted.
+    is_done = repeats.copies_row_above(rolled.rows, at)
+      and rolled.can_reach(rolled.rows[at - 1], from.modifier)
+    if not is_done { found.append(targets(row, ids)) }
   }
 
   found
