@@ -5,6 +5,7 @@ import ./coverage { has_one_row_each, rows_for }
 import ./dice { highest, lowest }
 import ./outcomes { Mixture, Outcomes }
 import ./routes { no_routes, only, parts_routes, rows_routes, same_chances, table_routes }
+import ./shelf { Shelf }
 import ./soundness { names_only_tables }
 import ./span { Span }
 import ./syntax { Row, Table }
@@ -32,8 +33,7 @@ spec fn are_right(known: Known, checked: Book, limit: Size) -> Bool {
 
 // The state of the throws that the starting table leads to.
 type Work {
-  known: Known = Known(),
-  references_left: Map<Throw, Int> = Map(),
+  kept: Shelf<Outcomes>,
   positions: Map<Throw, Int> = Map(),  // In the book's order.
   // No throw has more outcomes than this. It's exact once it's known.
   most: Map<Throw, Int> = Map(),
@@ -48,18 +48,14 @@ pub fn outcomes_from(checked: Book, start: Int, limit: Size) -> Outcomes {
   claim if succeeds { is_right(result, checked, Throw { id: start }, limit) }
 
   first = Throw { id: start }
-  needed = graph.reachable([first], throw => checked.next_throws(throw))
-  var work = Work {}
-  for throw in needed {
-    for next in checked.next_throws(throw) { work.references_left.increment(next) }
-  }
+  var work = Work { kept: shelf.for_throws_from<Outcomes>(checked, first) }
 
   // A throw that could be over the limit is worked out before any that leads to it. The others wait
   // until a row needs them, or a refusal could come after a million outcomes from each.
   for position, throw in checked.order {
-    invariant are_right(work.known, checked, limit)
+    invariant are_right(work.kept.known, checked, limit)
 
-    if not needed.has(throw) { continue }
+    if not work.kept.needs(throw) { continue }
     work.positions[throw] = position
     if throw != first and most_outcomes(checked, throw, work.most, limit) is some(most) {
       work.most[throw] = most
@@ -68,7 +64,7 @@ pub fn outcomes_from(checked: Book, start: Int, limit: Size) -> Outcomes {
     }
   }
 
-  work.known.swap_remove(first) else panic("every table is in the book's order")
+  work.kept.remove(first) else panic("every table is in the book's order")
 }
 
 // Counts a throw's outcomes as if no two were the same. Returns none if that's more than `limit`.
@@ -93,29 +89,31 @@ fn most_outcomes(checked: Book, throw: Throw, most: Map<Throw, Int>, limit: Size
 // Works out a throw that has been waiting, and those that it leads to. They're taken in order, so
 // that none waits for another, and a long chain doesn't use up the stack.
 fn catch_up(checked: Book, throw: Throw, edit work: Work, limit: Size) {
-  proved require are_right(work.known, checked, limit)
-  claim if succeeds { are_right(work.known, checked, limit) }
+  proved require are_right(work.kept.known, checked, limit)
+  claim if succeeds { are_right(work.kept.known, checked, limit) }
 
-  waiting =
-    graph.reachable([throw], from => checked.next_throws(from).filter(to => not work.known.has(to)))
+  waiting = graph.reachable(
+    [throw],
+    from => checked.next_throws(from).filter(to => not work.kept.known.has(to)),
+  )
   for position in waiting.map(each => work.positions[each]).sorted() {
     add_table(checked, checked.order[position], edit work, limit)
   }
 }
 
 fn add_table(checked: Book, throw: Throw, edit work: Work, limit: Size) {
-  proved require checked.order.has(throw), are_right(work.known, checked, limit)
-  claim if succeeds { are_right(work.known, checked, limit) }
+  proved require checked.order.has(throw), are_right(work.kept.known, checked, limit)
+  claim if succeeds { are_right(work.kept.known, checked, limit) }
 
   found = roll_table(checked, throw, edit work, limit)
   work.most[throw] = found.weights.size
-  work.known[throw] = found
+  work.kept.put(throw, found)
 }
 
 fn roll_table(checked: Book, throw: Throw, edit work: Work, limit: Size) -> Outcomes {
-  proved require checked.order.has(throw), are_right(work.known, checked, limit)
+  proved require checked.order.has(throw), are_right(work.kept.known, checked, limit)
   claim if succeeds {
-    are_right(work.known, checked, limit) and is_right(result, checked, throw, limit)
+    are_right(work.kept.known, checked, limit) and is_right(result, checked, throw, limit)
   }
 
   rolled = checked.tables[throw.id]
@@ -125,7 +123,7 @@ fn roll_table(checked: Book, throw: Throw, edit work: Work, limit: Size) -> Outc
   proof none_done(checked, throw, rolled.rows)
   for at in 0..row_ways.size {
     invariant mixture.ways.value() == row_ways.entry_list()[..at].sum(entry => entry.value.value())
-    invariant mixture.weights.size <= limit and are_right(work.known, checked, limit)
+    invariant mixture.weights.size <= limit and are_right(work.kept.known, checked, limit)
 
     // The mixture has the chances of all the rows whose originals have been added.
     invariant same_chances(
@@ -177,8 +175,8 @@ fn roll_table(checked: Book, throw: Throw, edit work: Work, limit: Size) -> Outc
 
 fn read_row(row: Row, checked: Book, edit work: Work, throw: Throw, limit: Size) -> Outcomes {
   proved require names_only_tables(row, checked.tables), refers_back(checked, throw, row)
-  proved require are_right(work.known, checked, limit)
-  claim if succeeds { are_right(work.known, checked, limit) }
+  proved require are_right(work.kept.known, checked, limit)
+  claim if succeeds { are_right(work.kept.known, checked, limit) }
   claim if succeeds {
     same_chances(result.routes(), parts_routes(checked, throw, row.parts))
   }
@@ -187,7 +185,7 @@ fn read_row(row: Row, checked: Book, edit work: Work, throw: Throw, limit: Size)
   for at, piece in row.parts {
     // The parts that have been read have their routes' chances, and each kind of part keeps that.
     invariant same_chances(so_far.routes(), parts_routes(checked, throw, row.parts[..at]))
-    invariant are_right(work.known, checked, limit)
+    invariant are_right(work.kept.known, checked, limit)
 
     spec before = so_far.routes()
     spec expected = parts_routes(checked, throw, row.parts[..at])
@@ -207,19 +205,16 @@ fn read_row(row: Row, checked: Book, edit work: Work, throw: Throw, limit: Size)
       }
       :reference(name, modifier) => {
         to = checked.target(name, modifier)
-        if not work.known.has(to) { catch_up(checked, to, edit work, limit) }
-        so_far = so_far.followed_by(work.known[to], limit) else fail TooMany { throw }
+        if not work.kept.known.has(to) { catch_up(checked, to, edit work, limit) }
+        so_far = so_far.followed_by(work.kept.known[to], limit) else fail TooMany { throw }
         proof routes.followed_by_keeps_chances(
           so_far.routes(),
           before,
           expected,
-          work.known[to].routes(),
+          work.kept.known[to].routes(),
           table_routes(checked, to),
         )
-
-        // A throw's outcomes can be large, so they're dropped after their last use.
-        work.references_left[to] -= 1
-        if work.references_left[to] == 0 { _ = work.known.swap_remove(to) }
+        work.kept.release(to)
       }
     }
   }

@@ -19,6 +19,7 @@ import ./paths { MoveIds }
 import ./reader { Place, Reader, Step, first_state, start_of_row }
 import ./spread { Spread, certain }
 import ./survey { Survey, Visit, steps_over }
+import ../shelf
 import ../soundness { names_only_tables }
 import ../syntax { Row }
 import ../throws { Throw }
@@ -26,8 +27,9 @@ import ../throws { Throw }
 // The one state that's left once an outcome has been read.
 pub data Finished {}
 
-// For each throw, and each state that it's visited in, where its outcomes end.
-type Known = Map<Throw, Map<Int, Spread<Place>>>
+// Where a throw's outcomes end, for each state that it's visited in.
+type Ends = Map<Int, Spread<Place>>
+type Known = Map<Throw, Ends>
 
 // Fails with `survey.TooManyMatches` if some outcome has more than `limit`.
 pub fn matches_from(checked: Book, start: Int, phrases: [Text], limit: Size) -> Spread<Finished> {
@@ -38,24 +40,16 @@ pub fn matches_from(checked: Book, start: Int, phrases: [Text], limit: Size) -> 
   if surveyed.most == 0 { return certain(Finished {}) }
 
   visits = surveyed.done.keys().group_by(visit => visit.throw)
-  var known = Known(), references_left = Map<Throw, Int>()
-  for throw, _ in visits {
-    for next in checked.next_throws(throw) { references_left.increment(next) }
-  }
-
+  first = Throw { id: start }
+  var kept = shelf.for_throws_from<Ends>(checked, first)
   for throw in checked.order {
-    rolled =
-      roll_table(checked, throw, visits.get(throw) else continue, surveyed, known, edit reader)
-    known[throw] = rolled
-
-    // The weights can be long, so a throw's are dropped after their last use.
-    for next in checked.next_throws(throw) {
-      references_left[next] -= 1
-      if references_left[next] == 0 { _ = known.swap_remove(next) }
-    }
+    own_visits = visits.get(throw) else continue
+    ends = roll_table(checked, throw, own_visits, surveyed, kept.known, edit reader)
+    kept.put(throw, ends)
+    for next in checked.next_throws(throw) { kept.release(next) }
   }
 
-  known[Throw { id: start }][first_state].then(place => certain(Finished {}, reader.finish(place)))
+  kept.known[first][first_state].then(place => certain(Finished {}, reader.finish(place)))
 }
 
 fn roll_table(
