@@ -1,34 +1,30 @@
 // Works out where a roll on a table ends up, once every reference has been followed.
+//
+// `outcomes_from` and `follow_reference` decide when each throw is worked out and dropped.
+// `roll_table` and `read_row` work out its chances.
 import graph
 import ./book { Book, refers_back }
 import ./coverage { has_one_row_each, rows_for }
 import ./dice { highest, lowest }
 import ./outcomes { Mixture, Outcomes }
-import ./routes { no_routes, only, parts_routes, rows_routes, same_chances, table_routes }
+import ./repeats { RowWays }
+import ./routes { Routes, no_routes, only, parts_routes, rows_routes, same_chances, table_routes }
 import ./shelf { Shelf }
 import ./soundness { names_only_tables }
 import ./span { Span }
-import ./syntax { Row, Table }
+import ./syntax { Part, Row }
 import ./throws { Throw }
 import ./ways { all_ways, ways_up_to, ways_within }
-import ./repeats
 
 part proofs/odds
 
 // This throw has more outcomes than the limit, and no throw that it can lead to has.
 pub data TooMany { throw: Throw }
 
-// The outcomes of the throws that have been worked out.
-type Known = Map<Throw, Outcomes>
-
 pub spec fn is_right(found: Outcomes, checked: Book, throw: Throw, limit: Size) -> Bool {
   0 <= throw.id < checked.tables.size
     and same_chances(found.routes(), table_routes(checked, throw))
     and found.weights.size <= limit
-}
-
-spec fn are_right(known: Known, checked: Book, limit: Size) -> Bool {
-  every throw, found in known { is_right(found, checked, throw, limit) }
 }
 
 // The state of the throws that the starting table leads to.
@@ -37,6 +33,10 @@ type Work {
   positions: Map<Throw, Int> = Map(),  // In the book's order.
   // No throw has more outcomes than this. It's exact once it's known.
   most: Map<Throw, Int> = Map(),
+}
+
+spec fn Work.is_right(self, checked: Book, limit: Size) -> Bool {
+  every throw, found in @kept.known { is_right(found, checked, throw, limit) }
 }
 
 // Each throw that `start` leads to is worked out once. A throw has at least as many outcomes as any
@@ -53,7 +53,7 @@ pub fn outcomes_from(checked: Book, start: Int, limit: Size) -> Outcomes {
   // A throw that could be over the limit is worked out before any that leads to it. The others wait
   // until a row needs them, or a refusal could come after a million outcomes from each.
   for position, throw in checked.order {
-    invariant are_right(work.kept.known, checked, limit)
+    invariant work.is_right(checked, limit)
 
     if not work.kept.needs(throw) { continue }
     work.positions[throw] = position
@@ -89,8 +89,8 @@ fn most_outcomes(checked: Book, throw: Throw, most: Map<Throw, Int>, limit: Size
 // Works out a throw that has been waiting, and those that it leads to. They're taken in order, so
 // that none waits for another, and a long chain doesn't use up the stack.
 fn catch_up(checked: Book, throw: Throw, edit work: Work, limit: Size) {
-  proved require are_right(work.kept.known, checked, limit)
-  claim if succeeds { are_right(work.kept.known, checked, limit) }
+  proved require work.is_right(checked, limit)
+  claim if succeeds { work.is_right(checked, limit) }
 
   waiting = graph.reachable(
     [throw],
@@ -102,122 +102,100 @@ fn catch_up(checked: Book, throw: Throw, edit work: Work, limit: Size) {
 }
 
 fn add_table(checked: Book, throw: Throw, edit work: Work, limit: Size) {
-  proved require checked.order.has(throw), are_right(work.kept.known, checked, limit)
-  claim if succeeds { are_right(work.kept.known, checked, limit) }
+  proved require checked.order.has(throw), work.is_right(checked, limit)
+  claim if succeeds { work.is_right(checked, limit) }
 
   found = roll_table(checked, throw, edit work, limit)
   work.most[throw] = found.weights.size
   work.kept.put(throw, found)
 }
 
+// Returns `so_far` followed by a roll of the throw `to`, or none if that's sure to be over `limit`.
+fn follow_reference(
+  so_far: Outcomes,
+  to: Throw,
+  checked: Book,
+  edit work: Work,
+  limit: Size,
+) -> Outcomes? {
+  proved require 0 <= to.id < checked.tables.size, work.is_right(checked, limit)
+  claim if succeeds { work.is_right(checked, limit) }
+  claim if succeeds and result is some(both) {
+    same_chances(both.routes(), so_far.routes().followed_by(table_routes(checked, to)))
+  }
+
+  if not work.kept.known.has(to) { catch_up(checked, to, edit work, limit) }
+  next = work.kept.known[to]
+  both = try so_far.followed_by(next, limit)
+  proof next_can_be_swapped(
+    both.routes(),
+    so_far.routes(),
+    next.routes(),
+    table_routes(checked, to),
+  )
+  work.kept.release(to)
+  both
+}
+
 fn roll_table(checked: Book, throw: Throw, edit work: Work, limit: Size) -> Outcomes {
-  proved require checked.order.has(throw), are_right(work.kept.known, checked, limit)
+  proved require checked.order.has(throw), work.is_right(checked, limit)
   claim if succeeds {
-    are_right(work.kept.known, checked, limit) and is_right(result, checked, throw, limit)
+    work.is_right(checked, limit) and is_right(result, checked, throw, limit)
   }
 
   rolled = checked.tables[throw.id]
-  thrown = rolled.dice.list()
   row_ways = checked.ways_by_row(throw)
   var mixture = Mixture()
   proof none_done(checked, throw, rolled.rows)
   for at in 0..row_ways.size {
-    invariant mixture.ways.value() == row_ways.entry_list()[..at].sum(entry => entry.value.value())
-    invariant mixture.weights.size <= limit and are_right(work.kept.known, checked, limit)
+    invariant has_first_rows(mixture, at, row_ways, checked, throw)
+    invariant mixture.weights.size <= limit and work.is_right(checked, limit)
 
-    // The mixture has the chances of all the rows whose originals have been added.
-    invariant same_chances(
-      mixture.routes(),
-      done_routes(checked, throw, rolled.rows, row_ways.keys()[..at]),
-    )
-
-    original = row_ways.key_at(at)
-    its_ways = row_ways.value_at(at)
-    prove its_ways.value() == repeats.ways_for(original, row_ways)
-    proof original_refers_back(checked, throw, original)
-    row = rolled.rows[original]
-    found = read_row(row, checked, edit work, throw, limit)
-    spec before = mixture.routes()
-    mixture.add(its_ways, found)
+    proof original_refers_back(checked, throw, row_ways, at)
+    found = read_row(rolled.rows[row_ways.key_at(at)], checked, edit work, throw, limit)
+    spec before = mixture
+    mixture.add(row_ways.value_at(at), found)
+    proof one_more_row(before, mixture, found.routes(), at, row_ways, checked, throw)
     if mixture.weights.size > limit { fail TooMany { throw } }
-    spec done = row_ways.keys()[..at]
-    spec expected = done_routes(checked, throw, rolled.rows, done)
-    spec added = parts_routes(checked, throw, row.parts)
-    proof routes.with_row_keeps_chances(
-      mixture.routes(),
-      before,
-      expected,
-      its_ways.value(),
-      found.routes(),
-      added,
-    )
-    proof one_more_done(checked, throw, rolled.rows.size, done, original)
-    proof routes.same_chances_carry_over(
-      mixture.routes(),
-      expected.with_row(its_ways.value(), added),
-      done_routes(checked, throw, rolled.rows, done + [original]),
-    )
   }
 
-  proof all_done(checked, throw, rolled.rows.size, row_ways.keys())
-  spec totals = rolled.dice.totals.plus(throw.modifier) else never
-  proof rows_share_all_ways(thrown, throw.modifier, rolled.rows, totals)
-  spec mixed = mixture.routes()
-  finished = mixture.finish(ways.count_all(thrown))
-  proof routes.divided_by_keeps_chances(
-    finished.routes(),
-    mixed,
-    rows_routes(checked, throw, rolled.rows),
-    all_ways(thrown),
-  )
-  finished
+  proof all_rows_are_added(mixture, row_ways, checked, throw)
+  mixture.finish(ways.count_all(rolled.dice.list()))
 }
 
 fn read_row(row: Row, checked: Book, edit work: Work, throw: Throw, limit: Size) -> Outcomes {
   proved require names_only_tables(row, checked.tables), refers_back(checked, throw, row)
-  proved require are_right(work.kept.known, checked, limit)
-  claim if succeeds { are_right(work.kept.known, checked, limit) }
+  proved require work.is_right(checked, limit)
+  claim if succeeds { work.is_right(checked, limit) }
   claim if succeeds {
     same_chances(result.routes(), parts_routes(checked, throw, row.parts))
   }
 
   var so_far = outcomes.certain("")
   for at, piece in row.parts {
-    // The parts that have been read have their routes' chances, and each kind of part keeps that.
     invariant same_chances(so_far.routes(), parts_routes(checked, throw, row.parts[..at]))
-    invariant are_right(work.kept.known, checked, limit)
+    invariant work.is_right(checked, limit)
 
-    spec before = so_far.routes()
-    spec expected = parts_routes(checked, throw, row.parts[..at])
-    match piece {
-      :text(text) => {
-        next = outcomes.certain(text)
-        so_far = so_far.followed_by(next, limit) else fail TooMany { throw }
-
-        // A text has only one route.
-        proof routes.followed_by_keeps_chances(
-          so_far.routes(),
-          before,
-          expected,
-          next.routes(),
-          only(text),
-        )
-      }
-      :reference(name, modifier) => {
-        to = checked.target(name, modifier)
-        if not work.kept.known.has(to) { catch_up(checked, to, edit work, limit) }
-        so_far = so_far.followed_by(work.kept.known[to], limit) else fail TooMany { throw }
-        proof routes.followed_by_keeps_chances(
-          so_far.routes(),
-          before,
-          expected,
-          work.kept.known[to].routes(),
-          table_routes(checked, to),
-        )
-        work.kept.release(to)
-      }
+    proof first_can_be_swapped(so_far.routes(), parts_routes(checked, throw, row.parts[..at]))
+    longer = match piece {
+      :text(text) => follow_text(so_far, text, limit)
+      :reference(name, modifier) =>
+        follow_reference(so_far, checked.target(name, modifier), checked, edit work, limit)
     }
+
+    so_far = longer else fail TooMany { throw }
   }
 
   so_far
+}
+
+fn follow_text(so_far: Outcomes, text: Str, limit: Size) -> Outcomes? {
+  claim if result is some(both) {
+    same_chances(both.routes(), so_far.routes().followed_by(only(text)))
+  }
+
+  next = outcomes.certain(text)
+  both = try so_far.followed_by(next, limit)
+  proof next_can_be_swapped(both.routes(), so_far.routes(), next.routes(), only(text))
+  both
 }

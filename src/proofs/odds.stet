@@ -68,7 +68,7 @@ proof fn rows_share_all_ways(thrown: [Span], modifier: Int, rows: [Row], totals:
 }
 
 // The routes of the table's first rows, but only of those whose originals are done.
-spec fn done_routes(checked: Book, throw: Throw, rows: [Row], done: [Int]) -> routes.Routes {
+spec fn done_routes(checked: Book, throw: Throw, rows: [Row], done: [Int]) -> Routes {
   require 0 <= throw.id < checked.tables.size
   claim result.total > 0
 
@@ -166,22 +166,127 @@ proof fn all_done(checked: Book, throw: Throw, end: Int, done: [Int]) {
   }
 }
 
+// What `Book.ways_by_row` returns for the throw.
+spec fn are_row_ways(row_ways: RowWays, checked: Book, throw: Throw) -> Bool {
+  checked.tables.get(throw.id) is some(rolled)
+    and (every _, each in row_ways { each.value() > 0 })
+    and (every original: Int {
+      repeats.ways_for(original, row_ways) == ways_like(checked, throw, rolled.rows, original)
+    })
+    and row_ways.entry_list().sum(entry => entry.value.value())
+      == rolled.rows.sum(row => rolled.ways_to(row, throw.modifier))
+}
+
+// The mixture has the ways and the chances of all the rows whose originals come before `end`.
+spec fn has_first_rows(
+  mixture: Mixture,
+  end: Int,
+  row_ways: RowWays,
+  checked: Book,
+  throw: Throw,
+) -> Bool {
+  checked.tables.get(throw.id) is some(rolled)
+    and 0 <= end <= row_ways.size
+    and mixture.ways.value() == row_ways.entry_list()[..end].sum(entry => entry.value.value())
+    and same_chances(
+      mixture.routes(),
+      done_routes(checked, throw, rolled.rows, row_ways.keys()[..end]),
+    )
+}
+
 // An original may be out of reach itself, but it has the references of a row that isn't.
-proof fn original_refers_back(checked: Book, throw: Throw, original: Int) {
-  require checked.order.has(throw), 0 <= throw.id < checked.tables.size
+proof fn original_refers_back(checked: Book, throw: Throw, row_ways: RowWays, at: Int) {
+  require checked.order.has(throw), are_row_ways(row_ways, checked, throw), 0 <= at < row_ways.size
 
-  rolled = checked.tables[throw.id]
-
-  require ways_like(checked, throw, rolled.rows, original) > 0
-
+  (rolled, original) = (checked.tables[throw.id], row_ways.keys()[at])
   claim 0 <= original < rolled.rows.size and refers_back(checked, throw, rolled.rows[original])
 
-  at = repeats.last_reached(
-    rolled.rows,
-    rolled,
-    checked.originals[throw.id],
-    throw.modifier,
-    original,
+  prove repeats.ways_for(original, row_ways) > 0
+  reached =
+    repeats.last_reached(rolled.rows, rolled, checked.originals[throw.id], throw.modifier, original)
+  book.references_come_first(checked, throw, rolled.rows[reached])
+}
+
+proof fn one_more_row(
+  before: Mixture,
+  after: Mixture,
+  found: Routes,
+  at: Int,
+  row_ways: RowWays,
+  checked: Book,
+  throw: Throw,
+) {
+  require are_row_ways(row_ways, checked, throw), 0 <= at < row_ways.size
+  require has_first_rows(before, at, row_ways, checked, throw)
+
+  rows = checked.tables[throw.id].rows
+  (original, its_ways) = (row_ways.keys()[at], row_ways.entry_list()[at].value.value())
+
+  require 0 <= original < rows.size
+
+  added = parts_routes(checked, throw, rows[original].parts)
+
+  require same_chances(found, added), after.ways.value() == before.ways.value() + its_ways
+  require same_chances(after.routes(), before.routes().with_row(its_ways, found))
+
+  claim has_first_rows(after, at + 1, row_ways, checked, throw)
+
+  done = row_ways.keys()[..at]
+  expected = done_routes(checked, throw, rows, done)
+  prove its_ways == repeats.ways_for(original, row_ways)
+  prove row_ways.keys()[..at + 1] == done + [original]
+  routes.with_row_keeps_chances(after.routes(), before.routes(), expected, its_ways, found, added)
+  one_more_done(checked, throw, rows.size, done, original)
+  routes.same_chances_carry_over(
+    after.routes(),
+    expected.with_row(its_ways, added),
+    done_routes(checked, throw, rows, done + [original]),
   )
-  book.references_come_first(checked, throw, rolled.rows[at])
+}
+
+// The mixture can be finished, and will then have the table's chances.
+proof fn all_rows_are_added(mixture: Mixture, row_ways: RowWays, checked: Book, throw: Throw) {
+  require checked.order.has(throw), are_row_ways(row_ways, checked, throw)
+  require has_first_rows(mixture, row_ways.size, row_ways, checked, throw)
+
+  rolled = checked.tables[throw.id]
+  thrown = dice.each_die(rolled.dice.groups)
+  claim mixture.ways.value() == all_ways(thrown)
+  claim every made: Routes {
+    if same_chances(made, mixture.routes().divided_by(all_ways(thrown))) {
+      same_chances(made, table_routes(checked, throw))
+    }
+  } by {
+    routes.divided_by_keeps_chances(
+      made,
+      mixture.routes(),
+      rows_routes(checked, throw, rolled.rows),
+      all_ways(thrown),
+    )
+  }
+
+  all_done(checked, throw, rolled.rows.size, row_ways.keys())
+  totals = rolled.dice.totals.plus(throw.modifier) else never
+  rows_share_all_ways(thrown, throw.modifier, rolled.rows, totals)
+}
+
+// Either side of `followed_by` can be swapped for routes with the same chances.
+proof fn first_can_be_swapped(first: Routes, other: Routes) {
+  require same_chances(first, other)
+  claim every made: Routes {
+    every next: Routes {
+      if next.total > 0 and same_chances(made, first.followed_by(next)) {
+        same_chances(made, other.followed_by(next))
+      }
+    }
+  } by {
+    routes.followed_by_keeps_chances(made, first, other, next, next)
+  }
+}
+
+proof fn next_can_be_swapped(made: Routes, first: Routes, next: Routes, other: Routes) {
+  require first.total > 0, same_chances(made, first.followed_by(next)), same_chances(next, other)
+  claim same_chances(made, first.followed_by(other))
+
+  routes.followed_by_keeps_chances(made, first, first, next, other)
 }
