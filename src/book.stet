@@ -11,7 +11,7 @@ import ./soundness {
 }
 import ./span { Roll }
 import ./syntax { Row, Table }
-import ./throws { Hop, Modifiers, Throw, are_all, asks_for, is_possible, leads_to, targets }
+import ./throws { Hop, Modifiers, Throw, are_all, asks_for, is_possible, leads_to }
 import ./ways
 
 part proofs/book
@@ -60,6 +60,9 @@ pub fn Book.target(self, name: Str, modifier: Roll) -> Throw {
   found else never
 }
 
+// Returns a throw for each of the row's references.
+pub fn Book.targets(self, row: Row) -> List<Throw> { throws.targets(row, @ids) }
+
 // Returns the positions of the rows that a throw has to read, with one for any that repeat.
 pub fn Book.rows_to_read(self, throw: Throw) -> List<Int> {
   repeats.reached(@tables[throw.id], @originals[throw.id], throw.modifier)
@@ -72,7 +75,7 @@ pub fn Book.ways_by_row(self, throw: Throw) -> RowWays {
 
 // Returns the throws that this one can lead to, once for each reference in those rows.
 pub fn Book.next_throws(self, from: Throw) -> List<Throw> {
-  @rows_to_read(from).flat_map(at => targets(@tables[from.id].rows[at], @ids))
+  @rows_to_read(from).flat_map(at => @targets(@tables[from.id].rows[at]))
 }
 
 // Nobody rolls forever: a chain of references can't be longer than the number of throws.

@@ -93,10 +93,10 @@ fn runs_of(rolled: Table, originals: Originals, modifier: Roll) -> List<Run> {
 
     proof ways.overlaps_can_be_made(rolled.dice, modifier, row.rolls)
     if not rolled.can_reach(row, modifier) { continue }
-    if runs.last() is some(last)
+    if edit runs.last() is some(last)
         and last.original == originals[at]
         and last.rolls.joined_to(row.rolls) is some(rolls) {
-      runs[runs.size - 1].rolls = rolls
+      last.rolls = rolls
     } else {
       runs.push(Run { original: originals[at], rolls: row.rolls })
     }

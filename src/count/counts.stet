@@ -19,7 +19,7 @@ import ./paths { MoveIds }
 import ./reader { Place, Reader, Step, first_state, start_of_row }
 import ./spread { Spread, certain }
 import ./survey { Survey, Visit, steps_over }
-import ../shelf
+import ../shelf { Shelf }
 import ../soundness { names_only_tables }
 import ../syntax { Row }
 import ../throws { Throw }
@@ -44,9 +44,8 @@ pub fn matches_from(checked: Book, start: Int, phrases: [Text], limit: Size) -> 
   var kept = shelf.for_throws_from<Ends>(checked, first)
   for throw in checked.order {
     own_visits = visits.get(throw) else continue
-    ends = roll_table(checked, throw, own_visits, surveyed, kept.known, edit reader)
+    ends = roll_table(checked, throw, own_visits, surveyed, edit kept, edit reader)
     kept.put(throw, ends)
-    for next in checked.next_throws(throw) { kept.release(next) }
   }
 
   kept.known[first][first_state].then(place => certain(Finished {}, reader.finish(place)))
@@ -57,12 +56,12 @@ fn roll_table(
   throw: Throw,
   visits: [Visit],
   surveyed: Survey,
-  known: Known,
+  edit kept: Shelf<Ends>,
   edit reader: Reader,
-) -> Map<Int, Spread<Place>> {
+) -> Ends {
   rows = checked.tables[throw.id].rows
   row_ways = checked.ways_by_row(throw)
-  Map.of(visits, visit => {
+  ends = Map.of(visits, visit => {
     start = start_of_row(visit.state)
     var all = Set<Move>(), path_ways = Map<MoveIds, Nat>()
     for original, ways in row_ways {
@@ -71,15 +70,19 @@ fn roll_table(
       so_far = so_far.add(ways)
     }
 
-    ended = paths.follow(
-      certain(start),
-      path_ways,
-      all.map(move => move.cost(known)),
-      (from, id) => { all.key_at(id).make(from, known, edit reader) },
-    )
+    costs = all.map(move => move.cost(kept.known))
+    ended = paths.follow(certain(start), path_ways, costs, (from, id) => {
+      all.key_at(id).make(from, kept.known, edit reader)
+    })
 
     (visit.state, ended.then(place => certain(place.trimmed())))
   })
+
+  for original, _ in row_ways {
+    for next in checked.targets(rows[original]) { kept.release(next) }
+  }
+
+  ends
 }
 
 // What a part of a row does to the search. For a text, that's the step from each place where it can
