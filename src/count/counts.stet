@@ -18,7 +18,7 @@ import ../book { Book }
 import ./paths { MoveIds }
 import ./reader { Place, Reader, Step, first_state, start_of_row }
 import ./spread { Spread, certain }
-import ./survey { Survey, Visit, steps_over }
+import ./survey { Survey, Visit, step_over }
 import ../shelf { Shelf }
 import ../soundness { names_only_tables }
 import ../syntax { Row }
@@ -114,9 +114,9 @@ fn moves_in(
       :reference(name, modifier) => {
         throw = checked.target(name, modifier)
         for place in here {
-          :steps(steps) = steps_over(throw, place, surveyed.done, edit reader)
-            else panic("the survey has done every visit")
-          for step in steps { next.add(step.to) }
+          missing =
+            step_over(throw, place, surveyed.done, edit reader, step => { next.add(step.to) })
+          if missing is not none { panic("the survey has done every visit") }
         }
 
         :roll(throw)

@@ -109,10 +109,9 @@ fn Progress.read_part(
     :reference(name, modifier) => {
       throw = checked.target(name, modifier)
       for place, before in @here {
-        match steps_over(throw, place, done, edit reader) {
-          :steps(steps) => for step in steps { reach(edit next, before, step, limit) }
-          :needs(visit) => needed.push(visit)
-        }
+        missing =
+          step_over(throw, place, done, edit reader, step => reach(edit next, before, step, limit))
+        if missing is some(visit) { needed.push(visit) }
       }
     }
   }
@@ -125,15 +124,21 @@ fn Progress.read_part(
   needed
 }
 
-pub type StepsOver = steps(List<Step>) | needs(Visit)
-
-// Returns a step to each place that a reference to `throw` can lead to, with the most matches on
-// the way, or else the visit that has to be done first.
-pub fn steps_over(throw: Throw, from: Place, done: Done, edit reader: Reader) -> StepsOver {
+// Gives `add` a step to each place that a reference to `throw` can lead to, with the most matches
+// on the way. If that takes a visit which isn't done, it returns the visit instead.
+pub fn step_over<E>(
+  throw: Throw,
+  from: Place,
+  done: Done,
+  edit reader: Reader,
+  add: fn(Step) fails E,
+) -> Visit? {
   crossing = reader.cross(from)
   visit = Visit { throw, state: crossing.state() }
-  ends = done.get(visit) else return :needs(visit)
-  :steps(ends.map((end, matches) => crossing.step(end, matches)))
+  ends = done.get(visit) else return visit
+  for end, matches in ends { add(crossing.step(end, matches)) }
+
+  none
 }
 
 fn reach(edit reached: Reach, before: Int, step: Step, limit: Size) {
