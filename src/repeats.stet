@@ -67,11 +67,43 @@ fn by_key(piece: Part) -> Part {
   if piece is :reference(name, modifier) { :reference(key(name), modifier) } else { piece }
 }
 
+// What a throw reads of the table's first rows: the original of each that it can reach, once, and
+// in the order of those rows.
+pub spec fn reached_among(rows: [Row], rolled: Table, originals: [Int], modifier: Int) -> [Int] {
+  row = rows.last() else return []
+  before = reached_among(rows[..rows.size - 1], rolled, originals, modifier)
+  if rolled.ways_to(row, modifier) > 0
+      and originals.get(rows.size - 1) is some(original)
+      and not before.has(original) {
+    before + [original]
+  } else {
+    before
+  }
+}
+
+// Returns the rows of `ways_by_row` without their ways, which can be slow to count.
+pub fn reached(rolled: Table, originals: Originals, modifier: Roll) -> List<Int> {
+  proved require originals.size == rolled.rows.size
+  claim result == reached_among(rolled.rows, rolled, originals, modifier)
+
+  var found = List<Int>(), is_found = List.filled(rolled.rows.size, false)
+  for at, original in originals {
+    invariant found == reached_among(rolled.rows[..at], rolled, originals, modifier)
+    invariant every each in 0..is_found.size { is_found[each] == found.has(each) }
+
+    if is_found[original] or not rolled.can_reach(rolled.rows[at], modifier) { continue }
+    is_found[original] = true
+    found.push(original)
+  }
+
+  found
+}
+
 // Rows that read the same and whose rolls meet, as the range that they could have been written as.
 data Run { original: Int, rolls: Span }
 
-// This alone decides which rows a throw reads, and in what order.
 fn runs_of(rolled: Table, originals: Originals, modifier: Roll) -> List<Run> {
+  claim originals_in(result) == reached_among(rolled.rows, rolled, originals, modifier)
   claim every run in result { ways_of(run, rolled, modifier) > 0 }
   claim every original: Int {
     ways_in(result, rolled, modifier, original)
@@ -83,6 +115,7 @@ fn runs_of(rolled: Table, originals: Originals, modifier: Roll) -> List<Run> {
 
   var runs = List<Run>()
   for at, row in rolled.rows {
+    invariant originals_in(runs) == reached_among(rolled.rows[..at], rolled, originals, modifier)
     invariant every original: Int {
       ways_in(runs, rolled, modifier, original)
         == ways_among(rolled.rows[..at], rolled, originals, modifier, original)
@@ -93,41 +126,16 @@ fn runs_of(rolled: Table, originals: Originals, modifier: Roll) -> List<Run> {
 
     proof ways.overlaps_can_be_made(rolled.dice, modifier, row.rolls)
     if not rolled.can_reach(row, modifier) { continue }
-    if edit runs.last() is some(last)
+    if runs.last() is some(last)
         and last.original == originals[at]
         and last.rolls.joined_to(row.rolls) is some(rolls) {
-      last.rolls = rolls
+      runs[runs.size - 1].rolls = rolls
     } else {
       runs.push(Run { original: originals[at], rolls: row.rolls })
     }
   }
 
   runs
-}
-
-// Each original once, in the order of its first run.
-spec fn originals_in(runs: [Run]) -> [Int] {
-  run = runs.last() else return []
-  before = originals_in(runs[..runs.size - 1])
-  if before.has(run.original) { before } else { before + [run.original] }
-}
-
-// Returns the originals of the rows that a throw can reach, in the order of those rows.
-pub fn reached(rolled: Table, originals: Originals, modifier: Roll) -> List<Int> {
-  claim result == originals_in(runs_of(rolled, originals, modifier))
-
-  runs = runs_of(rolled, originals, modifier)
-  var found = List<Int>(), is_found = List.filled(rolled.rows.size, false)
-  for at, run in runs {
-    invariant found == originals_in(runs[..at])
-    invariant every original in 0..is_found.size { is_found[original] == found.has(original) }
-
-    if is_found[run.original] { continue }
-    is_found[run.original] = true
-    found.push(run.original)
-  }
-
-  found
 }
 
 // The ways to land on any of the table's first rows that has this original.
@@ -152,7 +160,7 @@ pub spec fn ways_for(original: Int, row_ways: RowWays) -> Int {
 
 pub fn ways_by_row(rolled: Table, originals: Originals, modifier: Roll) -> RowWays {
   // These are the rows of `reached`. Dropping outcomes after their last use depends on that.
-  claim result.keys() == originals_in(runs_of(rolled, originals, modifier))
+  claim result.keys() == reached_among(rolled.rows, rolled, originals, modifier)
   claim every _, each in result { each.value() > 0 }
   claim every original: Int {
     ways_for(original, result) == ways_among(rolled.rows, rolled, originals, modifier, original)

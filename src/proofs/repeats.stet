@@ -1,6 +1,13 @@
 // How rows, and then runs of them, add up to the ways to land on each original.
 part of repeats
 
+// Each original once, in the order of its first run.
+spec fn originals_in(runs: [Run]) -> [Int] {
+  run = runs.last() else return []
+  before = originals_in(runs[..runs.size - 1])
+  if before.has(run.original) { before } else { before + [run.original] }
+}
+
 spec fn ways_in(runs: [Run], rolled: Table, modifier: Int, original: Int) -> Int {
   runs.sum(run => if run.original == original { ways_of(run, rolled, modifier) } else { 0 })
 }
