@@ -60,10 +60,8 @@ test "a fault anywhere in the file rejects it, and no chance is printed" with sc
 
 test "a warning doesn't reject the file" with scenarios {
   with_file("table a: d2\n1-2: x\n3: y", () => {
-    expect run_command("in") == CommandResult {
-      stdout: "ok: 1 table\n",
-      stderr: "in:3: warning: no roll can reach this row: table \"a\" only has rolls 1 to 2\n",
-    }
+    expect run_command("in")
+      == CommandResult { stdout: "ok: 1 table\n", stderr: unreached_warning(3, "a", "1 to 2") }
   })
 }
 
@@ -179,7 +177,7 @@ fn npc_file(strangers: Str) -> Text {
 
 test "the table where the trouble starts is named, after any warnings" with scenarios {
   with_file("{npc_file("1-5")}11: ten", () => {
-    warning = "in:19: warning: no roll can reach this row: table \"digit\" only has rolls 1 to 10\n"
+    warning = unreached_warning(19, "digit", "1 to 10")
     expect run_command("in npc")
       == CommandResult { exit_code: 4, stderr: warning + too_many(5, "badge") }
   })
@@ -199,7 +197,7 @@ test "a row that no roll can reach doesn't count toward the limit" with scenario
   with_file(door + digit_table(), () => {
     expect run_command("in door") == CommandResult {
       stdout: "2/3   66.67%  open\n1/3   33.33%  stuck\n",
-      stderr: "in:4: warning: no roll can reach this row: table \"door\" only has rolls 1 to 6\n",
+      stderr: unreached_warning(4, "door", "1 to 6"),
     }
   })
 }
@@ -219,13 +217,6 @@ test "it's the lines that count toward the limit, and not the paths" with scenar
       expect line.trim_start().starts_with("{ways / common}/{(1 << 40) / common} ")
       ways = ways * (40 - marks) / (marks + 1)
     }
-  })
-}
-
-// `expected` has no line break at its end.
-fn expect_count(file: Str, arguments: Str, expected: Str) {
-  with_file(file, () => {
-    expect run_command("in {arguments}") == CommandResult { stdout: "{expected}\n" }
   })
 }
 
@@ -249,7 +240,7 @@ test "a count has the chance of each number of matches, and the average" with sc
       3/4     0.75  on average
     """
 
-  expect_count(file, "hoard --count ruby", expected)
+  expect_printed(file, "hoard --count ruby", expected.lines())
 }
 
 test "a match is a whole word, in any case" with scenarios {
@@ -275,7 +266,7 @@ test "a match is a whole word, in any case" with scenarios {
     13/16     0.81  on average
     """
 
-  expect_count(file, "find --count ring", expected)
+  expect_printed(file, "find --count ring", expected.lines())
 }
 
 test "a match can run across references" with scenarios {
@@ -308,7 +299,7 @@ test "a match can run across references" with scenarios {
      7/48     0.15  on average
     """
 
-  expect_count(file, "find --count ' star   ruby '", expected)
+  expect_printed(file, "find --count ' star   ruby '", expected.lines())
 }
 
 test "several phrases are counted together, and never overlap" with scenarios {
@@ -334,10 +325,10 @@ test "several phrases are counted together, and never overlap" with scenarios {
     25/24     1.04  on average
     """
 
-  expect_count(
+  expect_printed(
     file,
     "box --count ruby --count rubies --count ring --count 'ruby ring' --count 'star ruby'",
-    expected,
+    expected.lines(),
   )
 }
 
@@ -412,7 +403,7 @@ test "a hoard with too many outcomes to list can be counted" with scenarios {
                               19/60     0.32  on average
     """
 
-  expect_count(file, "hoard --count ruby", expected)
+  expect_printed(file, "hoard --count ruby", expected.lines())
 }
 
 test "a row that no roll can reach adds no match, and still gets its warning" with scenarios {
@@ -420,7 +411,7 @@ test "a row that no roll can reach adds no match, and still gets its warning" wi
   with_file(door, () => {
     expect run_command("in door --count diamond") == CommandResult {
       stdout: "1/1  100.00%  exactly 0\n0/1     0.00  on average\n",
-      stderr: "in:3: warning: no roll can reach this row: table \"door\" only has rolls 1 to 6\n",
+      stderr: unreached_warning(3, "door", "1 to 6"),
     }
   })
 }
@@ -430,7 +421,7 @@ test "up to 1,000 matches are counted, and more are refused after any warnings" 
     + "table Hoard: d%\n1-99: a ruby\n100: [chest] and a [gem]\n"
     + "table chest: d1\n1: {"[bag] ".repeat(10)}\ntable bag: d1\n1: {"[pouch] ".repeat(10)}\n"
     + "table pouch: d1\n1: {"ruby ".repeat(10)}"
-  warning = "in:4: warning: no roll can reach this row: table \"gem\" only has rolls 1 to 4\n"
+  warning = unreached_warning(4, "gem", "1 to 4")
   with_file(heap, () => {
     expect run_command("in hoard --count ruby") == CommandResult {
       exit_code: 4,
@@ -454,10 +445,7 @@ test "a count needs a starting table, a phrase and a good file" with scenarios {
     }
 
     for blank in ["", " ", "\t\u{a0}\n"] {
-      expect run_command("in loot --count ruby --count '{blank}'") == CommandResult {
-        exit_code: 2,
-        stderr: "dicetables: --count can't be blank (see --help)\n",
-      }
+      expect run_command("in loot --count ruby --count '{blank}'") == blank_phrase()
     }
 
     expect run_command("in loot --count").exit_code == 2
@@ -469,11 +457,11 @@ test "a count needs a starting table, a phrase and a good file" with scenarios {
 }
 
 test "a phrase can have brackets and backslashes, or start with a dash" with scenarios {
-  expect_count(
-    "table a: d1\n1: \\[a\\] \\\\ -ish",
-    "a --count '[a]' --count '\\' --count -ish",
-    "1/1  100.00%  exactly 3\n1/1  100.00%  at least 3\n3/1     3.00  on average",
-  )
+  expect_printed("table a: d1\n1: \\[a\\] \\\\ -ish", "a --count '[a]' --count '\\' --count -ish", [
+    "1/1  100.00%  exactly 3",
+    "1/1  100.00%  at least 3",
+    "3/1     3.00  on average",
+  ])
 }
 
 const gem = "table gem: d6\n  2 or less: quartz\n  3-5: pearl\n  6: ruby\n  7+: diamond\n"
@@ -549,8 +537,7 @@ test "a modifier in a row that no roll can reach doesn't save another from its w
     "table goblin: d2\n  1-2: a [gem]\n  3: a [gem: +2]\n\n{gem}",
     "goblin",
     ["1/2   50.00%  a pearl", "1/3   33.33%  a quartz", "1/6   16.67%  a ruby"],
-    "in:3: warning: no roll can reach this row: table \"goblin\" only has rolls 1 to 2\n"
-      + "in:9: warning: no roll can reach this row: table \"gem\" only has rolls 1 to 6\n",
+    unreached_warning(3, "goblin", "1 to 2") + unreached_warning(9, "gem", "1 to 6"),
   )
 }
 
@@ -656,10 +643,7 @@ test "a list keeps curly quotes and soft hyphens as they're written" with scenar
 test "a phrase of soft hyphens is blank" with scenarios {
   with_file(pasted, () => {
     for blank in ["\u{ad}", "\u{ad} \u{ad}"] {
-      expect run_command("in find --count '{blank}'") == CommandResult {
-        exit_code: 2,
-        stderr: "dicetables: --count can't be blank (see --help)\n",
-      }
+      expect run_command("in find --count '{blank}'") == blank_phrase()
     }
   })
 }
@@ -674,6 +658,14 @@ test "a thousand rows that are the same get the count of one" with scenarios {
     range = "table hoard: d1000\n1-1000: [hundred] [hundred] [hundred]\n{rest}"
     expect counted == run_command("- hoard --count ruby", input: range)
   })
+}
+
+fn blank_phrase() -> CommandResult {
+  CommandResult { exit_code: 2, stderr: "dicetables: --count can't be blank (see --help)\n" }
+}
+
+fn unreached_warning(line: Int, name: Str, rolls: Str) -> Text {
+  "in:{line}: warning: no roll can reach this row: table \"{name}\" only has rolls {rolls}\n"
 }
 
 fn comment_warning(line: Int) -> Text {
@@ -696,7 +688,7 @@ test "a comment gets its warning whenever rows are checked for being out of reac
     expect run_command("in") == CommandResult {
       exit_code: 1,
       stderr: comment_warning(2)
-        + "in:3: warning: no roll can reach this row: table \"a\" only has rolls 1 to 2\n"
+        + unreached_warning(3, "a", "1 to 2")
         + comment_warning(3)
         + "in:1: error: table \"a\" has no row for roll 2\n",
     }
@@ -780,7 +772,7 @@ test "equal chances come in the order of the first rows that can be reached" wit
     "1/4   25.00%  a pearl",
     "1/4   25.00%  a ruby",
   ]
-  warning = "in:2: warning: no roll can reach this row: table \"find\" only has rolls 1 to 4\n"
+  warning = unreached_warning(2, "find", "1 to 4")
   expect_printed(file, "find", listed, warning)
 }
 
@@ -791,6 +783,30 @@ test "a file from a word processor is read as it looks" with scenarios {
     expect run_command("- LUCK", input: input)
       == CommandResult { stdout: "3/8   37.50%  [cursed]\n3/8   37.50%  caf\u{e9}\n1/4   25.00%\n" }
   })
+}
+
+test "rows that repeat or end alike are counted, with blanks and modifiers" with scenarios {
+  file = """
+    table hoard: 2d3
+      2: [gem]
+      3: star [gem] [gem]
+      4: star [gem] and [gem: +1]
+      5: [gem] and [gem: +1]
+      6: star [gem] [gem]
+    table gem: d3
+      1:
+      2: pearl
+      3: ruby
+      4: star ruby
+    """
+  expect_printed(file, "hoard --count 'star ruby'", [
+    "16/27   59.26%  exactly 0",
+    "10/27   37.04%  exactly 1",
+    " 1/27    3.70%  exactly 2",
+    "11/27   40.74%  at least 1",
+    " 1/27    3.70%  at least 2",
+    "  4/9     0.44  on average",
+  ])
 }
 
 const readme: Str = embed "../README.md"
