@@ -60,14 +60,3 @@ pub fn matches_in(outcome: Str, written: [Text]) -> Int {
 
   matches
 }
-
-// Returns every text of one to `most` of these pieces.
-pub fn spellings(pieces: [Text], most: Int) -> List<Text> {
-  var all = List<Text>(), longest: List<Text> = [""]
-  for _ in 0..most {
-    longest = longest.flat_map(start => pieces.map(piece => start + piece))
-    all.extend(longest)
-  }
-
-  all
-}

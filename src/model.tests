@@ -3,6 +3,7 @@
 import random
 import ./book
 import ./by_hand
+import ./choices { combinations }
 import ./problems { Problem }
 import ./report
 import ./syntax
@@ -562,14 +563,12 @@ test "every small web of references gets the model's verdict" {
     for other in Name.all[..at] { choices.push([:roll_on(name), :roll_on(other)]) }
   }
 
-  for number in 0..choices.size.pow(4) {
-    expect_agreement(List.filled_by(4, id => Sheet {
+  for rows in combinations(choices, 4) {
+    expect_agreement(rows.map(pieces => Sheet {
       first: Die { sides: 1, is_subtracted: false },
       second: none,
       modifier: 0,
-      lines: [
-        Line { from: 1, to: 1, pieces: choices[number / choices.size.pow(id) % choices.size] },
-      ],
+      lines: [Line { from: 1, to: 1, pieces }],
     }))
   }
 }
@@ -586,8 +585,7 @@ test "every small web of modifiers gets the model's verdict" {
     :roll_on(:b),
     :roll_at(:b, 1),
   ]
-  for number in 0..choices.size.pow(5) {
-    chosen = List.filled_by(5, at => choices[number / choices.size.pow(at) % choices.size])
+  for chosen in combinations(choices, 5) {
     expect_agreement([
       sheet_of(2, [(0, 1, chosen[0]), (2, 2, chosen[1]), (3, 3, chosen[2])]),
       sheet_of(1, [(1, 1, chosen[3]), (2, 2, chosen[4])]),
@@ -605,10 +603,7 @@ fn sheet_of(sides: Sides, rows: [(End, End, Piece)]) -> Sheet {
 test "every short row of parts that may be blank gets the model's verdict" {
   choices: List<Piece> = [:space, :roll_on(:b), :spaced_roll_on(:b), :roll_on(:c), :roll_on(:d)]
   others = [or_blank([:e]), or_blank([:accent]), or_blank([:e, :accent])]
-  for number in 0..choices.size.pow(5) {
-    pieces = List.filled_by(5, at => choices[number / choices.size.pow(at) % choices.size])
-    expect_agreement([or_blank(pieces)] + others)
-  }
+  for pieces in combinations(choices, 5) { expect_agreement([or_blank(pieces)] + others) }
 }
 
 // The row is tried within reach and out of it. Its references lead to a table with a # of its own.
@@ -622,8 +617,7 @@ test "every short row with a # in it gets the model's warnings" {
     :roll_on(:b),
     :spaced_roll_on(:b),
   ]
-  for number in 0..choices.size.pow(4) {
-    pieces = List.filled_by(4, at => choices[number / choices.size.pow(at) % choices.size])
+  for pieces in combinations(choices, 4) {
     var sheet = or_blank(pieces)
     sheet.lines.push(Line { from: 3, to: 3, pieces })
     expect_agreement([sheet, or_blank([:sign(:hash)])])
@@ -752,8 +746,7 @@ test "every short row of soft hyphens gets the model's counts" {
 
 // Tries every row of four of the choices. The bars in a text of `counts` separate its phrases.
 fn expect_short_rows(choices: [Piece], others: [Sheet], counts: [Str]) {
-  for number in 0..choices.size.pow(4) {
-    pieces = List.filled_by(4, at => choices[number / choices.size.pow(at) % choices.size])
+  for pieces in combinations(choices, 4) {
     sheets = [or_blank(pieces)] + others
     (all, checked) = (endings(sheets, Cast { id: 0 }), book.check(syntax.parse(write(sheets))))
     for phrases in counts {

@@ -1,3 +1,5 @@
+import ../choices { combinations }
+
 type Id = Int where 0 <= it <= 2
 type Drawn = List<Id> where it.size <= 6
 type Ways = Int where 1 <= it <= 9
@@ -33,8 +35,8 @@ test "each path's moves are made in order, with its chance" (
 // Returns how often each move is made, for the paths of up to nine of each, in this order.
 fn moves_made(order: [Int]) -> List<Int> {
   var ways = Map<MoveIds, Nat>(), made: List<Int> = [0, 0, 0]
-  for number in 0..1000 {
-    ways[order.flat_map(id => List.filled(number / 10.pow(id) % 10, id))] = Nat.from_u64(1)
+  for copies in combinations(List.filled_by(10, n => n), 3) {
+    ways[order.flat_map(id => List.filled(copies[id], id))] = Nat.from_u64(1)
   }
 
   _ = follow(spread.certain(reader.start_of_row(0)), ways, [1, 20, 400], (from, id) => {

@@ -1,5 +1,6 @@
 import random
 import ../by_hand
+import ../choices { spellings }
 
 fn count(text: Str, written: [Text]) -> Int {
   phrases = Phrases(written)
@@ -60,9 +61,10 @@ test "the longest phrase at the leftmost place is taken, and matches never overl
   expect count("ruby", ["ruby", "RUBY"]) == 1
 }
 
-test "every short text has the matches that are found by hand, for every two short phrases" {
-  short = by_hand.spellings(["a", "-"], 3)
-  texts = by_hand.spellings(["a", "-"], 8)
+// Tries every text of up to `most` of the pieces, with every two phrases of up to three.
+fn expect_agreement(pieces: [Text], most: Int) {
+  short = spellings(pieces, 3)
+  texts = spellings(pieces, most)
   for at, first in short {
     for second in short[..at + 1] {
       for text in texts {
@@ -72,16 +74,12 @@ test "every short text has the matches that are found by hand, for every two sho
   }
 }
 
+test "every short text has the matches that are found by hand, for every two short phrases" {
+  expect_agreement(["a", "-"], 8)
+}
+
 test "every short text of numbers has the matches that are found by hand, for every two phrases" {
-  short = by_hand.spellings(["1", ",", "a"], 3)
-  texts = by_hand.spellings(["1", ",", "a"], 6)
-  for at, first in short {
-    for second in short[..at + 1] {
-      for text in texts {
-        expect count(text, [first, second]) == by_hand.matches_in(text, [first, second])
-      }
-    }
-  }
+  expect_agreement(["1", ",", "a"], 6)
 }
 
 // The phrases are cut from the text, so that many of them begin and overlap.

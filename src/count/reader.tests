@@ -1,4 +1,5 @@
 import ../by_hand
+import ../choices { combinations, spellings }
 import ../syntax
 
 fn Reader.count(edit self, text: Str) -> Int {
@@ -8,8 +9,8 @@ fn Reader.count(edit self, text: Str) -> Int {
 
 // Tries every text of up to five of the pieces, with each phrase of up to three.
 fn expect_agreement(pieces: [Text]) {
-  texts = by_hand.spellings(pieces, 5).map(text => (text, syntax.tidy(text)))
-  for phrase in Set.of(by_hand.spellings(pieces, 3).map(text => syntax.tidy(text))) {
+  texts = spellings(pieces, 5).map(text => (text, syntax.tidy(text)))
+  for phrase in Set.of(spellings(pieces, 3).map(text => syntax.tidy(text))) {
     if by_hand.is_blank(phrase) { continue }
     var reader = Reader([phrase])
     for (text, tidy) in texts {
@@ -48,11 +49,10 @@ test "an untidy text has the matches that are found by hand once it's tidied" {
 }
 
 test "a reference's outcome is trimmed, and a blank one leaves no trace" {
-  short = [""] + by_hand.spellings(["a", " ", "\u{301}", "\u{ad}"], 2)
+  short = [""] + spellings(["a", " ", "\u{301}", "\u{ad}"], 2)
   for phrase in ["a", "a a", "aa", "á", "\u{301}"] {
     var reader = Reader([phrase])
-    for number in 0..short.size.pow(3) {
-      parts = List.filled_by(3, at => short[number / short.size.pow(at) % short.size])
+    for parts in combinations(short, 3) {
       (before, inner, after) = (parts[0], parts[1], parts[2])
       first = reader.read(start_of_row(first_state), before)
       crossing = reader.cross(first.to)
@@ -71,7 +71,7 @@ test "the states don't grow in number with the texts" {
 
   // The last state to be met takes five pieces: a match of three, and then two that have to wait.
   for most in [5, 6] {
-    for text in by_hand.spellings(pieces, most) { _ = reader.count(text) }
+    for text in spellings(pieces, most) { _ = reader.count(text) }
 
     expect reader.states.size == 12
   }
