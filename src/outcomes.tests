@@ -1,3 +1,5 @@
+import ./choices { combinations }
+
 fn Outcomes.shown(self) -> Text {
   @weights.map((text, weight) => "{text}={weight}/{@total}").join(", ")
 }
@@ -46,11 +48,10 @@ test "many accents that may come in any order don't multiply the texts" {
 // The proofs take `join` as part of what an outcome's text is, so this checks it against plain
 // concatenation, on every row of four of these pieces.
 test "the spaces that are dropped early would have been tidied away" {
-  pieces = ["", " ", "a", " a", "a ", " a b ", "\u{301}", " \u{301}"]
-  for number in 0..pieces.size.pow(4) {
+  pieces: List<Text> = ["", " ", "a", " a", "a ", " a b ", "\u{301}", " \u{301}"]
+  for chosen in combinations(pieces, 4) {
     var early = "", plain = ""
-    for at in 0..4 {
-      piece = pieces[number / pieces.size.pow(at) % pieces.size]
+    for piece in chosen {
       early = join(early, piece)
       plain.add(piece)
     }
@@ -70,11 +71,10 @@ const spelling_groups: List<Text> = [
 
 // The space may or may not be tidied away later, so that's the one difference that has to be kept.
 test "a half-read row has one spelling of each text, but for a space at the end" {
-  spellings = spelling_groups.flat_map(group => group.split('|').list())
-  for number in 0..spellings.size.pow(4) {
+  spellings = spelling_groups.flat_map(group => group.split('|').map(piece => copy piece))
+  for chosen in combinations(spellings, 4) {
     var row = certain(""), plain = ""
-    for at in 0..4 {
-      piece = spellings[number / spellings.size.pow(at) % spellings.size]
+    for piece in chosen {
       row = row.then(certain(piece))
       plain.add(piece)
     }
