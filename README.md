@@ -244,7 +244,7 @@ These are only tested too:
 - That the program finishes without a panic. For one thing, it drops a table's outcomes after their
   last use, and would panic if it did that too soon.
 
-src/model.tests compares the chances, their order, the warnings, and the errors about rolls and loops
+src/model/ compares the chances, their order, the warnings, and the errors about rolls and loops
 with a slow model, on files of up to six tables with modifiers. It does the same for refusals, with
 small limits on both sides of each table's count. It compares counts and their refusals with a plain
 search of every path's text, and src/count/reader.tests does that for short texts whose accents and letters

@@ -1,5 +1,5 @@
 import random
-import ../by_hand
+import ../model/by_hand
 import ../choices { spellings }
 
 fn count(text: Str, written: [Text]) -> Int {

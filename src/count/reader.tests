@@ -1,4 +1,4 @@
-import ../by_hand
+import ../model/by_hand
 import ../choices { combinations, spellings }
 import ../syntax
 

@@ -1,134 +1,20 @@
-// Compares the program with a slow reader who follows the spec by hand. The model writes out every
-// roll of the dice and every path through the tables, and shares no code with the program.
+// Compares the program with the slow model.
 import random
-import ./book
 import ./by_hand
-import ./choices { combinations }
-import ./problems { Problem }
-import ./report
-import ./syntax
-import ./warnings
-
-// Everything is drawn from a few values, so that rows clash, references loop and outcomes repeat.
-// Nothing is put between a row's pieces, so different ones can spell the same text.
-type Name = a | b | c | d | e | f
-
-// Characters that have rules of their own.
-table Sign    | text: Str {
-  digit       | "1"
-  comma       | ","
-  point       | "."
-  soft_hyphen | "\u{ad}"
-  quote       | "'"
-  curly_quote | "’"
-  hash        | "#"
+import ./model {
+  Chance, Ending, all_casts, all_rolls, chance, distance, endings, first_line_with, most_rolls,
+  roll_limit,
 }
-
-type Piece =
-  | x
-  | e
-  | space
-  | accent
-  | bracket
-  | sign(Sign)
-  | roll_on(Name)
-  | spaced_roll_on(Name)
-  | roll_at(Name, Modifier)
-
-type Pieces = List<Piece> where it.size <= 5
-type Sides = Int where 1 <= it <= 4
-type Modifier = Int where -3 <= it <= 3
-type End = Int where -14 <= it <= 14
-data Die { sides: Sides, is_subtracted: Bool }
-data Line { from: End, to: End, pieces: Pieces }
-type Lines = List<Line> where it.size <= 4
-data Sheet { first: Die, second: Die?, modifier: Modifier, lines: Lines }
-type Sheets = List<Sheet> where 1 <= it.size <= 6
-
-// A roll on a table, and what's added to its total.
-data Cast { id: Int, bonus: Int = 0 }
-
-// The roll that the piece asks for. In a short file, the names wrap around.
-fn Piece.target(self, sheets: [Sheet]) -> Cast? {
-  match self {
-    :roll_on(name) | :spaced_roll_on(name) => Cast { id: Int(name) % sheets.size }
-    :roll_at(name, bonus) => Cast { id: Int(name) % sheets.size, bonus }
-    else => none
-  }
+import ./sheets {
+  Cast, Die, End, Line, Name, Piece, Pieces, Sheet, Sheets, Sides, Sign, heading_line, name_of,
+  row_on_line, write,
 }
-
-fn signed(number: Int) -> Text {
-  if number < 0 { "{number}" } else { "+{number}" }
-}
-
-fn Cast.in_words(self) -> Text {
-  "\"{name_of(@id)}\"" + if @bonus == 0 { "" } else { " at {signed(@bonus)}" }
-}
-
-// What the piece reads as, if a reference turns into `inner`.
-fn Piece.text_around(self, inner: Str) -> Text {
-  match self {
-    :x => "x"
-    :e => "e"
-    :space => " "
-    :accent => "\u{301}"
-    :bracket => "["
-    :sign(sign) => sign.text
-    :roll_on(_) | :roll_at(_, _) => inner
-    :spaced_roll_on(_) => " {inner} "
-  }
-}
-
-fn name_of(id: Int) -> Str { Name.all[id].name }
-
-fn Line.covers(self, roll: Int) -> Bool { @from <= roll <= @to }
-
-fn Line.split(self) -> List<Line> {
-  List.filled_by(@to - @from + 1, at => Line { ..self, from: @from + at, to: @from + at })
-}
-
-// Returns the total for each way that the dice can fall.
-fn Sheet.rolls(self, bonus: Int) -> List<Int> {
-  var totals: List<Int> = [@modifier + bonus]
-  for die in @dice() {
-    faces = List.filled_by(die.sides, at => if die.is_subtracted { -at - 1 } else { at + 1 })
-    totals = totals.flat_map(total => faces.map(face => total + face))
-  }
-
-  totals
-}
-
-fn Sheet.dice(self) -> List<Die> {
-  if @second is some(die) { [@first, die] } else { [@first] }
-}
-
-// With `is_split`, each roll of a range gets a row of its own.
-fn write(sheets: [Sheet], is_split: Bool = false) -> Text {
-  var file = ""
-  for id, sheet in sheets {
-    file.add("table {name_of(id)}: {sheet.modifier}")
-    for die in sheet.dice() {
-      file.add("{if die.is_subtracted { "-" } else { "+" }}d{die.sides}")
-    }
-
-    for line in if is_split { sheet.lines.flat_map(line => line.split()) } else { sheet.lines } {
-      file.add("\n{line.from}-{line.to}: ")
-      for piece in line.pieces {
-        if piece is :bracket { file.add("\\") }
-        name = name_of(piece.target(sheets)?.id else 0)
-        file.add(
-          piece.text_around(
-            if piece is :roll_at(_, bonus) { "[{name}: {signed(bonus)}]" } else { "[{name}]" }
-          )
-        )
-      }
-    }
-
-    file.add("\n")
-  }
-
-  file
-}
+import ../book
+import ../choices { combinations }
+import ../problems { Problem }
+import ../report
+import ../syntax
+import ../warnings
 
 // Moves the rows' ends so that they meet, since rows that are drawn freely seldom do.
 fn tiled(take sheet: Sheet) -> Sheet {
@@ -139,114 +25,6 @@ fn tiled(take sheet: Sheet) -> Sheet {
   lines[0].from = -14
   lines[lines.size - 1].to = 14
   Sheet { ..sheet, lines: lines.reversed() }
-}
-
-fn Sheet.can_land_on(self, line: Line, bonus: Int) -> Bool {
-  @rolls(bonus).any(roll => line.covers(roll))
-}
-
-// Returns the rolls that a reader can be sent to, one reference on from any of these.
-fn onward(sheets: [Sheet], casts: [Cast]) -> List<Cast> {
-  Set.of(casts.flat_map(cast => {
-    sheets[cast.id].lines
-      .filter(line => sheets[cast.id].can_land_on(line, cast.bonus))
-      .flat_map(line => line.pieces.filter_map(piece => piece.target(sheets)))
-  })).keys()
-}
-
-// Returns the rolls that a reader can make, table by table: plain, and then from the lowest bonus.
-fn all_casts(sheets: [Sheet]) -> List<Cast> {
-  var casts = List.filled_by(sheets.size, id => Cast { id })
-  loop {
-    more = onward(sheets, casts).filter(cast => not casts.has(cast))
-    if more.is_empty() {
-      return casts.sorted_by(cast => (cast.id, cast.bonus != 0, cast.bonus))
-    }
-
-    casts.append(more)
-  }
-}
-
-// Returns every total that any of the casts can make on the table, lowest first.
-fn all_rolls(sheets: [Sheet], casts: [Cast], id: Int) -> List<Int> {
-  Set.of(casts.filter(cast => cast.id == id).flat_map(cast => sheets[id].rolls(cast.bonus)))
-    .keys()
-    .sorted()
-}
-
-// Returns the fewest references that a reader can follow to get from one roll to the other.
-fn distance(sheets: [Sheet], from: Cast, to: Cast) -> Int? {
-  var here: List<Cast> = [from], seen = Set<Cast>(), steps = 0
-  while not here.is_empty() {
-    here = onward(sheets, here).filter(cast => seen.add(cast))
-    steps += 1
-    if here.has(to) { return steps }
-  }
-
-  none
-}
-
-data Chance { top: Int, bottom: Int }
-
-fn chance(top: Int, bottom: Int) -> Chance {
-  Chance { top: top / top.gcd(bottom), bottom: bottom / top.gcd(bottom) }
-}
-
-fn Chance.plus(self, other: Chance) -> Chance {
-  common = @bottom / @bottom.gcd(other.bottom) * other.bottom
-  chance(common / @bottom * @top + common / other.bottom * other.top, common)
-}
-
-data Ending { text: Text, chance: Chance }
-
-// Returns the end of every path from a roll on the table, in the order of its rows.
-fn endings(sheets: [Sheet], cast: Cast) -> List<Ending> {
-  rolls = sheets[cast.id].rolls(cast.bonus)
-  var all = List<Ending>()
-  for line in sheets[cast.id].lines {
-    hits = rolls.count(roll => line.covers(roll))
-    if hits == 0 { continue }
-    var so_far: List<Ending> = [Ending { text: "", chance: chance(hits, rolls.size) }]
-    for piece in line.pieces {
-      inners: List<Ending> = if piece.target(sheets) is some(next) {
-        endings(sheets, next)
-      } else {
-        [Ending { text: "", chance: chance(1, 1) }]
-      }
-
-      so_far = so_far.flat_map(start => inners.map(inner => Ending {
-        text: "{start.text}{piece.text_around(inner.text)}",
-        chance: chance(
-          start.chance.top * inner.chance.top,
-          start.chance.bottom * inner.chance.bottom,
-        ),
-      }))
-    }
-
-    for ending in so_far {
-      text = ending.text.words().list().join(" ").replace("e\u{301}", "\u{e9}")
-      all.push(Ending { text, chance: ending.chance })
-    }
-  }
-
-  all
-}
-
-// A path with more rolls than this could overflow the model's fractions.
-const roll_limit = 8
-
-// The most rolls that one path from the table can take. The tables mustn't loop.
-fn most_rolls(sheets: [Sheet], cast: Cast) -> Int {
-  lines = sheets[cast.id].lines.filter(line => sheets[cast.id].can_land_on(line, cast.bonus))
-  1
-    + (lines
-        .map(
-          line => line.pieces
-            .filter_map(piece => piece.target(sheets))
-            .sum(next => most_rolls(sheets, next))
-        )
-        .max()
-      else 0)
 }
 
 fn expect_chances(sheets: [Sheet], checked: book.Book, id: Int) {
@@ -351,15 +129,6 @@ fn expect_counts(sheets: [Sheet], edit rng: random.Rng) {
   }
 }
 
-// The line of the file that has the table's heading. Its rows are on the lines after that.
-fn heading_line(sheets: [Sheet], id: Int) -> Int {
-  1 + sheets[..id].sum(sheet => 1 + sheet.lines.size)
-}
-
-fn row_on_line(sheets: [Sheet], id: Int, line: Int) -> Line {
-  sheets[id].lines[line - heading_line(sheets, id) - 1]
-}
-
 fn numbers_in(message: Str) -> List<Int> {
   message.words().filter_map(word => word.trim_chars(ascii_set(",:")).to_int())
 }
@@ -370,20 +139,6 @@ fn tables_in(message: Str) -> List<Int> {
 
 fn in_words(low: Int, high: Int) -> Text {
   if low == high { "roll {low}" } else { "rolls {low} to {high}" }
-}
-
-// The first line that can send a reader to this roll.
-fn first_line_with(sheets: [Sheet], casts: [Cast], to: Cast) -> Int? {
-  casts
-    .filter_map(from => {
-      sheet = sheets[from.id]
-      at = try sheet.lines.find_where(line => {
-        sheet.can_land_on(line, from.bonus) and line.pieces.any(piece => piece.target(sheets) == to)
-      })
-
-      heading_line(sheets, from.id) + 1 + at
-    })
-    .min()
 }
 
 // A roll on a table that has no row, or more than one.
@@ -474,18 +229,6 @@ fn expect_loops(sheets: [Sheet], casts: [Cast], errors: [Problem]) {
 
     expect here == firsts[at] and lines[0] == "references can loop forever: {names}"
   }
-}
-
-// The row has a # with a space or nothing on each side.
-fn Line.has_comment(self) -> Bool {
-  for at, piece in @pieces {
-    sides = [at - 1, at + 1].filter_map(side => @pieces.get(side))
-    if piece is :sign(:hash) and sides.all(side => side is :space | :spaced_roll_on(_)) {
-      return true
-    }
-  }
-
-  false
 }
 
 fn expect_warnings(sheets: [Sheet], casts: [Cast], found: [Problem]) {
