@@ -1,6 +1,7 @@
 #!/bin/sh
 # Counts matches in large files with the built program, $PROGRAM.
 set -euf
+. "$(dirname "$0")/helpers.sh"
 
 # Checks that table a has the chances of $1 tries, each of which is a match $2 times in a hundred.
 # $1 can be a range such as 1-6, for a number of tries that's rolled. The other arguments are the options.
@@ -31,14 +32,6 @@ expected += [(Fraction((least + tries) * percent, 200), "on average")]
 lines = [line.strip().split(None, 2) for line in open("out")]
 assert [(Fraction(line[0]), line[2]) for line in lines] == expected
 PYTHON
-}
-
-expect_too_many() {
-  code=0
-  timeout 30 "$PROGRAM" tables a --count "$1" > out 2> err || code=$?
-  [ "$code" = 4 ]
-  [ ! -s out ]
-  echo 'tables:1: error: table "a" can have more than 1,000 matches, too many to count' | diff - err
 }
 
 # Writes a row of $1 references with $2 after each, to a d100 whose row n is the Python expression $3.
@@ -74,7 +67,7 @@ row 1000 ' ' 'f"w{n}"'
 expect_tries 1000 1 --count w1
 
 row 1001 ' ' 'f"w{n}"'
-expect_too_many w1
+expect_refusal 1 a "$too_many_matches" --count w1
 
 copies() { yes "[$2]" | head -n "$1"; }
 
@@ -99,14 +92,8 @@ expect_tries 1000 1 --count ruby
 expect_tries 1-1000 1 --count ruby
 
 # A chain of 100,000 tables, and then the same chain with a match in each.
-chain() {
-  printf 'table a: d1\n1: [t1]\n'
-  seq 100000 | awk -v word="$1" '{ print "table t" $1 ": d2\n1: ruby\n2: " word " [t" $1 + 1 "]" }'
-  printf 'table t100001: d1\n1: ruby\n'
-}
-
-chain a > tables
+chain '[t1]' '1: ruby' '2: a [NEXT]' '1: ruby' > tables
 expect_tries 1 100 --count ruby
 
-chain ruby > tables
-expect_too_many ruby
+chain '[t1]' '1: ruby' '2: ruby [NEXT]' '1: ruby' > tables
+expect_refusal 1 a "$too_many_matches" --count ruby

@@ -1,6 +1,7 @@
 #!/bin/sh
 # Runs large files through the built program, $PROGRAM, and adds up the chances that it prints.
 set -eu
+. "$(dirname "$0")/helpers.sh"
 
 # Checks that table a has this many outcomes, that they all differ, and that they add up to one.
 expect_outcomes() {
@@ -13,15 +14,6 @@ lines = [line.split(None, 2) for line in open("out")]
 assert len(lines) == len({line[2] for line in lines}) == int(sys.argv[1]), len(lines)
 assert sum(Fraction(line[0]) for line in lines) == 1
 PYTHON
-}
-
-# Checks that table a is refused in good time, and that the error names this line and table.
-expect_too_many() {
-  code=0
-  timeout 30 "$PROGRAM" tables a > out 2> err || code=$?
-  [ "$code" = 4 ]
-  [ ! -s out ]
-  echo "tables:$1: error: table \"$2\" has more than 1,000,000 outcomes, too many to list" | diff - err
 }
 
 hundred() { echo 'table b: d100'; seq 100 | sed 's/.*/&: &/'; }
@@ -52,14 +44,14 @@ timeout 30 "$PROGRAM" tables a > out
 "$PROGRAM" tables npc | cmp - out
 
 npcs nobody > tables
-expect_too_many 1 a
+expect_refusal 1 a "$too_many_outcomes"
 
 # Far too many, from one row and from many rows.
 { printf 'table a: d1\n1: [c] [c] [c]\ntable c: d1\n1: [b] [b] [b]\n'; hundred; } > tables
-expect_too_many 1 a
+expect_refusal 1 a "$too_many_outcomes"
 
 { echo 'table a: d1000'; seq 1000 | sed 's/.*/&: & [b] [b] [b]/'; hundred; } > tables
-expect_too_many 1 a
+expect_refusal 1 a "$too_many_outcomes"
 
 # Far too many, from 300 tables that each have just a million. Then the last of them has more.
 millions() {
@@ -71,24 +63,14 @@ millions() {
 }
 
 millions end > tables
-expect_too_many 1 a
+expect_refusal 1 a "$too_many_outcomes"
 
 millions '[b]' > tables
-expect_too_many 302 t300
+expect_refusal 302 t300 "$too_many_outcomes"
 
 # A chain of 100,000 tables, and then the same chain closed into a loop.
-chain() {
-  printf 'table a: d1\n1: [t1]\n'
-  seq 100000 | awk '{ print "table t" $1 ": d2\n1: end\n2: [t" $1 + 1 "]" }'
-  printf 'table t100001: d1\n1: %s\n' "$1"
-}
-
-chain end > tables
+chain '[t1]' '1: end' '2: [NEXT]' '1: end' > tables
 expect_outcomes 1
 
-chain '[a]' > tables
-code=0
-"$PROGRAM" tables a > out 2> err || code=$?
-[ "$code" = 1 ]
-[ ! -s out ]
-[ "$(grep -c ' leads to ' err)" = 100002 ]
+chain '[t1]' '1: end' '2: [NEXT]' '1: [a]' > tables
+expect_long_loop

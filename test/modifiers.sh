@@ -1,6 +1,7 @@
 #!/bin/sh
 # Runs large files with modifiers through the built program, $PROGRAM.
 set -eu
+. "$(dirname "$0")/helpers.sh"
 
 # Checks that table a, with these options, prints just what's on standard input.
 expect_printed() {
@@ -10,21 +11,11 @@ expect_printed() {
 }
 
 # A chain of 100,000 tables, each of which only goes on because of its modifier.
-chain() {
-  printf 'table a: d1\n1: [t1: +1]\n'
-  seq 100000 | awk '{ print "table t" $1 ": d2\n2 or less: end\n3: [t" $1 + 1 ": +1]" }'
-  printf 'table t100001: d1\n1: end\n2: %s\n' "$1"
-}
-
-chain end > tables
+chain '[t1: +1]' '2 or less: end' '3: [NEXT: +1]' '1: end\n2: end' > tables
 echo '1/1  100.00%  end' | expect_printed
 
-chain '[a]' > tables
-code=0
-timeout 30 "$PROGRAM" tables a > out 2> err || code=$?
-[ "$code" = 1 ]
-[ ! -s out ]
-[ "$(grep -c ' leads to ' err)" = 100002 ]
+chain '[t1: +1]' '2 or less: end' '3: [NEXT: +1]' '1: end\n2: [a]' > tables
+expect_long_loop
 
 # One table that leads to itself 5,000 times, each time with another modifier, and then stops.
 { echo 'table a: 1'; seq 5000 | sed 's/.*/&: [a: +&]/'; echo '5001: end'; } > tables
