@@ -34,39 +34,48 @@ assert [(Fraction(line[0]), line[2]) for line in lines] == expected
 PYTHON
 }
 
-# Writes a row of $1 references with $2 after each, to a d100 whose row n is the Python expression $3.
-row() {
-  python3 -X utf8 - "$1" "$2" > tables <<PYTHON
+# Prints a table whose row has $1 copies of $2, after any text $3. Then it prints the d100 b, whose
+# rows have the lines of standard input.
+long_row() {
+  printf 'table a: d1\n1: %s' "${3-}"
+  yes "$2" | head -n "$1" | tr -d '\n'
+  printf '\ntable b: d100\n'
+  awk '{ print NR ": " $0 }'
+}
+
+words() { seq 100 | sed 's/^/w/'; }
+
+# Prints a hundred characters, whose codes start at $1 and are $2 apart.
+characters() {
+  python3 -X utf8 - "$1" "$2" <<'PYTHON'
 import sys
-print("table a: d1\n1: " + ("[b]" + sys.argv[2]) * int(sys.argv[1]) + "\ntable b: d100")
-for n in range(1, 101): print(f"{n}: " + $3)
+for n in range(100): print(chr(int(sys.argv[1], 16) + n * int(sys.argv[2])))
 PYTHON
 }
 
-row 100 ' ' 'f"w{n}"'
+words | long_row 100 '[b] ' > tables
 expect_tries 100 1 --count w1
 expect_tries 100 50 $(seq 50 | sed 's/.*/--count w&/')
 
-row 100 '' 'f"w{n}"'
+words | long_row 100 '[b]' > tables
 expect_tries 100 0 --count w1
 
 # Words that all end differently: in a Korean syllable, which a letter could join, or in a sign.
-row 100 ' ' 'chr(0xac00 + 28 * (n - 1))'
+characters 0xac00 28 | long_row 100 '[b] ' > tables
 expect_tries 100 1 --count 가
 
-row 100 '' 'chr(0x1f47f + n)'
+characters 0x1f480 1 | long_row 100 '[b]' > tables
 expect_tries 100 1 --count 💎
 
 # One letter with a hundred accents has more spellings than could ever be kept.
-row 100 '' 'chr(0x300 + n)'
-sed -i.old '2s/1: /1: é e/' tables
+characters 0x301 1 | long_row 100 '[b]' 'é e' > tables
 expect_tries 1 100 --count é
 
 # The most matches that can be counted, and one more.
-row 1000 ' ' 'f"w{n}"'
+words | long_row 1000 '[b] ' > tables
 expect_tries 1000 1 --count w1
 
-row 1001 ' ' 'f"w{n}"'
+words | long_row 1001 '[b] ' > tables
 expect_refusal 1 a "$too_many_matches" --count w1
 
 copies() { yes "[$2]" | head -n "$1"; }

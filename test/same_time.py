@@ -75,6 +75,20 @@ def ranges(low, high, texts):
     return [(starts[at], starts[at + 1] - 1, text) for at, text in enumerate(texts)]
 
 
+def gems(other):
+    return [
+        ("hundred: d1", [(1, 1, "[ten] " * 10)]),
+        ("ten: d1", [(1, 1, "[gem] " * 10)]),
+        ("gem: d100", [(1, 1, "ruby"), (2, 100, other)]),
+    ]
+
+
+def references(count):
+    return ["[hundred]"] * (count // 100) + ["[ten]"] * (count // 10 % 10) + ["[gem]"] * (count % 10)
+
+
+# --- The cases ---
+
 # A range takes no longer as a row for each roll, whatever it is that makes one row take time.
 every_way = [one_each, downward, scattered, respelled]
 strangers = [("stranger: d1", [(1, 1, "[b] [b]")]), numbered("b", 200, str)]
@@ -100,25 +114,11 @@ ruby = ["--count", "ruby"]
 expect_quick_rows("many dice, in a count", many_dice, [one_each], ruby)
 expect_quick_rows("many modifiers, in a count", many_modifiers, [one_each], ruby)
 
-
-def gems(other):
-    return [
-        ("hundred: d1", [(1, 1, "[ten] " * 10)]),
-        ("ten: d1", [(1, 1, "[gem] " * 10)]),
-        ("gem: d100", [(1, 1, "ruby"), (2, 100, other)]),
-    ]
-
-
 purses = ("a: d1000", ranges(1, 1000, ["[stranger]", "a ruby", "[stranger] and [stranger]"]))
 carriers = [("stranger: d1", [(1, 1, "[hundred] [hundred]")])] + gems("pearl")
 expect_quick_rows("many matches", [purses] + carriers, every_way, ruby)
 
-
 # A hoard of d500 gems takes no longer as a table than as a chain, in which each link adds a gem.
-def references(count):
-    return ["[hundred]"] * (count // 100) + ["[ten]"] * (count // 10 % 10) + ["[gem]"] * (count % 10)
-
-
 hoards = {
     "largest first": lambda n: references(n),
     "largest last": lambda n: references(n)[::-1],
