@@ -1,14 +1,12 @@
 # dicetables
 
-Checks a file of linked dice tables, and prints the exact chance of every outcome of one of them.
-It rejects a file in which a possible roll has no row or two, or in which references can loop.
-It can also say how many of something to expect, with `--count`.
+dicetables is for people who write random tables for tabletop games. You give it a text file of tables,
+whose rows can send the reader on to other tables, and it prints the exact chance of every outcome. It
+rejects a file in which a possible roll has no row or two, or in which a reader could be kept rolling
+forever. It can also say how many of something to expect, such as the rubies in a hoard.
 
-    stet build                                   # writes tmp/main
-    tmp/main examples/treasure.tables            # only checks the file
-    tmp/main examples/treasure.tables treasure   # checks it, and rolls on "treasure"
-
-That file is:
+## Listing the chances
+The file examples/treasure.tables has three tables. A name in brackets means "roll on that table".
 
     # What the party finds in the goblins' den.
     table treasure: 2d6+1
@@ -26,6 +24,11 @@ That file is:
       1-3: pearl
       4: ruby
 
+From this folder, build the program, and then give it the file and the table to start from:
+
+    stet build
+    tmp/main examples/treasure.tables treasure
+
 The likeliest outcome comes first. The fractions are exact, and the percentages are rounded. There
 are two paths to "a ruby", and it's listed once.
 
@@ -39,49 +42,7 @@ are two paths to "a ruby", and it's listed once.
     1/216    0.46%  a ruby in a pouch of copper
     1/432    0.23%  a ruby in a pouch of silver
 
-Give `-` as the file to read standard input. The exit code is 0 if the file is accepted, 1 if it's
-rejected, 2 for a wrong command line, an unknown starting table or a file that can't be read, 3 if
-output was lost, 4 if there are too many outcomes to list or matches to count, and 141 if the pipe
-that the output went to was closed.
-
-## Counting
-`--count PHRASE` prints the chance of each number of matches in the outcome, in place of the list. It
-needs a starting table and a phrase that isn't blank. Repeat it to count several phrases together.
-`tmp/main examples/treasure.tables treasure --count ruby --count silver` prints:
-
-    301/432   69.68%  exactly 0
-     65/216   30.09%  exactly 1
-      1/432    0.23%  exactly 2
-    131/432   30.32%  at least 1
-      1/432    0.23%  at least 2
-      11/36     0.31  on average
-
-There's an "exactly" line for each number that can happen, and an "at least" line for each of those
-above 0. The average's decimal is `<0.01` if it would round to 0 without being so.
-- **The phrase** is plain text, in which brackets and backslashes stand for themselves. Its white space
-  and accents are tidied as an outcome's are. Case doesn't matter, letter for letter. Accents do.
-- **Pasted text** is evened out. ‘ and ’ are the same as ', and “ and ” are the same as ". A phrase
-  loses its soft hyphens (U+00AD) before it's tidied, so it may turn out blank. Lists keep all of these.
-- **A match** has no letter, digit or accent, in any script, right before or after it. So "ring" is in
-  "Ring" and "ring's", but not in "earring" or "rings".
-- **A comma or a point** with a digit right on each side counts as a digit there. So "500" is in
-  "500, 600", "ruby,500" and "worth 500.", but not in "1,500" or "2.500". "1500" doesn't match "1,500".
-- **What's searched** is the outcome as a list would print it, less its soft hyphens. So a match can run
-  across references. `star [gem]` can give "star ruby", and `[gem]fish` gives no "ruby".
-- **Matches never overlap.** The outcome is read from the left. Where several phrases match at one
-  place, the longest is taken, and the search goes on after its end.
-
-A count has these limits, and gives no warning of them:
-- **Other invisible characters** are searched like any sign. A zero-width space in "ruby" hides it, and
-  one after "ear" makes "earring" a match for "ring".
-- **Numbers grouped by spaces** are separate numbers, so "500" is found in "1 500".
-- **Scripts without spaces** have no word breaks to go by. "红宝石" (ruby) isn't found in "红宝石戒指".
-
-A count doesn't go through the outcomes, so there can be any number of them. But if one has more than
-1,000 matches, nothing goes to standard output, the exit code is 4, and there's one error, after any
-warnings. It names the starting table, and comes quickly however far over that is:
-
-    loot.tables:1: error: table "hoard" can have more than 1,000 matches, too many to count
+If you leave out the table, the file is only checked. Give `-` as the file to read standard input.
 
 ## Writing tables
 - **A table** starts with `table NAME: DICE`. Tables can come in any order. A name can have spaces,
@@ -142,112 +103,109 @@ A row that no roll can reach gets a warning, and adds no outcome. The file is st
 A row that seems to end in a comment, such as `1: pearl # was ruby`, gets a warning and keeps its text.
 That's any `#` outside a reference with white space or an end of the text on each side, so not `room #3`.
 
+| Exit code | Meaning |
+|-|-|
+| 0 | The file is accepted. |
+| 1 | The file is rejected. |
+| 2 | The command line is wrong, the starting table is unknown, or the file can't be read. |
+| 3 | Output was lost. |
+| 4 | There are too many outcomes to list or matches to count. |
+| 141 | The pipe that the output went to was closed. |
+
+## Counting
+`--count PHRASE` prints the chance of each number of matches in the outcome, in place of the list. It
+needs a starting table and a phrase that isn't blank. Repeat it to count several phrases together.
+`tmp/main examples/treasure.tables treasure --count ruby --count silver` prints:
+
+    301/432   69.68%  exactly 0
+     65/216   30.09%  exactly 1
+      1/432    0.23%  exactly 2
+    131/432   30.32%  at least 1
+      1/432    0.23%  at least 2
+      11/36     0.31  on average
+
+There's an "exactly" line for each number that can happen, and an "at least" line for each of those
+above 0. The average's decimal is `<0.01` if it would round to 0 without being so.
+- **The phrase** is plain text, in which brackets and backslashes stand for themselves. Its white space
+  and accents are tidied as an outcome's are. Case doesn't matter, letter for letter. Accents do.
+- **Pasted text** is evened out. ‘ and ’ are the same as ', and “ and ” are the same as ". A phrase
+  loses its soft hyphens (U+00AD) before it's tidied, so it may turn out blank. Lists keep all of these.
+- **A match** has no letter, digit or accent, in any script, right before or after it. So "ring" is in
+  "Ring" and "ring's", but not in "earring" or "rings".
+- **A comma or a point** with a digit right on each side counts as a digit there. So "500" is in
+  "500, 600", "ruby,500" and "worth 500.", but not in "1,500" or "2.500". "1500" doesn't match "1,500".
+- **What's searched** is the outcome as a list would print it, less its soft hyphens. So a match can run
+  across references. `star [gem]` can give "star ruby", and `[gem]fish` gives no "ruby".
+- **Matches never overlap.** The outcome is read from the left. Where several phrases match at one
+  place, the longest is taken, and the search goes on after its end.
+
+A count has these limits, and gives no warning of them:
+- **Other invisible characters** are searched like any sign. A zero-width space in "ruby" hides it, and
+  one after "ear" makes "earring" a match for "ring".
+- **Numbers grouped by spaces** are separate numbers, so "500" is found in "1 500".
+- **Scripts without spaces** have no word breaks to go by. "红宝石" (ruby) isn't found in "红宝石戒指".
+
+A count doesn't go through the outcomes, so there can be any number of them. But if one has more than
+1,000 matches, nothing goes to standard output, the exit code is 4, and there's one error, after any
+warnings. It names the starting table, and comes quickly however far over that is:
+
+    loot.tables:1: error: table "hoard" can have more than 1,000 matches, too many to count
+
 ## Size
-A list has at most 1,000,000 outcomes. That many take 2 or 3 seconds and 330 MB. If the starting table
-has more, nothing goes to standard output, the exit code is 4, and there's one error, after any warnings:
+A number or a total can have up to 18 digits, even with a modifier, and a heading can have up to 10,000
+dice and modifiers. Fractions can be any length.
+
+A list has at most 1,000,000 lines, however many paths lead to them. That many take 2 or 3 seconds and
+330 MB. If there would be more, nothing goes to standard output, and there's one error, after any warnings:
 
     names.tables:1: error: table "name" has more than 1,000,000 outcomes, too many to list
 
-It names a table where the trouble starts: the starting table or one that it can lead to, which is over
-the limit though no table that it can lead to is. What's counted is the lines that would be listed, and
-not the paths, so rows that no roll can reach and tables that aren't led to count for nothing. Such a
-file isn't faulty. Checking it still says `ok`, and its smaller tables can still be asked for.
-Each modifier of a table counts as a table of its own, so the error may say "1,000,000 outcomes at +2".
+It names the starting table or one that it leads to, which is over the limit though no table that it
+leads to is. Each modifier counts as a table of its own, so the error may say "outcomes at +2". Such a
+file still checks as `ok`, and its smaller tables can be listed. A refusal takes about as long as a list
+of a million, unless it first has to work out tables that are only under the limit because texts repeat.
 
-A refusal takes about as much time and memory as a list of a million such outcomes, however far over
-the limit the table is. There's one exception. If it leads to tables that are only under the limit
-because their texts repeat, each of those is worked out first, to see whether the trouble starts there.
-
-A range can be written as a row for each roll, as a spreadsheet does, and takes little longer. Rows that
-have the same text and the same references are worked out once. In a count, rows that start or end alike
-share that work too. So a d1000 whose row 123 is `[hundred] [ten] [ten] [gem] [gem] [gem]`, and so on up
-to 1,000 gems, has its rubies counted in 4 seconds.
-
-A number or a total in the file can have up to 18 digits, even with a modifier, and fractions can be any
-length. A heading can have up to 10,000 dice and modifiers. Checking a file doesn't work out any chances.
-Nothing limits the time or the memory that these take:
-- **A long list that's built many times over.** Each table that it passes through, each part that follows
-  it in a row, and each different row that leads to it costs a second or two for a million outcomes. They
-  take 25 seconds through a chain of 20 tables, 30 with 30 more references in their row, and 45 from 20
-  rows that reach them by different tables or modifiers. A refusal can take as long.
-- **Many rows with hundreds of matches, that have little in common at their ends,** in a count. Each can
-  cost up to a second. The d1000 gems take a minute if every row starts with a different reference, and 3
-  minutes if each row's references are shuffled.
-- **Many modifiers for one large table.** Each costs about as much as a copy of the table would. With
-  1,000 modifiers for a d1000 whose rows all differ and have a reference, a check takes half a second,
-  and a list 3 seconds. Three times as many of both take ten times as long, and 600 MB.
-- **Many dice in one roll.** 1000d6 takes up to 4 seconds, if each total has its own text or the rows are
-  in no order. 3000d6 takes a minute and a half, even with two rows.
-- **Many sizes of large dice in one roll.** One die's size hardly matters, but each new size can double
-  the work. Twenty sizes of up to a million sides take about 3 seconds and 300 MB.
-- **The length of an outcome,** in a list. It can double with each table that refers twice to the next.
-- **The length of the fractions,** in a count. Rolls that make no difference are cancelled out, but not
-  if they may be blank. A million of those in one outcome, from twenty tables that each refer twice to
-  the next, take up to 8 seconds even if the answer is short. Each further table can quadruple that.
-- **Many phrases of several words,** in a count. A row of 100 references to a d100 takes a hundredth of a
-  second for one phrase or fifty words, and 7 seconds for a hundred phrases that run across references.
+Rows that repeat are worked out once, so a range can usually be written as a row for each roll at little
+cost. Nothing limits time or memory, though, and these can take a lot:
+- **Many dice.** 1000d6 takes about 3 seconds with just the rows `3500 or less` and `3501+`, and 3000d6
+  takes a minute and a half. Each new size of large dice in one roll can double the work.
+- **Many modifiers for a large table.** Each costs about as much as a copy of the table.
+- **A long list that's built many times.** A million outcomes cost a second or two for each table that
+  they pass through, each part that follows them in a row, and each different row that leads to them.
+- **Long outcomes.** Their length can double with each table that refers twice to the next.
+- **A count of hundreds of matches,** from rows that neither start nor end alike. Each row can cost a second.
+- **A count of many rolls or phrases.** It takes up to 8 seconds if one outcome has a million rolls that
+  may be blank, or if a hundred phrases run across a hundred references.
 
 ## What's proved, and what's tested
-The proofs start from the tables once they've been read, and stop at the list of chances or the
-faults, before those are put into words. They say that any answer is right. They don't say that the
-program will finish, or how soon.
-
-These are proved:
-- **Chances.** If there's a list, every outcome that can be rolled is in it once, and nothing else is.
-  Its fraction is what you'd get by following every path through the tables, one by one, and adding up
-  those that end in its text. Each roll on a path has its own reference's modifier and no other. The
-  chances add up to exactly one, and the likeliest comes first. src/routes.stet defines the paths, and
-  the claims are on `chances` in src/report.stet.
-- **The limit.** No list is longer than the limit, and none is cut short to fit it. That a table is
-  refused only if it's over the limit is tested, and not proved.
+The proofs cover the work between reading the file and wording the answer. They say that any answer is
+right, and not that the program will finish. These are proved:
+- **A list** has every outcome that can be rolled, once, and nothing else. Each chance is what you'd get by
+  following every path through the tables, and every face of every die, with each reference's own
+  modifier. The chances add up to exactly one, the likeliest comes first, and no list is over the limit.
+  See `chances` in src/report.stet.
+- **An accepted file** has exactly one row for each possible roll, plain or modified. It has no total of
+  more than 18 digits, no heading of more than 10,000 dice and modifiers, no two tables with one name, no
+  reference without a table, and no loop that a reader can follow. Once its tables have been read, a
+  file is only rejected if one of those is false. See `check` in src/book.stet.
+- **A roll that's found to have no row, or two,** is possible and does have that fault.
+- **A warning** is on the line of each row that no roll can reach, and of each that's found to have a
+  comment. There are no others.
 - **A count adds up.** Its "exactly" lines go from the smallest number up, with no number twice and no
-  chance of zero. Their chances add up to exactly one, and the "at least" chances and the average follow
-  from them. That the lines have the right numbers and the right chances is only tested. See `count` in
-  src/report.stet.
-- **Dice.** The number of ways to land on a row is what you'd get by going through every face of every
-  die, and adding the modifier. Dice can make every total from their lowest to their highest, and no
-  other. No heading has more than 10,000 dice and modifiers.
-- **An accepted file** has exactly one row for each possible roll, no total of more than 18 digits, no
-  two tables with one name, no reference without a table, and no loop that a reader can follow. Each
-  reference finds the table that it names. A file with no malformed line is only rejected if one of
-  those is false, or if it has no table. See `check` in src/book.stet.
-- **Possible rolls.** Every table is checked with no modifier, and with each modifier that a reader can
-  be sent to it with, starting from any table. No other modifier counts. See `is_possible` in
-  src/throws.stet.
-- **Rolls with no row, or two.** If a roll is found to have no row, or two, that's true, and the roll is
-  possible. Where it has two, both of the lines that are found have a row for it.
-- **Warnings.** There's one on the line of each row that no possible roll can land on, one for each row
-  that's found to have a comment, and no other. Finding the comments is only tested.
+  chance of zero. Their chances add up to exactly one, and the other lines follow from them.
 
-These rest on library code that has no proof, so they're checked on every call. If a check failed, the
-program would stop with a panic, and not give a wrong answer:
-- A file that's rejected for a loop has one. The rolls that are found for it are possible, and take a
-  reader around the loop and back to its start.
-- Reducing a fraction doesn't change its value.
+Two things are checked on every call instead, and the program would panic sooner than get them wrong: a
+loop that's reported can really be followed, and reducing a fraction doesn't change its value.
 
-The proofs take three things as given, and these are only tested:
-- which names are the same (`key`)
-- how an outcome's white space and accents are tidied (`tidy`)
-- that dropping spare spaces and joining accents as a row is read (`joined`) gives the same text as
-  tidying it at the end
+Everything else is only tested. That includes:
+- What matches a phrase, the chance of each number of matches, and when a count is refused.
+- That a list is refused only if it's over the limit, and that the limit is 1,000,000.
+- Which names are the same, and how white space and accents are tidied as an outcome is put together.
+  The proofs take those as given.
+- Reading the file, finding comments, choosing the starting table, and the exit codes.
+- The wording and layout, the percentages, lowest terms, and the order of equal chances.
+- That every fault is reported, which table, line and modifier an error names, and that a loop is a shortest one.
+- That the program finishes in good time, and without a panic.
 
-These are only tested too:
-- Reading the file, choosing the starting table, the wording of messages, the percentages, the layout
-  of a list or a count, and the exit codes.
-- That every bad roll and every tangle of loops is reported, and that the loop shown is a shortest one.
-- Which table, modifier and line an error about a name, a large total or too many outcomes points to, and
-  which reference is shown for a bad roll.
-- That the limit is 1,000,000, that a refusal comes quickly, and that rows which repeat add little time.
-- What matches a phrase, which numbers of matches can happen, and the chance of each, with or without
-  modifiers. Also that a count is refused just if some outcome has more than 1,000.
-- That fractions are in lowest terms, and the order of equal chances.
-- That the program finishes without a panic. For one thing, it drops a table's outcomes after their
-  last use, and would panic if it did that too soon.
-
-src/model/ compares the chances, their order, the warnings, and the errors about rolls and loops
-with a slow model, on files of up to six tables with modifiers. It does the same for refusals, with
-small limits on both sides of each table's count. It compares counts and their refusals with a plain
-search of every path's text, and src/count/reader.tests does that for short texts whose accents and letters
-join, or that have numbers, quotes and soft hyphens.
-test/large.sh, test/count.sh and test/modifiers.sh try large files. test/same_time.py writes the same
-tables in several ways, and compares their answers and their times.
+`stet prove` checks the proofs, and `stet test --scripts` runs the tests. Those in src/model/ compare the
+program with a slow model on small files, and the scripts in test/ try large ones.
