@@ -204,7 +204,8 @@ Everything else is only tested. That includes:
   The proofs take those as given.
 - Reading the file, finding comments, choosing the starting table, and the exit codes.
 - The wording and layout, the percentages, lowest terms, and the order of equal chances.
-- That every fault is reported, which table, line and modifier an error names, and that a loop is a shortest one.
+- That every fault is reported, which table, line and modifier an error names, and that the loop that's
+  shown is a shortest one.
 - That the program finishes in good time, and without a panic.
 
 `stet prove` checks the proofs, and `stet test --scripts` runs the tests. Those in src/model/ compare the

@@ -1,4 +1,4 @@
-// Checks that a file's tables make sense, alone and together.
+// A Book is a file's tables, once they're known to be sound. Only `check` can make one.
 import ./coverage { is_covered_with }
 import ./errors
 import ./loops { comes_before }
@@ -95,8 +95,9 @@ pub proof fn references_come_first(book: Book, from: Throw, row: Row) {
     book.tables[from.id].ways_to(row, from.modifier) > 0
   claim refers_back(book, from, row)
 
-  // A step that names the throw spares the prover a long search.
   names.finds_the_first(book.ids, book.tables)
+
+  // A step that names the throw spares the prover a long search.
   prove every piece in row.parts {
     if piece is :reference(name, modifier) and book.find(name) is some(id) {
       to = Throw { id, modifier }

@@ -12,7 +12,7 @@ import ./routes { Routes, no_routes, only, parts_routes, rows_routes, same_chanc
 import ./shelf { Shelf }
 import ./soundness { names_only_tables }
 import ./span { Span }
-import ./syntax { Part, Row }
+import ./syntax { Row }
 import ./throws { Throw }
 import ./ways { all_ways, ways_up_to, ways_within }
 
@@ -53,8 +53,6 @@ pub fn outcomes_from(checked: Book, start: Int, limit: Size) -> Outcomes {
   // A throw that could be over the limit is worked out before any that leads to it. The others wait
   // until a row needs them, or a refusal could come after a million outcomes from each.
   for position, throw in checked.order {
-    invariant work.is_right(checked, limit)
-
     if not work.kept.needs(throw) { continue }
     work.positions[throw] = position
     if throw != first and most_outcomes(checked, throw, work.most, limit) is some(most) {
@@ -148,6 +146,7 @@ fn roll_table(checked: Book, throw: Throw, edit work: Work, limit: Size) -> Outc
   var mixture = Mixture()
   proof none_done(checked, throw, rolled.rows)
   for at in 0..row_ways.size {
+    // The mixture has the chances of the originals so far, and of all their repeats.
     invariant has_first_rows(mixture, at, row_ways, checked, throw)
     invariant mixture.weights.size <= limit and work.is_right(checked, limit)
 

@@ -88,7 +88,6 @@ pub fn reached(rolled: Table, originals: Originals, modifier: Roll) -> List<Int>
 
   var found = List<Int>(), is_found = List.filled(rolled.rows.size, false)
   for at, original in originals {
-    invariant found == reached_among(rolled.rows[..at], rolled, originals, modifier)
     invariant every each in 0..is_found.size { is_found[each] == found.has(each) }
 
     if is_found[original] or not rolled.can_reach(rolled.rows[at], modifier) { continue }
@@ -115,7 +114,6 @@ fn runs_of(rolled: Table, originals: Originals, modifier: Roll) -> List<Run> {
 
   var runs = List<Run>()
   for at, row in rolled.rows {
-    invariant originals_in(runs) == reached_among(rolled.rows[..at], rolled, originals, modifier)
     invariant every original: Int {
       ways_in(runs, rolled, modifier, original)
         == ways_among(rolled.rows[..at], rolled, originals, modifier, original)

@@ -1,6 +1,6 @@
 // A slow reader who follows the spec by hand. The model writes out every roll of the dice and every
 // path through the tables, and shares no code with the program.
-import ./sheets { Cast, Line, Sheet, heading_line }
+import ./sheets { Cast, Sheet, heading_line }
 
 // Returns the rolls that a reader can be sent to, one reference on from any of these.
 fn onward(sheets: [Sheet], casts: [Cast]) -> List<Cast> {

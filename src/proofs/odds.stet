@@ -201,7 +201,6 @@ proof fn original_refers_back(checked: Book, throw: Throw, row_ways: RowWays, at
   (rolled, original) = (checked.tables[throw.id], row_ways.keys()[at])
   claim 0 <= original < rolled.rows.size and refers_back(checked, throw, rolled.rows[original])
 
-  prove repeats.ways_for(original, row_ways) > 0
   reached =
     repeats.last_reached(rolled.rows, rolled, checked.originals[throw.id], throw.modifier, original)
   book.references_come_first(checked, throw, rolled.rows[reached])
@@ -234,7 +233,6 @@ proof fn one_more_row(
   done = row_ways.keys()[..at]
   expected = done_routes(checked, throw, rows, done)
   prove its_ways == repeats.ways_for(original, row_ways)
-  prove row_ways.keys()[..at + 1] == done + [original]
   routes.with_row_keeps_chances(after.routes(), before.routes(), expected, its_ways, found, added)
   one_more_done(checked, throw, rows.size, done, original)
   routes.same_chances_carry_over(
